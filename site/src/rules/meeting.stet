@@ -1,0 +1,73 @@
+// Predicts when the rubies on two wheels will be at their levers together.
+import ./wheel { Teeth, Tick, Wheel, clicked_to, clicks_go_round }
+
+// This is the model: both wheels have been clicked round to their rubies.
+pub spec fn are_lined_up(first: Wheel, second: Wheel, tick: Int) -> Bool {
+  tick > 0
+    and clicked_to(first.teeth, tick) == first.ruby()
+    and clicked_to(second.teeth, tick) == second.ruby()
+}
+
+pub fn meet_at(first: Wheel, second: Wheel, tick: Tick) -> Bool {
+  claim result == are_lined_up(first, second, tick)
+
+  tick > 0 and first.tooth_at(tick) == first.ruby() and second.tooth_at(tick) == second.ruby()
+}
+
+// The first meeting that comes after this tick. It's none if the rubies can never meet.
+pub fn next_meeting(first: Wheel, second: Wheel, after: Tick) -> Tick? {
+  claim if result is some(tick) {
+    tick > after
+      and are_lined_up(first, second, tick)
+      and every sooner in after + 1..tick { not are_lined_up(first, second, sooner) }
+  }
+
+  claim if result is none {
+    every tick: Int { not are_lined_up(first, second, tick) }
+  }
+
+  // In this many ticks both wheels are back where they were, so there's no need to look further.
+  span = first.teeth * second.teeth
+  for tick in after + 1..=after + span {
+    if meet_at(first, second, tick) { return tick }
+  }
+
+  prove every tick: Int { not are_lined_up(first, second, tick) } by {
+    if tick > 0 { has_twin(first, second, tick, after) }
+  }
+
+  none
+}
+
+// The rubies first meet on the tick `first`, and from then on once in every `period` ticks.
+pub data Rhythm { first: Tick, period: Int } where period > 0
+
+pub fn rhythm(first: Wheel, second: Wheel) -> Rhythm? {
+  once = try next_meeting(first, second, 0)
+  again = try next_meeting(first, second, once)
+  Rhythm { first: once, period: again - once }
+}
+
+// How many meetings there have been, up to and including this tick.
+pub fn Rhythm.count_by(self, tick: Tick) -> Int {
+  if tick < @first { 0 } else { (tick - @first) / @period + 1 }
+}
+
+// How many ticks ago the last meeting was.
+pub fn Rhythm.ticks_since(self, tick: Tick) -> Int? {
+  if tick < @first { none } else { (tick - @first) % @period }
+}
+
+// Any tick has a twin soon after `after`, on which both wheels stand just the same.
+proof fn has_twin(first: Wheel, second: Wheel, tick: Int, after: Tick) {
+  require tick > 0
+
+  spec span = first.teeth * second.teeth
+  spec twin = after + 1 + (tick - after - 1).floor_mod(span)
+  claim after < twin <= after + span
+  claim are_lined_up(first, second, tick) == are_lined_up(first, second, twin)
+
+  spans = (tick - after - 1).floor_div(span)
+  wheel.whole_turns_change_nothing(first.teeth, twin, spans * second.teeth)
+  wheel.whole_turns_change_nothing(second.teeth, twin, spans * first.teeth)
+}

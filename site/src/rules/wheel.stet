@@ -1,0 +1,106 @@
+// A toothed wheel and its pegs.
+//
+// Meshed wheels pass teeth at the same rate, so on each tick every wheel in a beetle moves on by
+// exactly one tooth. Each wheel has a lever, which is tripped whenever a pegged tooth reaches it.
+import json { Json }
+
+pub const fewest_teeth = 6
+pub const most_teeth = 28
+pub const most_pegs = 4
+
+pub type Teeth = Int where fewest_teeth <= it <= most_teeth
+
+// A beetle counts its own ticks. Tick 0 is how it left the hatchery, and nothing happens on it.
+pub type Tick = Int where it >= 0
+
+// The way that a peg turns the beetle, if its wheel is the one that steers.
+pub type Side = left | right
+
+// Teeth are numbered from 1, in the order that they reach the lever.
+pub data Peg { tooth: Int, side: Side = :right }
+
+pub type Wheel { pub readonly teeth: Teeth, pub readonly pegs: List<Peg> }
+  claim 1 <= @pegs.size <= most_pegs
+  claim every peg in @pegs { 1 <= peg.tooth <= @teeth }
+  claim every later in 0..@pegs.size {
+    every earlier in 0..later { @pegs[earlier].tooth != @pegs[later].tooth }
+  }
+
+pub Wheel is Json
+
+// This is the model of a wheel: it starts on its last tooth, and is clicked on once for each tick.
+pub spec fn clicked_to(teeth: Int, ticks: Int) -> Int {
+  if ticks <= 0 { return teeth }
+  before = clicked_to(teeth, ticks - 1)
+  if before == teeth { 1 } else { before + 1 }
+}
+
+pub proof fn clicks_go_round(teeth: Teeth, ticks: Int) {
+  require ticks >= 0
+  claim clicked_to(teeth, ticks) == (ticks + teeth - 1) % teeth + 1
+
+  if ticks > 0 { clicks_go_round(teeth, ticks - 1) }
+}
+
+pub proof fn whole_turns_change_nothing(teeth: Teeth, ticks: Int, turns: Int) {
+  require ticks >= 0 and ticks + turns * teeth >= 0
+  claim clicked_to(teeth, ticks + turns * teeth) == clicked_to(teeth, ticks)
+
+  clicks_go_round(teeth, ticks)
+  clicks_go_round(teeth, ticks + turns * teeth)
+}
+
+// The tooth that's at the lever on this tick.
+pub fn Wheel.tooth_at(self, tick: Tick) -> Int {
+  claim result == clicked_to(@teeth, tick)
+  claim 1 <= result <= @teeth
+
+  proof clicks_go_round(@teeth, tick)
+  if tick % @teeth == 0 { @teeth } else { tick % @teeth }
+}
+
+// The peg that trips the lever on this tick, if one does.
+pub fn Wheel.peg_at(self, tick: Tick) -> Peg? {
+  claim every peg in @pegs {
+    (result == peg) == (tick > 0 and peg.tooth == clicked_to(@teeth, tick))
+  }
+
+  claim if result is some(peg) { @pegs.has(peg) }
+
+  if tick == 0 { return none }
+  tooth = @tooth_at(tick)
+  @pegs.first_where(peg => peg.tooth == tooth)
+}
+
+pub fn Wheel.trips_at(self, tick: Tick) -> Bool { @peg_at(tick) is not none }
+
+// How many times the lever has been tripped, up to and including this tick.
+pub fn Wheel.trips_by(self, tick: Tick) -> Int {
+  tick / @teeth * @pegs.size + @pegs.count(peg => peg.tooth <= tick % @teeth)
+}
+
+// How many ticks ago the lever was last tripped. That's 0 if it's tripped on this very tick.
+pub fn Wheel.ticks_since_trip(self, tick: Tick) -> Int? {
+  for ago in 0..min(tick, @teeth) {
+    if @trips_at(tick - ago) { return ago }
+  }
+
+  none
+}
+
+// A wheel's first peg is set with a ruby. Rubies are the pegs that can line up for a flourish.
+pub fn Wheel.ruby(self) -> Int { @pegs[0].tooth }
+
+// Cuts a wheel with a peg on each of these teeth. A negative number is a peg that turns left.
+// Returns none if there can be no such wheel.
+pub fn cut(teeth: Int, pegged: [Int]) -> Wheel? {
+  pegs =
+    pegged.map(tooth => Peg { tooth: tooth.abs(), side: if tooth < 0 { :left } else { :right } })
+  if pegs.size < 1 or pegs.size > most_pegs { return none }
+  for at, peg in pegs {
+    if peg.tooth < 1 or peg.tooth > teeth { return none }
+    if pegs[..at].any(earlier => earlier.tooth == peg.tooth) { return none }
+  }
+
+  Wheel { teeth: try Teeth.of(teeth), pegs }
+}
