@@ -22,6 +22,7 @@ pub data Peg { tooth: Int, side: Side = :right }
 pub type Wheel { pub readonly teeth: Teeth, pub readonly pegs: List<Peg> }
   claim 1 <= @pegs.size <= most_pegs
   claim every peg in @pegs { 1 <= peg.tooth <= @teeth }
+  // allow(slow-guard): there are at most four pegs.
   claim every later in 0..@pegs.size {
     every earlier in 0..later { @pegs[earlier].tooth != @pegs[later].tooth }
   }
