@@ -36,6 +36,10 @@ pub spec fn clicked_to(teeth: Int, ticks: Int) -> Int {
   if before == teeth { 1 } else { before + 1 }
 }
 
+pub spec fn peg_under_lever(wheel: Wheel, ticks: Int) -> Peg? {
+  wheel.pegs.first_where(peg => peg.tooth == clicked_to(wheel.teeth, ticks))
+}
+
 pub proof fn clicks_go_round(teeth: Teeth, ticks: Int) {
   require ticks >= 0
   claim clicked_to(teeth, ticks) == (ticks + teeth - 1) % teeth + 1
@@ -66,7 +70,7 @@ pub fn Wheel.peg_at(self, tick: Tick) -> Peg? {
     (result == peg) == (tick > 0 and peg.tooth == clicked_to(@teeth, tick))
   }
 
-  claim if result is some(peg) { @pegs.has(peg) }
+  claim result == if tick == 0 { none } else { peg_under_lever(self, tick) }
 
   if tick == 0 { return none }
   tooth = @tooth_at(tick)
