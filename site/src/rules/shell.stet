@@ -7,9 +7,9 @@ import ./wheel
 // A shell holds everything that's within `radius` of its spine, which runs down the middle from
 // -half_spine to half_spine.
 pub table Shell | title: Str | radius: Int | half_spine: Int {
-  ladybird      | "Ladybird" | 245         | 25
-  scarab        | "Scarab"   | 210         | 95
-  longhorn      | "Longhorn" | 170         | 185
+  ladybird      | "Ladybird" | 255         | 30
+  scarab        | "Scarab"   | 220         | 100
+  longhorn      | "Longhorn" | 180         | 180
 }
 
 pub Shell is Json

@@ -10,7 +10,7 @@ fn plain(teeth: Int) -> Wheel { wheel.cut(teeth, [1]) else panic("this wheel can
 test "small wheels zigzag down the shell" {
   train = fit(:scarab, wheels_of([10, 10, 10, 10])) else panic("these fit")
   axles = train.seats.map(seat => (seat.x, seat.y))
-  expect axles == [(0, -239), (60, -159), (0, -79), (60, 1), (0, 81)]
+  expect axles == [(0, -254), (60, -174), (0, -94), (60, -14), (0, 66)]
 }
 
 test "four of the largest wheels fit in no shell" (shell: Shell) {
@@ -44,5 +44,5 @@ test "a saved train is refused if one of its gears has been moved" {
   train = fit(:scarab, wheels_of([10, 10, 10, 10])) else panic("these fit")
   saved = json.encode(train)
   expect json.try_decode<Train>(saved) == train
-  expect json.try_decode<Train>(saved.replace(`"y":81`, `"y":82`)) is none
+  expect json.try_decode<Train>(saved.replace(`"y":66`, `"y":67`)) is none
 }

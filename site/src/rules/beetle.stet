@@ -1,0 +1,57 @@
+// What a beetle is made of, and the habits that follow from that.
+import json { Json }
+import ./meeting { Rhythm }
+import ./motor { Motor }
+import ./route { Gait, Swivel }
+import ./train { Train }
+import ./wheel { Tick }
+
+// The color of a beetle's enamel, in degrees round the color wheel.
+pub type Hue = Int where 0 <= it < 360
+
+// Everything that a beetle inherits. None of it changes after hatching.
+pub data Design { train: Train, swivel: Swivel, hue: Hue }
+
+pub fn Design.gait(self) -> Gait {
+  Gait { legs: @train.wheel(:step), steering: @train.wheel(:turn), swivel: @swivel }
+}
+
+// A flourish comes when the rubies line up on the two wheels that are furthest apart in the train.
+spec fn is_flourish(design: Design, tick: Int) -> Bool {
+  meeting.are_lined_up(design.train.wheel(:step), design.train.wheel(:wings), tick)
+}
+
+pub fn Design.flourishes_at(self, tick: Tick) -> Bool {
+  claim result == is_flourish(self, tick)
+
+  meeting.meet_at(@train.wheel(:step), @train.wheel(:wings), tick)
+}
+
+pub fn Design.next_flourish(self, after: Tick) -> Tick? {
+  claim if result is some(tick) {
+    tick > after
+      and is_flourish(self, tick)
+      and every sooner in after + 1..tick { not is_flourish(self, sooner) }
+  }
+
+  claim if result is none {
+    every tick: Int { not is_flourish(self, tick) }
+  }
+
+  meeting.next_meeting(@train.wheel(:step), @train.wheel(:wings), after)
+}
+
+pub fn Design.rhythm(self) -> Rhythm? { meeting.rhythm(@train.wheel(:step), @train.wheel(:wings)) }
+
+pub type Origin = founder | stray | bred(mother: Text, father: Text)
+
+pub data Beetle {
+  key id: Int,
+  name: Text,
+  design: Design,
+  origin: Origin,
+  generation: Int = 1,
+  motor: Motor = Motor {},
+}
+
+pub Beetle is Json

@@ -1,0 +1,64 @@
+// Draws a clutch of young from a couple.
+import random { Rng }
+import ./beetle { Design, Hue }
+import ./mixture { Couple, Mixture, Wishes, follows, is_child }
+import ./train { Job }
+
+pub const clutch_size = 3
+
+pub data Young { design: Design, mixture: Mixture }
+
+// `misfits` counts the mixtures that were tried first, and had no room in their shells.
+pub data Brood { young: List<Young> = [], misfits: Int = 0 }
+
+// Tries the mixtures in a random order. There are fewer than three young only if no more will fit.
+pub fn breed(couple: Couple, wishes: Wishes, seed: Int) -> Brood {
+  claim result.young.size <= clutch_size
+  claim every young in result.young {
+    is_child(young.design, couple.mother, couple.father)
+      and follows(young.design, couple, young.mixture)
+      and wishes.allow(young.mixture)
+  }
+
+  var rng = random.new(seed), brood = Brood {}
+  for mixture in shuffled(wishes.mixtures(), edit rng) {
+    if brood.young.size == clutch_size { break }
+    design = couple.assemble(mixture, blend(couple, rng.between(10, 90))) else {
+      brood.misfits += 1
+      continue
+    }
+
+    if brood.young.any(elder => are_twins(elder.design, design)) { continue }
+    brood.young.push(Young { design, mixture })
+  }
+
+  brood
+}
+
+fn are_twins(first: Design, second: Design) -> Bool {
+  first.train.wheels == second.train.wheels and first.swivel == second.swivel
+}
+
+// A wheel is this many times as likely to keep its job as to take any one other, so that the young
+// take after their parents.
+const habit = 5.0
+
+// Each mixture waits a random time that's shorter the likelier it is, and they leave in that order.
+fn shuffled(mixtures: [Mixture], edit rng: Rng) -> List<Mixture> {
+  claim every mixture in result { mixtures.has(mixture) }
+
+  var waits = List<(F64, Mixture)>()
+  for mixture in mixtures {
+    kept = Job.all.count(job => mixture.wheels[Int(job)].job == job)
+    waits.push((-(1.0 - rng.float()).ln() / habit.pow(F64(kept)), mixture))
+  }
+
+  waits.sort_with((first, second) => first.0 < second.0)
+  waits.map(wait => wait.1)
+}
+
+// A hue part of the way from the mother's to the father's, by the shorter way round.
+fn blend(couple: Couple, percent: Int) -> Hue {
+  apart = (couple.father.hue - couple.mother.hue + 180).floor_mod(360) - 180
+  (couple.mother.hue + apart * percent / 100).floor_mod(360)
+}

@@ -1,0 +1,58 @@
+import ./founders { founders }
+import ./mixture { Source }
+
+fn couple_of(mother: Int, father: Int) -> Couple {
+  Couple { mother: founders()[mother].design, father: founders()[father].design }
+}
+
+fn from_mother(job: Job) -> Source? { Source { parent: :mother, job } }
+fn from_father(job: Job) -> Source? { Source { parent: :father, job } }
+
+test "there are 1,632 fair ways to share out the wheels" {
+  // That's 8·7·6·5 orders, less the 2·24 that take all four from one parent.
+  expect Wishes { swivel: :mother, shell: :father }.mixtures().size == 1632
+}
+
+test "any two founders have three young, all different" {
+  (mother, father) = (each(0..5), each(0..5))
+  young = breed(couple_of(mother, father), Wishes {}, mother * 5 + father).young
+  expect young.size == 3
+  expect Set.of(young.map(it => (it.design.train.wheels, Int(it.design.swivel)))).size == 3
+}
+
+test "most wheels keep their jobs, and some don't" {
+  var kept = 0
+  for seed in 0..25 {
+    for young in breed(couple_of(0, 1), Wishes {}, seed).young {
+      kept += Job.all.count(job => young.mixture.wheels[Int(job)].job == job)
+    }
+  }
+
+  expect 160 < kept < 240
+}
+
+test "picking every part gives just that beetle" {
+  wheels = [from_father(:step), from_mother(:turn), from_mother(:step), from_father(:blink)]
+  brood = breed(couple_of(0, 1), Wishes { wheels, swivel: :father, shell: :mother }, 1)
+  [only] = brood.young else panic("there's one way to do it")
+  expect only.design.train.wheels.map(wheel => Int(wheel.teeth)) == [6, 14, 10, 12]
+  expect only.design.swivel == 3 and only.design.train.shell == :scarab
+}
+
+test "wheels that are too large for either shell give no young" {
+  wheels = [from_mother(:wings), from_father(:wings), from_mother(:blink), from_father(:turn)]
+  expect breed(couple_of(0, 1), Wishes { wheels }, 1) == Brood { misfits: 4 }
+}
+
+test "a wheel can't be given twice, and one parent can't give all four" {
+  twice = [from_mother(:step), from_mother(:step), none, none]
+  expect Wishes { wheels: twice }.mixtures().is_empty()
+  all_hers = [from_mother(:step), from_mother(:turn), from_mother(:blink), from_mother(:wings)]
+  expect Wishes { wheels: all_hers }.mixtures().is_empty()
+}
+
+test "enamel blends the short way round the color wheel" {
+  couple = couple_of(1, 2)
+  expect (couple.mother.hue, couple.father.hue) == (28, 310)
+  expect blend(couple, 50) == 349
+}

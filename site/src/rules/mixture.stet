@@ -1,0 +1,105 @@
+// The ways in which two parents' parts can be shared out to one of their young.
+import json { Json }
+import ./beetle { Design, Hue }
+import ./train { Job }
+import ./wheel { Wheel }
+
+pub type Parent = mother | father
+
+pub data Couple { mother: Design, father: Design }
+
+pub fn Couple.of(self, parent: Parent) -> read Design {
+  if parent == :mother { @mother } else { @father }
+}
+
+// One of the couple's eight wheels. In the young it may have another job.
+pub data Source { parent: Parent, job: Job }
+
+pub const all_sources: List<Source> =
+  Parent.all.flat_map(parent => Job.all.map(job => Source { parent, job }))
+
+pub fn Couple.wheel(self, source: Source) -> read Wheel {
+  @of(source.parent).train.wheel(source.job)
+}
+
+// Where each part comes from. The wheels are in the order of their new jobs.
+pub data Mixture { wheels: [Source; 4], swivel: Parent, shell: Parent }
+
+pub Mixture is Json
+
+// Both parents give at least one wheel, and no wheel is given twice.
+pub fn is_fair(wheels: [Source; 4]) -> Bool {
+  wheels.any(source => source.parent == :mother)
+    and wheels.any(source => source.parent == :father)
+    and wheels.all(source => wheels.count(other => other == source) == 1)
+}
+
+spec fn has_wheel(design: Design, wheel: Wheel) -> Bool {
+  any job: Job { design.train.wheel(job) == wheel }
+}
+
+// Nothing in the young is new, down to the last peg, and it has a wheel from each parent.
+pub spec fn is_child(young: Design, mother: Design, father: Design) -> Bool {
+  (every job: Job {
+    has_wheel(mother, young.train.wheel(job)) or has_wheel(father, young.train.wheel(job))
+  })
+    and (any job: Job { has_wheel(mother, young.train.wheel(job)) })
+    and (any job: Job { has_wheel(father, young.train.wheel(job)) })
+    and (young.swivel == mother.swivel or young.swivel == father.swivel)
+    and (young.train.shell == mother.train.shell or young.train.shell == father.train.shell)
+}
+
+// Whether each part is just the one that the mixture names.
+pub spec fn follows(young: Design, couple: Couple, mixture: Mixture) -> Bool {
+  (every at in 0..4 { young.train.wheels[at] == couple.wheel(mixture.wheels[at]) })
+    and young.swivel == couple.of(mixture.swivel).swivel
+    and young.train.shell == couple.of(mixture.shell).train.shell
+}
+
+// Returns none if the mixture isn't fair, or its wheels don't fit its shell.
+pub fn Couple.assemble(self, mixture: Mixture, hue: Hue) -> Design? {
+  claim if result is some(young) { is_child(young, @mother, @father) }
+  claim if result is some(young) { follows(young, self, mixture) }
+
+  if not is_fair(mixture.wheels) { return none }
+  [step, turn, blink, wings] = mixture.wheels
+  wheels: [Wheel; 4] = [@wheel(step), @wheel(turn), @wheel(blink), @wheel(wings)]
+  fitted = try train.fit(@of(mixture.shell).train.shell, wheels)
+  Design { train: fitted, swivel: @of(mixture.swivel).swivel, hue }
+}
+
+// The parts that the tinkerer has picked by hand. The rest are left to chance.
+pub data Wishes { wheels: [Source?; 4] = [none; 4], swivel: Parent? = none, shell: Parent? = none }
+
+pub fn Wishes.allow(self, mixture: Mixture) -> Bool {
+  Job.all.all(job => @wheels[Int(job)] is none or @wheels[Int(job)] == mixture.wheels[Int(job)])
+    and (@swivel is none or @swivel == mixture.swivel)
+    and (@shell is none or @shell == mixture.shell)
+}
+
+// Every fair mixture that the wishes allow.
+pub fn Wishes.mixtures(self) -> List<Mixture> {
+  claim every mixture in result { @allow(mixture) }
+
+  all_mixtures().filter(mixture => @allow(mixture))
+}
+
+fn all_mixtures() -> List<Mixture> {
+  var found = List<Mixture>()
+
+  // Each of a code's four octal digits picks one of the eight wheels.
+  for code in 0..8 * 8 * 8 * 8 {
+    wheels = [
+      all_sources[code / 512],
+      all_sources[code / 64 % 8],
+      all_sources[code / 8 % 8],
+      all_sources[code % 8],
+    ]
+    if not is_fair(wheels) { continue }
+    for swivel in Parent.all {
+      for shell in Parent.all { found.push(Mixture { wheels, swivel, shell }) }
+    }
+  }
+
+  found
+}
