@@ -11,6 +11,9 @@ pub table Job | title: Str {
   wings       | "Wings"
 }
 
+// Every wheel has a ruby, but only those at the two ends of the train can make a flourish.
+pub fn Job.shows_ruby(self) -> Bool { self is :step | :wings }
+
 pub const barrel_teeth = 10
 
 // The barrel is tucked in just behind the head.
