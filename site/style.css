@@ -4,15 +4,23 @@
 
 :root {
   --font-heading: "Iowan Old Style", "Palatino Linotype", Palatino, "Book Antiqua", Georgia, serif;
+  --font-size: 15px;
   --radius: 8px;
 
   --brass: #c9a24e;
   --brass-light: #f0d896;
   --ruby: #f0234f;
-  --baize: #0f1f1c;
+  --baize: #0c1917;
+  --felt: #142723;
+  --line: #c9a24e40;
+  --faint: #a9b9b0;
+  --paper: #f3ead3;
+
+  --gutter: 12px;
+  --stage: clamp(410px, 100dvh - 375px, 720px);
 }
 
-body { background: var(--baize) }
+body { background: var(--baize) radial-gradient(ellipse at 50% 0, #1a312b, transparent 70%) no-repeat }
 
 /* Each job has one color, wherever it's shown. */
 .job-step { --job: #6fd6a4 }
@@ -20,4 +28,13 @@ body { background: var(--baize) }
 .job-blink { --job: #ffd95e }
 .job-wings { --job: #dba6ff }
 
-.founders { display: grid; grid-template-columns: repeat(3, 1fr); grid-auto-rows: 520px; background: var(--baize) }
+.workshop { max-width: 1680px; min-height: 100dvh; margin: 0 auto; padding: 0 16px 24px; background: none }
+.workshop > main { display: grid; grid-template-columns: minmax(0, 1fr); gap: var(--gutter) }
+
+.masthead { display: flex; flex-wrap: wrap; align-items: center; justify-content: space-between; gap: 8px 24px; padding: 10px 0 }
+.masthead h1 { margin: 0; font-size: 1.5rem; font-weight: 500; line-height: 1.05; color: var(--brass-light) }
+.masthead h1 small { display: block; font-size: 0.8rem; font-style: italic; font-weight: 400; color: var(--faint) }
+
+.panel { padding: 14px 16px; border: 1px solid var(--line); border-radius: 12px; background: var(--felt) }
+
+h2, h3 { margin: 0; font-weight: 500; color: var(--brass-light) }

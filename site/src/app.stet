@@ -1,19 +1,19 @@
-import ./rules/founders { founders }
-import ./drawing/stance { Instant, stance_at }
+import widgets/tooltips
+import ./state/colony
+import ./views/bench { Bench }
 import ./views/body { Paints }
-import ./views/glass { GlassBack }
+import ./views/controls { Controls }
 
 view Page() {
-  <main class="dark founders">
+  <div class="workshop dark">
+    <header class="masthead">
+      <h1><small>"A Nest of "</small>"Clockwork Beetles"</h1>
+      <Controls/>
+    </header>
+    <main>
+      <Bench key={colony.chosen.id} beetle={colony.chosen}/>
+    </main>
     <Paints/>
-    for beetle in founders() {
-      now = Instant { tick: 132 }
-      <GlassBack
-        label="{beetle.name}'s gears"
-        design={beetle.design}
-        now={now}
-        stance={stance_at(beetle.design, beetle.design.rhythm(), now)}
-      />
-    }
-  </main>
+    <tooltips.Tooltips/>
+  </div>
 }

@@ -1,6 +1,90 @@
-import test_tabs { css, open_tab }
+import test_tabs { css, open_blank_tab, open_tab, wait }
+import ./tab_helpers { open_paused, text_of, tick_of, tick_times }
 
-test "each wheel shows its count of teeth through the glass" with test_tabs {
+with test_tabs
+
+test "each wheel shows its count of teeth through the glass" {
+  expect open_paused().texts(css(".wheel text")) == ["10", "14", "19", "23"]
+}
+
+test "the clock runs at the chosen speed, on a fast screen or a slow one" {
   tab = open_tab("/")
-  expect tab.texts(css(".wheel text"))[..4] == ["10", "14", "19", "23"]
+  tab.set_frame_rate(each(5, 60))
+  wait(2s)
+  expect 314 <= tick_of(tab) <= 316
+  tab.type("Speed", "Brisk")
+  start = tick_of(tab)
+  wait(1s)
+  expect 31 <= tick_of(tab) - start <= 33
+}
+
+test "a paused colony moves only a tick at a time" {
+  tab = open_tab("/")
+  tab.click("Pause")
+  wait(2s)
+  expect tick_of(tab) == 300
+  tick_times(tab, 2)
+  expect tick_of(tab) == 302
+  tab.click("Play")
+  tab.click("One tick")
+  wait(2s)
+  expect tick_of(tab) == 303 and tab.is_visible("Play")
+}
+
+test "the page opens paused for someone who wants less motion" {
+  tab = open_blank_tab()
+  tab.set_reduced_motion(true)
+  tab.visit("/")
+  wait(1s)
+  expect tick_of(tab) == 300 and tab.is_visible("Play")
+}
+
+test "levers trip on the ticks that their pegs say" {
+  tab = open_paused()
+
+  // 302 is 2 past a multiple of 10, and 308 is 8 past one, 22 times 14, and 4 past 16 times 19.
+  tick_times(tab, 2)
+  expect tab.texts(css(".tripped text")) == ["10"]
+  tick_times(tab, 1)
+  expect tab.count(css(".tripped")) == 0
+  tick_times(tab, 5)
+  expect tab.texts(css(".tripped text")) == ["10", "14", "19"]
+}
+
+test "winding and oiling fill the gauges, and don't move the beetle" {
+  tab = open_paused()
+  tick_times(tab, 3)
+  expect text_of(tab, ".condition") == "Good for 5,697 more ticks."
+  tab.click("Wind Filigree")
+  expect text_of(tab, ".condition") == "Good for 6,000 more ticks."
+  expect tab.attribute(css(".gauge.oil"), "aria-valuenow") == "10997"
+  tab.click("Oil all")
+  expect tab.attribute(css(".gauge.oil"), "aria-valuenow") == "12000"
+  expect tick_of(tab) == 303
+}
+
+test "the nest is still there after a reload" {
+  tab = open_paused()
+  tick_times(tab, 4)
+  wait(1s)
+  tab.reload()
+  expect tick_of(tab) == 304
+}
+
+test "two tabs share one nest, and neither loses the other's ticks" {
+  (first, second) = (open_paused(), open_paused())
+  tick_times(first, 3)
+  tick_times(second, 2)
+  wait(2s)
+  expect tick_of(first) == 305 and tick_of(second) == 305
+}
+
+test "the colony keeps going when nothing can be saved" {
+  tab = open_paused()
+  tab.set_storage_full(true)
+  tick_times(tab, 3)
+  wait(2s)
+  tick_times(tab, 2)
+  wait(2s)
+  expect tick_of(tab) == 305
 }

@@ -13,6 +13,7 @@
 .arm { stroke: var(--job); stroke-width: 9; filter: brightness(0.85) }
 .catch { fill: none; stroke: var(--job); stroke-width: 6 }
 .tripped .catch { stroke: #fff; stroke-width: 9 }
+:global(.blurred) .tripped .catch { stroke: var(--job); stroke-width: 6 }
 .cap { fill: var(--job); stroke: #1a1408; stroke-width: 3 }
 text { fill: #14100a; stroke: none; font-family: var(--font-sans); font-weight: 700; text-anchor: middle; dominant-baseline: central }
 

@@ -1,0 +1,73 @@
+// Turns the time that passes on the screen into whole ticks for the colony.
+import ../drawing/stance { Instant, Stance, stance_at }
+import ../rules/beetle { Beetle }
+import ../rules/meeting { Rhythm }
+import ./colony
+
+pub table Speed | title: Str | ticks_a_second: Int {
+  slow          | "Slow"     | 2
+  steady        | "Steady"   | 8
+  brisk         | "Brisk"    | 32
+  whirring      | "Whirring" | 160
+}
+
+pub var speed = Speed.steady
+pub var is_running = not Window.matches_media("(prefers-reduced-motion: reduce)")
+
+// How far the latest tick's moves have played out.
+var progress = 1.0
+
+pub fn set_speed(chosen: Speed) { @speed = chosen }
+
+pub fn pause() {
+  @is_running = false
+  @progress = 1.0
+}
+
+pub fn toggle() {
+  if @is_running { pause() } else { @is_running = true }
+}
+
+pub fn tick_once() {
+  pause()
+  colony.run(1)
+}
+
+// A hidden tab gets no frames, and the colony rests meanwhile, so a longer gap counts as this one.
+const longest_frame_ms = 250.0
+
+task keep_time {
+  run while @is_running
+
+  var owed = 0.0
+  var last_frame = await Window.next_frame()
+  loop {
+    now = await Window.next_frame()
+    owed += min(now - last_frame, longest_frame_ms) * F64(@speed.ticks_a_second) / 1000.0
+    last_frame = now
+    due = owed.floor().to_int_clamped(0, 1000)
+    owed -= F64(due)
+    colony.run(due)
+
+    // Each tick's moves are quick, and leave a short rest before the next, as an escapement does.
+    if due > 0 or @progress < 1.0 { @progress = eased(min(owed / 0.8, 1.0)) }
+  }
+}
+
+fn eased(share: F64) -> F64 { share * share * (3.0 - 2.0 * share) }
+
+// At full speed the wings, eyes and levers would strobe, so they're drawn at rest.
+pub live is_blurred = @is_running and @speed == :whirring
+
+pub fn now_for(beetle: Beetle) -> Instant {
+  Instant {
+    tick: beetle.motor.ticks,
+    progress: if beetle.motor.is_running() { @progress } else { 1.0 },
+  }
+}
+
+pub fn stance_of(beetle: Beetle, rhythm: Rhythm?) -> Stance {
+  stance = stance_at(beetle.design, rhythm, now_for(beetle))
+  if not beetle.motor.is_running() { return Stance { ..stance, blink: 1.0 } }
+  if @is_blurred { Stance { stride: stance.stride, key: stance.key } } else { stance }
+}

@@ -1,0 +1,57 @@
+// The nest as it is now, and every change that the page makes to it.
+import storage
+import ../rules/nest { Nest }
+
+live saved = storage.slot("nest", Nest())
+
+// Ticks come too fast to save each one, so they're added to the saved nest in batches. A run gives
+// the same result however it's split up, and this way two tabs never undo each other's work.
+var unsaved_ticks: Size = 0
+
+pub live nest = after(@saved.value, @unsaved_ticks)
+
+fn after(start: Nest, ticks: Size) -> Nest {
+  var later = copy start
+  later.run(ticks)
+  later
+}
+
+pub fn run(ticks: Size) { @unsaved_ticks += ticks }
+
+// Every other change calls this first, so that it's made to the nest that's on the screen.
+fn save_ticks() {
+  ticks = @unsaved_ticks
+  @unsaved_ticks = 0
+  if ticks > 0 { @saved.change(it => it.run(ticks)) }
+}
+
+task save_each_second {
+  run while @unsaved_ticks > 0
+
+  loop {
+    await sleep(1s)
+    save_ticks()
+  }
+}
+
+var chosen_id: Int? = none
+
+// The beetle that's on the bench.
+pub live chosen = @nest.find(@chosen_id else 0) else @nest.beetles[0]
+
+pub fn choose(id: Int) { @chosen_id = id }
+
+pub fn wind(ids: [Int]) {
+  save_ticks()
+  @saved.change(it => it.wind(ids))
+}
+
+pub fn oil(ids: [Int]) {
+  save_ticks()
+  @saved.change(it => it.oil(ids))
+}
+
+pub fn run_to(id: Int, tick: Int) {
+  save_ticks()
+  @saved.change(it => it.run_to(id, tick))
+}

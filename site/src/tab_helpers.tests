@@ -1,0 +1,18 @@
+import test_tabs { BrowserTab, css, open_tab }
+
+// With the clock stopped, a test can count every tick.
+pub fn open_paused(address: Str = "/") -> BrowserTab {
+  tab = open_tab(address)
+  tab.click("Pause")
+  tab
+}
+
+pub fn text_of(tab: BrowserTab, selector: Str) -> Text { tab.texts(css(selector)).join(" | ") }
+
+pub fn tick_of(tab: BrowserTab) -> Int {
+  text_of(tab, ".counter b").replace(",", "").to_int() else panic("the counter has no number")
+}
+
+pub fn tick_times(tab: BrowserTab, count: Int) {
+  for _ in 0..count { tab.click("One tick") }
+}

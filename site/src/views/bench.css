@@ -1,0 +1,16 @@
+.bench {
+  display: grid;
+  grid-template-columns: minmax(0, 9fr) minmax(0, 10fr) minmax(280px, 7fr);
+  gap: var(--gutter);
+}
+
+.under-glass {
+  position: relative;
+  height: var(--stage);
+  padding: 8px;
+  overflow: hidden;
+  background: radial-gradient(circle at 50% 45%, #23443c, #10221e 75%);
+}
+
+.counter { position: absolute; top: 10px; left: 14px; margin: 0; font-size: 0.75rem; color: var(--faint) }
+.counter b { display: block; font: 1.4rem/1.1 var(--font-heading); font-variant-numeric: lining-nums tabular-nums; color: var(--brass-light) }

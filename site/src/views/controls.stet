@@ -1,0 +1,30 @@
+// The controls that act on the whole colony.
+import icons { Icon }
+import ../state/clock { Speed }
+import ../state/colony
+
+pub view Controls() {
+  live everyone = colony.nest.beetles.map(beetle => beetle.id)
+
+  <div class="controls">
+    <div class="row" role="group" aria-label="Clock">
+      <button class="play" class.primary={not clock.is_running} on.click={clock.toggle()}>
+        if clock.is_running {
+          <Icon name={icons.pause}/>"Pause"
+        } else {
+          <Icon name={icons.play}/>"Play"
+        }
+      </button>
+      <button class="icon" aria-label="One tick" data-tip="One tick" on.click={clock.tick_once()}>
+        <Icon name={icons.step_forward}/>
+      </button>
+      <select aria-label="Speed" value={clock.speed} on.change={clock.set_speed(value)}>
+        for speed in Speed.all { <option value={speed.name}>{speed.title}</option> }
+      </select>
+    </div>
+    <div class="row" role="group" aria-label="Care">
+      <button on.click={colony.wind(@everyone)}><Icon name={icons.key_round}/>"Wind all"</button>
+      <button on.click={colony.oil(@everyone)}><Icon name={icons.droplet}/>"Oil all"</button>
+    </div>
+  </div>
+}
