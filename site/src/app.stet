@@ -3,6 +3,7 @@ import ./state/colony
 import ./views/bench { Bench }
 import ./views/body { Paints }
 import ./views/controls { Controls }
+import ./views/tray { Tray }
 
 view Page() {
   <div class="workshop dark">
@@ -11,6 +12,7 @@ view Page() {
       <Controls/>
     </header>
     <main>
+      <Tray on.pick={colony.choose(value)}/>
       <Bench key={colony.chosen.id} beetle={colony.chosen}/>
     </main>
     <Paints/>

@@ -14,3 +14,13 @@
 
 .counter { position: absolute; top: 10px; left: 14px; margin: 0; font-size: 0.75rem; color: var(--faint) }
 .counter b { display: block; font: 1.4rem/1.1 var(--font-heading); font-variant-numeric: lining-nums tabular-nums; color: var(--brass-light) }
+
+.tracing {
+  position: relative;
+  height: var(--stage);
+  overflow: hidden;
+  border-radius: 12px;
+  background: radial-gradient(circle, var(--paper) 55%, #e2d4ae);
+}
+
+.tracing :global(.zoomable-frame) { background: none }

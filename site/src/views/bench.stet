@@ -1,13 +1,19 @@
 // The bench, where one beetle is studied closely.
+import extra/zoomable { Zoomable }
+import ../drawing/sheet { Sheet }
 import ../rules/beetle { Beetle }
+import ../rules/meeting { Rhythm }
 import ../rules/motor { full_spring }
+import ../rules/spot { Point }
 import ../state/clock
 import ./care { Care, condition }
 import ./glass { GlassBack }
+import ./paper { Paper, Star, Walker }
 
 pub view Bench(beetle: Beetle) {
   live design = beetle.design
   live rhythm = @design.rhythm()
+  live sheet = Sheet(@design.gait())
   live now = clock.now_for(beetle)
   live stance = clock.stance_of(beetle, @rhythm)
 
@@ -22,10 +28,34 @@ pub view Bench(beetle: Beetle) {
       />
       <p class="counter">"Tick " <b>{@now.tick.with_commas()}</b></p>
     </section>
+    <Tracing beetle={beetle} sheet={@sheet} rhythm={@rhythm}/>
     <section class="panel notes" aria-label="Notes">
       <h2>{beetle.name}</h2>
       <Care beetle={beetle}/>
       <p class="condition">{condition(beetle.motor)}</p>
     </section>
   </div>
+}
+
+view Tracing(beetle: Beetle, sheet: Sheet, rhythm: Rhythm?) {
+  live tick = beetle.motor.ticks
+  live stars = if rhythm is some(known) { sheet.stars_by(known, @tick) } else { List<Point>() }
+  live next = beetle.design.next_flourish(@tick)
+
+  <section class="tracing light" aria-label="Traced path">
+    <Zoomable label="Paper" fills={true}>
+      <Paper
+        label="{beetle.name}'s path: {sheet.figure.shape.title}"
+        sheet={sheet}
+        hue={beetle.design.hue}
+        inked={sheet.inked_at(clock.now_for(beetle))}
+      >
+        for at, point in @stars key at { <Star at={point}/> }
+        if @next is some(later) and sheet.point_ahead(@tick, later) is some(point) {
+          <Star at={point} is_foretold={true}/>
+        }
+        <Walker beetle={beetle} sheet={sheet} rhythm={rhythm} size={0.115}/>
+      </Paper>
+    </Zoomable>
+  </section>
 }

@@ -1,0 +1,56 @@
+import test_tabs { css, wait }
+import ./tab_helpers { open_paused, text_of, tick_of, tick_times }
+
+with test_tabs
+
+test "Tock is drawn on its square, with as much ink as it has walked" {
+  tab = open_paused()
+  tab.click("Tock")
+  expect tab.attribute(css(".tracing svg.paper"), "aria-label") == "Tock's path: Square"
+
+  // By tick 30 it has taken ten paces: six up the page, and then four to the right.
+  expect tab.attribute(css(".tracing .ink"), "stroke-dasharray") == "10.00 25"
+  expect tab.attribute(css(".tracing .walker"), "transform")
+    == "translate(636.7 90.0) rotate(90) scale(0.115)"
+  tick_times(tab, 7)
+  expect tab.attribute(css(".tracing .walker"), "transform")
+    == "translate(910.0 226.7) rotate(180) scale(0.115)"
+}
+
+test "each flourish leaves a star, and the next is marked ahead" {
+  tab = open_paused()
+  tab.click("Tock")
+
+  // Tock flourishes on ticks 13 and 37, which are its 5th and 13th paces.
+  expect tab.count(css(".star")) == 2
+  expect tab.attribute(css(".star:not(.foretold)"), "transform") == "translate(90.0 226.7)"
+  expect tab.attribute(css(".star.foretold"), "transform") == "translate(910.0 226.7)"
+  tick_times(tab, 7)
+  expect tab.count(css(".star")) == 3
+}
+
+test "Dozy has run down, and walks on once it's wound" {
+  tab = open_paused()
+  tab.click("Dozy")
+  tick_times(tab, 2)
+  expect tick_of(tab) == 200 and tab.texts(css(".need")) == ["Run down"]
+
+  tab.click("Wind Dozy")
+  tick_times(tab, 2)
+  expect tick_of(tab) == 202 and tab.texts(css(".need")) == ["Dry"]
+  expect text_of(tab, ".condition")
+    == "Dry gears take double the spring. Good for 2,998 more ticks."
+
+  tab.click("Oil Dozy")
+  expect tab.count(css(".need")) == 0
+  expect text_of(tab, ".condition") == "Good for 5,996 more ticks."
+}
+
+test "left alone, every beetle runs down on the tick that its spring allowed" {
+  tab = open_paused()
+  tab.set_frame_rate(4)
+  tab.type("Speed", "Whirring")
+  tab.click("Play")
+  wait(40s)
+  expect tick_of(tab) == 6000 and tab.count(css(".need", text: "Run down")) == 5
+}
