@@ -33,8 +33,8 @@ body { background: var(--baize) radial-gradient(ellipse at 50% 0, #1a312b, trans
 
 .masthead { display: flex; flex-wrap: wrap; align-items: center; justify-content: space-between; gap: 8px 24px; padding: 10px 0 }
 .masthead h1 { margin: 0; font-size: 1.5rem; font-weight: 500; line-height: 1.05; color: var(--brass-light) }
-.masthead h1 small { display: block; font-size: 0.8rem; font-style: italic; font-weight: 400; color: var(--faint) }
+.masthead h1 small { display: block; font-size: 0.8rem; font-style: italic; font-weight: 400; letter-spacing: 0.02em; color: var(--faint) }
 
 .panel { padding: 14px 16px; border: 1px solid var(--line); border-radius: 12px; background: var(--felt) }
 
-h2, h3 { margin: 0; font-weight: 500; color: var(--brass-light) }
+h2, h3 { margin: 0; font-family: var(--font-heading); font-weight: 500; color: var(--brass-light) }

@@ -1,3 +1,4 @@
+import widgets/dialog
 import widgets/tooltips
 import ./state/colony
 import ./views/bench { Bench }
@@ -16,6 +17,7 @@ view Page() {
       <Bench key={colony.chosen.id} beetle={colony.chosen}/>
     </main>
     <Paints/>
+    <dialog.ConfirmDialog/>
     <tooltips.Tooltips/>
   </div>
 }

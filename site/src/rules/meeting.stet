@@ -58,6 +58,9 @@ pub fn Rhythm.ticks_since(self, tick: Tick) -> Int? {
   if tick < @first { none } else { (tick - @first) % @period }
 }
 
+// The tick of the last meeting.
+pub fn Rhythm.latest_by(self, tick: Tick) -> Int? { tick - try @ticks_since(tick) }
+
 // Any tick has a twin soon after `after`, on which both wheels stand just the same.
 proof fn has_twin(first: Wheel, second: Wheel, tick: Int, after: Tick) {
   require tick > 0

@@ -36,6 +36,7 @@ test "a rhythm's counts match two wheels that are watched" (first: Wheel, second
     }
 
     expect found.count_by(tick) == count
+    expect found.latest_by(tick) == last
     expect found.ticks_since(tick) == last.map(then => tick - then)
   }
 }

@@ -55,3 +55,8 @@ pub fn run_to(id: Int, tick: Int) {
   save_ticks()
   @saved.change(it => it.run_to(id, tick))
 }
+
+pub fn retire(id: Int) {
+  save_ticks()
+  @saved.change(it => it.retire(id))
+}

@@ -24,3 +24,17 @@
 }
 
 .tracing :global(.zoomable-frame) { background: none }
+
+.fanfare {
+  position: absolute;
+  bottom: 10px;
+  left: 50%;
+  margin: 0;
+  padding: 3px 14px;
+  translate: -50%;
+  border-radius: 20px;
+  background: #a80f31;
+  color: #fff;
+  font: italic 1.05rem var(--font-heading);
+  white-space: nowrap;
+}

@@ -6,8 +6,8 @@ import ../rules/meeting { Rhythm }
 import ../rules/motor { full_spring }
 import ../rules/spot { Point }
 import ../state/clock
-import ./care { Care, condition }
 import ./glass { GlassBack }
+import ./notes { Notes }
 import ./paper { Paper, Star, Walker }
 
 pub view Bench(beetle: Beetle) {
@@ -16,6 +16,7 @@ pub view Bench(beetle: Beetle) {
   live sheet = Sheet(@design.gait())
   live now = clock.now_for(beetle)
   live stance = clock.stance_of(beetle, @rhythm)
+  live last_flourish = if @rhythm is some(known) { known.latest_by(@now.tick) } else { none }
 
   <div class="bench" class.blurred={clock.is_blurred}>
     <section class="panel under-glass" aria-label="Glass back">
@@ -27,13 +28,12 @@ pub view Bench(beetle: Beetle) {
         wound={F64(beetle.motor.spring / 100 * 100) / F64(full_spring)}
       />
       <p class="counter">"Tick " <b>{@now.tick.with_commas()}</b></p>
+      if @stance.flourish > 0.0 and @last_flourish is some(tick) {
+        <p class="fanfare">"Flourish on tick {tick.with_commas()}"</p>
+      }
     </section>
     <Tracing beetle={beetle} sheet={@sheet} rhythm={@rhythm}/>
-    <section class="panel notes" aria-label="Notes">
-      <h2>{beetle.name}</h2>
-      <Care beetle={beetle}/>
-      <p class="condition">{condition(beetle.motor)}</p>
-    </section>
+    <Notes beetle={beetle} figure={@sheet.figure} rhythm={@rhythm}/>
   </div>
 }
 

@@ -1,0 +1,139 @@
+// The tinkerer's notes on a beetle: where it came from, and what it's going to do.
+import icons { Icon }
+import widgets/dialog
+import ../rules/beetle { Beetle, Design }
+import ../rules/figure { Figure }
+import ../rules/meeting { Rhythm }
+import ../state/clock
+import ../state/colony
+import ./care { Care, condition }
+
+pub view Notes(beetle: Beetle, figure: Figure, rhythm: Rhythm?) {
+  <section class="panel notes" aria-label="Notes">
+    <header>
+      <div>
+        <h2>{beetle.name}</h2>
+        <p class="pedigree">{pedigree(beetle)}</p>
+      </div>
+      <button
+        class="ghost icon small"
+        aria-label="Retire {beetle.name}"
+        data-tip={if colony.nest.can_retire() { "Retire" } else { "The last pair has to stay" }}
+        disabled={not colony.nest.can_retire()}
+        on.click={await retire(beetle.id, beetle.name)}
+      >
+        <Icon name={icons.door_open}/>
+      </button>
+    </header>
+    <PathNote beetle={beetle} figure={figure}/>
+    <FlourishNote beetle={beetle} rhythm={rhythm}/>
+    <div class="note">
+      <Care beetle={beetle}/>
+      <p class="condition">{condition(beetle.motor)}</p>
+    </div>
+  </section>
+}
+
+fn pedigree(beetle: Beetle) -> Text {
+  shell = beetle.design.train.shell.title
+  match beetle.origin {
+    :founder => "{shell}, one of the founders"
+    :stray => "{shell}, taken in as a stray"
+    :bred(mother, father) => "{shell}, generation {beetle.generation}, from {mother} and {father}"
+  }
+}
+
+fn retire(id: Int, take name: Text) {
+  detail = "It leaves the nest for good, and takes its gears with it."
+  if await dialog.confirm(
+    "Retire {name}?",
+    detail: detail,
+    accept: "Retire",
+    is_destructive: true,
+  ) {
+    colony.retire(id)
+  }
+}
+
+view PathNote(beetle: Beetle, figure: Figure) {
+  live to_go = figure.ticks - beetle.motor.ticks
+  live length = "{figure.paces.with_noun("pace", "paces")}"
+
+  <div class="note path">
+    <h3><small>"Path "</small>{figure.shape.title}</h3>
+    <p>
+      "{figure.shape.summary} "
+      if figure.shape == :ribbon {
+        "Each repeat is {@length}."
+      } else {
+        "It's home after {@length}, on tick {figure.ticks.with_commas()}."
+      }
+    </p>
+    if figure.shape != :ribbon {
+      <button
+        class="small"
+        disabled={@to_go <= 0 or @to_go > beetle.motor.range()}
+        on.click={colony.run_to(beetle.id, figure.ticks)}
+      >
+        if @to_go <= 0 {
+          <Icon name={icons.check}/>"Finished"
+        } else {
+          <Icon name={icons.fast_forward}/>"Finish the figure"
+        }
+      </button>
+    }
+  </div>
+}
+
+view FlourishNote(beetle: Beetle, rhythm: Rhythm?) {
+  live tick = beetle.motor.ticks
+  live next = beetle.design.next_flourish(@tick)
+
+  <div class="note flourish">
+    if rhythm is some(known) and @next is some(next) {
+      <h3><small>"Next flourish "</small>"Tick {next.with_commas()}"</h3>
+      <p>"The rubies line up every {known.period} ticks. {tally(known.count_by(@tick))}"</p>
+      <div class="row">
+        <button
+          class="small"
+          disabled={next - @tick > beetle.motor.range()}
+          on.click={pause_on(beetle.id, next)}
+        >
+          <Icon name={icons.sparkles}/>"Skip to it"
+        </button>
+        <span class="countdown">
+          if next - @tick > beetle.motor.range() {
+            "Needs winding first"
+          } else {
+            "{(next - @tick).with_noun("tick", "ticks")} to go"
+          }
+        </span>
+      </div>
+    } else {
+      <h3><small>"Next flourish "</small>"Never"</h3>
+      <p>{why_never(beetle.design)}</p>
+    }
+  </div>
+}
+
+// The clock stops, so that there's time to see the rubies at their levers.
+fn pause_on(id: Int, tick: Int) {
+  clock.pause()
+  colony.run_to(id, tick)
+}
+
+fn tally(count: Int) -> Text {
+  if count == 0 {
+    "It hasn't happened yet."
+  } else {
+    "That's {count.with_noun("time", "times")} so far."
+  }
+}
+
+fn why_never(design: Design) -> Text {
+  (step, wings) = (design.train.wheel(:step), design.train.wheel(:wings))
+  shared = step.teeth.gcd(wings.teeth)
+  "Wheels of {step.teeth} and {wings.teeth} teeth both divide by {shared}. "
+    + "The rubies are on teeth {step.ruby()} and {wings.ruby()}, which leave different "
+    + "remainders, so they always miss each other."
+}
