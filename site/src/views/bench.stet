@@ -9,6 +9,7 @@ import ../state/clock
 import ./glass { GlassBack }
 import ./notes { Notes }
 import ./paper { Paper, Star, Walker }
+import ./score { Score }
 
 pub view Bench(beetle: Beetle) {
   live design = beetle.design
@@ -34,6 +35,7 @@ pub view Bench(beetle: Beetle) {
     </section>
     <Tracing beetle={beetle} sheet={@sheet} rhythm={@rhythm}/>
     <Notes beetle={beetle} figure={@sheet.figure} rhythm={@rhythm}/>
+    <Score design={@design} now={@now}/>
   </div>
 }
 
