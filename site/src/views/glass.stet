@@ -29,19 +29,23 @@ pub view GlassBack(
 }
 
 view Barrel(gear: Gear, now: Instant, wound: F64) {
+  live outline = gear.outline()
+  live spring = coil(wound)
+
   <g transform="translate({gear.seat.x} {gear.seat.y}) rotate({gear.angle_at(now)})">
-    <path class="barrel" d={gear.outline()}/>
+    <path class="barrel" d={@outline}/>
     <circle class="drum" r="36"/>
-    <path class="coil" d={coil(wound)}/>
+    <path class="coil" d={@spring}/>
   </g>
 }
 
 view Pegwheel(job: Job, wheel: Wheel, gear: Gear, now: Instant) {
+  live outline = gear.outline()
   live lever = gear.lever_point()
 
   <g class="wheel job-{job.name}" transform="translate({gear.seat.x} {gear.seat.y})">
     <g class="turning" transform="rotate({gear.angle_at(now)})">
-      <path class="teeth" d={gear.outline()}/>
+      <path class="teeth" d={@outline}/>
       for at, peg in wheel.pegs key at {
         point = gear.peg_point(peg.tooth)
         <circle
