@@ -56,3 +56,7 @@ test "enamel blends the short way round the color wheel" {
   expect (couple.mother.hue, couple.father.hue) == (28, 310)
   expect blend(couple, 50) == 349
 }
+
+test "wishes are called fair just when some mixture grants them" (wishes: Wishes) {
+  expect wishes.can_be_fair() == not wishes.mixtures().is_empty()
+}

@@ -1,15 +1,41 @@
 // The colony, and the things that a tinkerer can do to it.
 import json { Json }
-import ./beetle { Beetle }
+import random
+import ./beetle { Beetle, Design, Origin }
+import ./breeding { Young, breed }
 import ./founders { founders }
+import ./mixture { Couple, Wishes, is_child }
 import ./motor { full_oil, full_spring }
+import ./names { unused_name }
+import ./stray { stray_design }
 
 pub const compartments = 10
 
 // There's always a pair left to breed from.
 pub const fewest_beetles = 2
 
-pub type Nest { pub readonly beetles: List<Beetle>, next_id: Int }
+// What pairing takes out of each parent.
+pub const pairing_spring = 1000
+pub const pairing_oil = 2000
+
+// `kept_as` is the id that it was given, once it has been moved into the nest.
+pub data Hatchling { name: Text, young: Young, kept_as: Int? = none }
+
+pub data Clutch {
+  mother: Text,
+  father: Text,
+  generation: Int,
+  hatchlings: List<Hatchling>,
+  misfits: Int,
+}
+
+pub type Refusal = no_couple | unwound | dry | unfair | no_room
+
+pub type Nest {
+  pub readonly beetles: List<Beetle>,
+  pub readonly clutch: Clutch? = none,
+  next_id: Int,
+}
   claim fewest_beetles <= @beetles.size <= compartments
   claim every beetle in @beetles { beetle.id < @next_id }
   // allow(slow-guard): there are at most ten beetles.
@@ -82,4 +108,107 @@ pub fn Nest.retire(edit self, id: Int) {
   if not @can_retire() { return }
   at = @beetles.find_where(beetle => beetle.id == id) else return
   _ = @beetles.remove(at)
+}
+
+// Why these two can't be paired just now, if they can't.
+pub fn Nest.refusal(self, mother_id: Int, father_id: Int, wishes: Wishes) -> Refusal? {
+  parents = @beetles.filter(beetle => beetle.id == mother_id or beetle.id == father_id)
+  if parents.size != 2 { return :no_couple }
+  if parents.any(parent => parent.motor.spring < pairing_spring) { return :unwound }
+  if parents.any(parent => parent.motor.oil < pairing_oil) { return :dry }
+  if not wishes.can_be_fair() { return :unfair }
+  none
+}
+
+// Replaces the clutch with a new one. A pairing that's refused costs nothing.
+pub fn Nest.pair(edit self, mother_id: Int, father_id: Int, wishes: Wishes, seed: Int) -> Refusal? {
+  claim if result is not none { identical(self, old self) }
+  claim keep_time(old @beetles, @beetles)
+  claim if result is none {
+    (old self).find(mother_id) is some(mother)
+      and (old self).find(father_id) is some(father)
+      and @clutch is some(clutch)
+      and clutch.hatchlings.size > 0
+      and every hatchling in clutch.hatchlings {
+        is_child(hatchling.young.design, mother.design, father.design)
+      }
+  }
+
+  if @refusal(mother_id, father_id, wishes) is some(refusal) { return refusal }
+  mother = @find(mother_id) else return :no_couple
+  father = @find(father_id) else return :no_couple
+  brood = breed(Couple { mother: mother.design, father: father.design }, wishes, seed)
+  if brood.young.is_empty() { return :no_room }
+
+  @clutch = Clutch {
+    mother: mother.name,
+    father: father.name,
+    generation: max(mother.generation, father.generation) + 1,
+    hatchlings: named(brood.young, @names_in_use(), seed),
+    misfits: brood.misfits,
+  }
+
+  for edit beetle in @beetles {
+    if beetle.id != mother_id and beetle.id != father_id { continue }
+    beetle.motor.spring -= pairing_spring
+    beetle.motor.oil -= pairing_oil
+  }
+
+  none
+}
+
+fn named(all_young: [Young], take taken: List<Text>, seed: Int) -> List<Hatchling> {
+  claim result.size == all_young.size
+  claim every at, hatchling in result { hatchling.young == all_young[at] }
+
+  var rng = random.new(seed), hatchlings = List<Hatchling>()
+  for young in all_young {
+    name = unused_name(rng.below(1000), taken)
+    taken.push(name)
+    hatchlings.push(Hatchling { name, young })
+  }
+
+  hatchlings
+}
+
+fn Nest.names_in_use(self) -> List<Text> {
+  waiting = if @clutch is some(clutch) {
+    clutch.hatchlings.map(it => it.name)
+  } else {
+    List<Text>()
+  }
+
+  @beetles.map(beetle => beetle.name) + waiting
+}
+
+// Moves a hatchling into the nest, wound and oiled, and returns its id.
+pub fn Nest.keep(edit self, name: Str) -> Int? {
+  claim if result is none { identical(self, old self) }
+  claim @beetles[..old @beetles.size] == old @beetles
+  claim if result is not none {
+    old @clutch is some(clutch) and any hatchling in clutch.hatchlings {
+      hatchling.name == name
+        and hatchling.kept_as is none
+        and @beetles.last()?.design == hatchling.young.design
+    }
+  }
+
+  var clutch = try @clutch
+  at = try clutch.hatchlings.find_where(it => it.name == name and it.kept_as is none)
+  origin = Origin.bred(mother: clutch.mother, father: clutch.father)
+  id = try @add(name, clutch.hatchlings[at].young.design, origin, clutch.generation)
+  clutch.hatchlings[at].kept_as = id
+  @clutch = clutch
+  id
+}
+
+pub fn Nest.take_in_stray(edit self, seed: Int) -> Int? {
+  @add(unused_name(seed, @names_in_use()), stray_design(seed), :stray, 1)
+}
+
+fn Nest.add(edit self, name: Str, design: Design, origin: Origin, generation: Int) -> Int? {
+  if @is_full() { return none }
+  @beetles.push(Beetle { id: @next_id, name, design, origin, generation })
+  @next_id += 1
+  @next_id - 1
 }

@@ -1,6 +1,7 @@
 import json
 import ./figure { figure_of }
 import ./meeting { Rhythm }
+import ./mixture { Source }
 import ./route { Route }
 
 fn ticks_of(nest: Nest) -> List<Int> { nest.beetles.map(beetle => Int(beetle.motor.ticks)) }
@@ -43,4 +44,79 @@ test "the last pair can't be retired" {
 
 test "a nest reads back as it was saved" {
   expect json.try_decode<Nest>(json.encode(Nest())) == Nest()
+}
+
+fn hatchlings_of(nest: Nest) -> List<Hatchling> {
+  (nest.clutch else panic("there's no clutch")).hatchlings
+}
+
+test "pairing takes spring and oil from the parents alone" {
+  var nest = Nest()
+  expect nest.pair(1, 3, Wishes {}, 7) is none
+  levels = nest.beetles.map(beetle => (Int(beetle.motor.spring), Int(beetle.motor.oil)))
+  expect levels == [(4700, 9000), (4800, 9000), (4200, 5000), (4200, 10_000), (0, 0)]
+  expect hatchlings_of(nest).size == 3
+}
+
+test "a pairing is refused with its reason" {
+  var nest = Nest()
+  expect nest.pair(1, 1, Wishes {}, 0) == :no_couple
+  expect nest.pair(1, 99, Wishes {}, 0) == :no_couple
+  expect nest.pair(1, 5, Wishes {}, 0) == :unwound
+  nest.wind([5])
+  expect nest.pair(5, 1, Wishes {}, 0) == :dry
+  twice: Source? = Source { parent: :mother, job: :turn }
+  expect nest.pair(1, 2, Wishes { wheels: [twice, twice, none, none] }, 0) == :unfair
+}
+
+test "a hatchling can be kept once, and is a generation on from its parents" {
+  var nest = Nest()
+  _ = nest.pair(1, 2, Wishes {}, 7)
+  hatchling = copy hatchlings_of(nest)[1]
+  expect nest.keep(hatchling.name) == 6
+  expect nest.keep(hatchling.name) is none
+  kept = nest.find(6) else panic("it was kept")
+  expect kept.design == hatchling.young.design and kept.motor == motor.Motor {}
+  expect kept.origin == Origin.bred(mother: "Filigree", father: "Tock") and kept.generation == 2
+  _ = nest.pair(3, 6, Wishes {}, 7)
+  expect nest.clutch?.generation == 3
+}
+
+test "a full nest takes in nobody" {
+  var nest = Nest()
+  for seed in 0..5 { expect nest.take_in_stray(seed) == 6 + seed }
+  expect nest.take_in_stray(5) is none
+  _ = nest.pair(1, 2, Wishes {}, 7)
+  expect nest.keep(hatchlings_of(nest)[0].name) is none
+}
+
+type Chore = pair(u8, u8) | keep(u8) | stray | retire(u8) | tend | run(u16)
+
+test "whatever the tinkerer does, no name is shared and the nest can be saved" (
+  chores: [Chore; 12],
+  seed: u16,
+) {
+  var nest = Nest()
+  for chore in chores {
+    ids = nest.beetles.map(beetle => beetle.id)
+    match chore {
+      :pair(mother, father) =>
+        _ = nest.pair(ids[Int(mother) % ids.size], ids[Int(father) % ids.size], Wishes {}, seed)
+      :keep(at) => if nest.clutch is not none {
+        waiting = hatchlings_of(nest)
+        _ = nest.keep(waiting[Int(at) % waiting.size].name)
+      }
+      :stray => _ = nest.take_in_stray(seed)
+      :retire(at) => nest.retire(ids[Int(at) % ids.size])
+      :tend => {
+        nest.wind(ids)
+        nest.oil(ids)
+      }
+      :run(ticks) => nest.run(ticks)
+    }
+
+    expect Set.of(nest.beetles.map(beetle => beetle.name)).size == nest.beetles.size
+  }
+
+  expect json.try_decode<Nest>(json.encode(nest)) == nest
 }
