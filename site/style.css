@@ -38,3 +38,8 @@ body { background: var(--baize) radial-gradient(ellipse at 50% 0, #1a312b, trans
 .panel { padding: 14px 16px; border: 1px solid var(--line); border-radius: 12px; background: var(--felt) }
 
 h2, h3 { margin: 0; font-family: var(--font-heading); font-weight: 500; color: var(--brass-light) }
+
+.masthead [role="tablist"] { margin: 0; border: 0; box-shadow: none }
+.masthead [role="tab"] { font: 1.15rem var(--font-heading) }
+.masthead [role="tab"][aria-selected="true"] { color: var(--brass-light) }
+.workshop [role="tabpanel"] { margin: 0; padding: 0 }

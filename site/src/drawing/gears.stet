@@ -46,8 +46,11 @@ pub fn Gear.lever_point(self) -> Point { polar(@peg_radius(), @lever) }
 
 pub fn Gear.cap_radius(self) -> Int { (@seat.radius() * 2 / 5).clamp(17, 28) }
 
-// Path data for the teeth, and for the windows between the spokes of a gear that has room for them.
-pub fn Gear.outline(self) -> Text {
+// Path data for the whole gear.
+pub fn Gear.outline(self) -> Text { @rim() + @windows() }
+
+// Path data for the teeth alone.
+pub fn Gear.rim(self) -> Text {
   (rolling, pitch) = (F64(@seat.radius()), @pitch())
   profile = [(-11.0, -0.31), (0.0, -0.23), (9.0, -0.1), (9.0, 0.1), (0.0, 0.23), (-11.0, 0.31)]
   var corners = List<Point>()
@@ -57,9 +60,10 @@ pub fn Gear.outline(self) -> Text {
     }
   }
 
-  "{polyline(corners)}Z{@windows()}"
+  "{polyline(corners)}Z"
 }
 
+// The gaps between the spokes, in a gear that has room for them.
 fn Gear.windows(self) -> Text {
   if @seat.teeth < 16 { return "" }
   (inner, outer) = (F64(@cap_radius()) + 3.0, @peg_radius() - 13.0)

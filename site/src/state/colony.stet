@@ -1,6 +1,7 @@
 // The nest as it is now, and every change that the page makes to it.
 import storage
-import ../rules/nest { Nest }
+import ../rules/mixture { Wishes }
+import ../rules/nest { Nest, Refusal }
 
 live saved = storage.slot("nest", Nest())
 
@@ -60,3 +61,22 @@ pub fn retire(id: Int) {
   save_ticks()
   @saved.change(it => it.retire(id))
 }
+
+pub fn pair(mother_id: Int, father_id: Int, wishes: Wishes) -> Refusal? {
+  save_ticks()
+  seed = new_seed()
+  @saved.change(it => it.pair(mother_id, father_id, wishes, seed))
+}
+
+pub fn keep(name: Str) -> Int? {
+  save_ticks()
+  @saved.change(it => it.keep(name))
+}
+
+pub fn take_in_stray() -> Int? {
+  save_ticks()
+  seed = new_seed()
+  @saved.change(it => it.take_in_stray(seed))
+}
+
+fn new_seed() -> Int { Random.below(1_000_000_000) }

@@ -34,3 +34,7 @@
 .floor :global(svg) { overflow: visible }
 .name { display: block; padding: 0 4px 2px; overflow: hidden; font: 600 0.85rem/1.3 var(--font-heading); text-overflow: ellipsis; white-space: nowrap }
 .need { position: absolute; top: 3px; right: 3px; padding: 0 6px; border-radius: 8px; background: #8f2a17; color: #fff; font-size: 0.7rem; line-height: 1.5 }
+.role { position: absolute; bottom: 21px; left: 3px; padding: 0 6px; border-radius: 8px; background: #33260f; color: var(--brass-light); font-size: 0.7rem; line-height: 1.5 }
+
+.stray { display: flex; flex-direction: column; align-items: center; justify-content: center; gap: 4px; width: 100%; height: 100%; padding: 4px; border-radius: 6px; color: #d9bd8a; font-size: 0.8rem; text-align: center }
+.stray:hover { background: #ffffff12; color: var(--brass-light) }

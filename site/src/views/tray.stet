@@ -1,32 +1,52 @@
 // The nest: a tray with a compartment for each beetle.
+import icons { Icon }
 import ../drawing/sheet { Sheet }
 import ../rules/beetle { Beetle }
 import ../rules/nest { compartments }
 import ../state/clock
 import ../state/colony
+import ../state/pairing
+import ../state/rooms
 import ./paper { Paper, Walker }
 
-pub view Tray(on.pick: Int) {
+pub view Tray() {
   <ul class="tray" aria-label="The nest">
-    for beetle in colony.nest.beetles {
-      <li><Compartment beetle={beetle} on.pick={on.pick(beetle.id)}/></li>
-    }
-    for _ in colony.nest.beetles.size..compartments {
-      <li class="vacant" aria-hidden="true"></li>
+    for beetle in colony.nest.beetles { <li><Compartment beetle={beetle}/></li> }
+    for at in colony.nest.beetles.size..compartments {
+      if at == colony.nest.beetles.size {
+        <li class="vacant">
+          <button class="plain stray" on.click={if colony.take_in_stray() is some(id) { pick(id) }}>
+            <Icon name={icons.plus}/>"Take in a stray"
+          </button>
+        </li>
+      } else {
+        <li class="vacant" aria-hidden="true"></li>
+      }
     }
   </ul>
 }
 
-view Compartment(beetle: Beetle, on.pick) {
+fn pick(id: Int) {
+  if rooms.room == :hatchery { pairing.pick_from_tray(id) } else { rooms.put_on_bench(id) }
+}
+
+// A beetle's part in the pairing, while the hatchery is open.
+fn role_of(id: Int) -> Str? {
+  if rooms.room != :hatchery { return none }
+  if id == pairing.mother.id { "Mother" } else if id == pairing.father.id { "Father" } else { none }
+}
+
+view Compartment(beetle: Beetle) {
   live design = beetle.design
   live sheet = Sheet(@design.gait())
   live rhythm = @design.rhythm()
+  live role = role_of(beetle.id)
 
   <button
     class="plain compartment"
     aria-label={beetle.name}
-    aria-pressed={colony.chosen.id == beetle.id}
-    on.click={on.pick()}
+    aria-pressed={@role is not none or (rooms.room == :bench and colony.chosen.id == beetle.id)}
+    on.click={pick(beetle.id)}
   >
     <span class="floor">
       <Paper
@@ -39,6 +59,7 @@ view Compartment(beetle: Beetle, on.pick) {
       </Paper>
     </span>
     <span class="name">{beetle.name}</span>
+    if @role is some(role) { <span class="role">{role}</span> }
     if not beetle.motor.is_running() {
       <span class="need">"Run down"</span>
     } else if beetle.motor.oil == 0 {

@@ -1,0 +1,143 @@
+import test_tabs { BrowserTab, css, role }
+import ./tab_helpers { open_paused, text_of, tick_of }
+
+with test_tabs
+
+fn open_hatchery() -> BrowserTab {
+  tab = open_paused()
+  tab.click("Hatchery")
+  tab
+}
+
+fn click_all(tab: BrowserTab, labels: [Str]) {
+  for label in labels { tab.click(label) }
+}
+
+fn young_names(tab: BrowserTab) -> List<Text> { tab.texts(css(".clutch li h2")) }
+
+fn couple(tab: BrowserTab) -> List<Text> { tab.texts(css(".compartment[aria-pressed=true]")) }
+
+fn picked(tab: BrowserTab) -> Int { tab.count(css(".offer [aria-pressed=true]")) }
+
+test "a hatchling that's kept joins the nest, and can be watched" {
+  tab = open_hatchery()
+  expect tab.is_visible("No eggs have hatched yet")
+  tab.click("Hatch a clutch")
+  [_, name, _] = young_names(tab) else panic("a clutch has three young")
+  tab.click("Keep {name}")
+  expect tab.texts(css(".compartment .name"))[5..] == [name]
+  tab.click("Watch {name}")
+  expect text_of(tab, ".notes h2") == name and tick_of(tab) == 0
+  expect text_of(tab, ".pedigree").ends_with("generation 2, from Filigree and Tock")
+}
+
+test "parts that are picked by hand give the beetle that was planned" {
+  tab = open_hatchery()
+  click_all(tab, [
+    "Step: Tock's step wheel",
+    "Turn: Tock's turn wheel",
+    "Blink: Filigree's step wheel",
+    "Wings: Filigree's blink wheel",
+    "Swivel: Filigree's 150° turns",
+    "Hatch a clutch",
+  ])
+
+  // Tock's equal sides with Filigree's sharp turns make a star, and 6 and 19 teeth meet every 114.
+  expect tab.texts(css(".habits")) == ["Star Flourishes every 114 ticks"]
+  expect tab.texts(css(".clutch .wheel text")) == ["6", "18", "10", "19"]
+  expect text_of(tab, ".clutch dt") == "Step 6 | Turn 18 | Blink 10 | Wings 19 | Swivel 150°"
+  expect tab.texts(css(".clutch dd")) == [
+    "Tock's step wheel",
+    "Tock's turn wheel",
+    "Filigree's step wheel",
+    "Filigree's blink wheel",
+    "Filigree's",
+  ]
+}
+
+test "wheels that don't fit are refused at no cost, until one is changed" {
+  tab = open_hatchery()
+  click_all(tab, [
+    "Step: Filigree's wings wheel",
+    "Turn: Tock's wings wheel",
+    "Blink: Filigree's blink wheel",
+    "Wings: Tock's turn wheel",
+    "Hatch a clutch",
+  ])
+
+  expect text_of(tab, ".verdict").starts_with("There was no room")
+  expect young_names(tab).is_empty() and tab.is_disabled("Hatch a clutch")
+  tab.click("Step: by chance")
+  expect tab.is_enabled("Hatch a clutch")
+  tab.click("Bench")
+  expect text_of(tab, ".condition") == "Good for 5,700 more ticks."
+}
+
+test "one parent can't give all four wheels" {
+  tab = open_hatchery()
+  for job in ["Step", "Turn", "Blink", "Wings"] {
+    tab.click("{job}: Tock's {job.lower_ascii()} wheel")
+  }
+
+  expect text_of(tab, ".verdict") == "The young need at least one wheel from each parent."
+  expect tab.is_disabled("Hatch a clutch")
+  tab.click("Reset")
+  expect picked(tab) == 0 and tab.is_enabled("Hatch a clutch")
+}
+
+test "a wheel that's picked for a second job leaves the first" {
+  tab = open_hatchery()
+  click_all(tab, ["Step: Tock's step wheel", "Wings: Tock's step wheel"])
+  expect picked(tab) == 1 and tab.attribute("Step: by chance", "aria-pressed") == "true"
+  tab.click("Wings: Tock's step wheel")
+  expect picked(tab) == 0
+}
+
+test "parents are picked from the tray or the lists, and are never the same beetle" {
+  tab = open_hatchery()
+  tab.click("Step: Tock's step wheel")
+  click_all(tab, [css(".compartment[aria-label=Rover]"), css(".compartment[aria-label=Bramble]")])
+  expect couple(tab) == ["Bramble Father", "Rover Mother"] and picked(tab) == 0
+  tab.type(css(".father select"), "Rover")
+  expect couple(tab) == ["Bramble Mother", "Rover Father"]
+}
+
+test "a parent that's retired gives way to another" {
+  tab = open_hatchery()
+  tab.type(css(".mother select"), "Bramble")
+  click_all(tab, ["Bench", "Bramble", "Retire Bramble", role(:button, "Retire"), "Hatchery"])
+  expect couple(tab) == ["Filigree Mother", "Tock Father"]
+}
+
+test "tired parents have to be wound and oiled" {
+  tab = open_hatchery()
+  for _ in 0..4 { tab.click("Hatch a clutch") }
+  expect text_of(tab, ".verdict") == "Each parent needs 1,000 ticks of spring."
+  tab.click("Wind all")
+  expect text_of(tab, ".verdict") == "Each parent needs 2,000 ticks of oil."
+  expect tab.is_disabled("Hatch a clutch")
+  tab.click("Wind and oil both")
+  expect tab.is_enabled("Hatch a clutch")
+}
+
+test "a clutch waits through a reload, and for room in a full nest" {
+  tab = open_hatchery()
+  tab.click("Hatch a clutch")
+  names = young_names(tab)
+  for _ in 0..5 { tab.click("Take in a stray") }
+  expect tab.is_disabled("Keep {names[0]}") and not tab.is_visible("Take in a stray")
+  expect tab.has_text(css(".report"), "The nest is full")
+
+  tab.reload()
+  click_all(tab, ["Retire Filigree", role(:button, "Retire"), "Hatchery", "Keep {names[0]}"])
+  expect young_names(tab) == names and tab.count(css(".compartment")) == 10
+}
+
+test "a hatchling that's kept in one tab can't be kept again in another" {
+  first = open_hatchery()
+  first.click("Hatch a clutch")
+  name = copy young_names(first)[0]
+  second = open_hatchery()
+  first.click("Keep {name}")
+  expect second.is_visible("Watch {name}") and second.count(css(".compartment")) == 6
+}

@@ -1,0 +1,84 @@
+// The pairing that's being set up in the hatchery.
+import ../rules/beetle { Beetle }
+import ../rules/mixture { Parent, Source, Wishes }
+import ../rules/nest { Refusal }
+import ../rules/train { Job }
+import ./colony
+
+var mother_id = 0
+var father_id = 0
+
+// A parent that has been retired, or was never picked, gives way to the first who's free.
+pub live mother = colony.nest.find(@mother_id) else first_except(@father_id)
+
+pub live father = if colony.nest.find(@father_id) is some(found) {
+  found
+} else {
+  first_except(@mother.id)
+}
+
+fn first_except(id: Int) -> Beetle {
+  colony.nest.beetles.first_where(beetle => beetle.id != id) else panic("a nest always has a pair")
+}
+
+pub fn beetle_as(parent: Parent) -> Beetle {
+  if parent == :mother { @mother } else { @father }
+}
+
+// The wishes name parts of one couple, and lapse when either parent changes.
+data Order { couple: (Int, Int) = (0, 0), wishes: Wishes = Wishes {}, had_no_room: Bool = false }
+
+var latest_order = Order {}
+
+live couple = (@mother.id, @father.id)
+live order = if @latest_order.couple == @couple { @latest_order } else { Order { couple: @couple } }
+
+pub live wishes = @order.wishes
+
+pub live refusal: Refusal? = if @order.had_no_room {
+  :no_room
+} else {
+  colony.nest.refusal(@mother.id, @father.id, @wishes)
+}
+
+// Picking the other parent makes the two swap places.
+pub fn pick_parent(parent: Parent, id: Int) {
+  (her, his) = @couple
+  if parent == :mother {
+    @mother_id = id
+    @father_id = if id == his { her } else { his }
+  } else {
+    @father_id = id
+    @mother_id = if id == her { his } else { her }
+  }
+}
+
+// Picks from the tray go to the mother's place and the father's by turns.
+var next_place = Parent.mother
+
+pub fn pick_from_tray(id: Int) {
+  pick_parent(@next_place, id)
+  @next_place = if @next_place == :mother { :father } else { :mother }
+}
+
+pub fn set_wishes(take changed: Wishes) {
+  @latest_order = Order { couple: @couple, wishes: changed }
+}
+
+// A wheel can only do one job, so wishing it here takes it from wherever else it was wished.
+pub fn wish_wheel(job: Job, source: Source?) {
+  var changed = copy @wishes
+  for edit wished in changed.wheels {
+    if wished == source { wished = none }
+  }
+
+  changed.wheels[Int(job)] = source
+  set_wishes(changed)
+}
+
+// Returns whether there's a new clutch.
+pub fn hatch() -> Bool {
+  refused = colony.pair(@mother.id, @father.id, @wishes)
+  @latest_order = Order { ..@order, had_no_room: refused == :no_room }
+  refused is none
+}

@@ -1,0 +1,16 @@
+// Which part of the workshop is on the screen.
+import ./colony
+
+pub table Room | title: Str {
+  bench        | "Bench"
+  hatchery     | "Hatchery"
+}
+
+pub var room = Room.bench
+
+pub fn enter(chosen: Room) { @room = chosen }
+
+pub fn put_on_bench(id: Int) {
+  colony.choose(id)
+  @room = :bench
+}

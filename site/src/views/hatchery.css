@@ -1,0 +1,26 @@
+.hatchery { display: grid; grid-template-columns: minmax(0, 530px) minmax(0, 1fr); gap: var(--gutter); min-height: calc(var(--stage) + 152px) }
+.pairing { display: flex; flex-direction: column; gap: 12px }
+
+.couple { display: grid; grid-template-columns: repeat(2, minmax(0, 1fr)); gap: 20px }
+.parent { display: grid; grid-template-columns: repeat(2, minmax(0, 1fr)); align-items: center; gap: 6px }
+.parent label { grid-column: 1 / -1; display: flex; align-items: center; gap: 10px; color: var(--faint) }
+.parent select { flex: 1; min-width: 0; font: 1.1rem var(--font-heading); color: var(--brass-light) }
+.portrait { height: 140px }
+.sample { --nib: 11; aspect-ratio: 1; border-radius: 8px; background: var(--paper) }
+
+footer { display: flex; align-items: center; gap: 8px 12px; min-height: 40px; margin-top: auto }
+footer button { flex: none }
+.verdict { flex: 1; margin: 0; font-size: 0.82rem; line-height: 1.3; color: var(--faint) }
+.verdict.refused { color: #ffb59e }
+
+@media (width < 1100px) {
+  .hatchery { grid-template-columns: minmax(0, 1fr) }
+}
+
+@media (width < 560px) {
+  .couple { gap: 12px }
+  .parent label { flex-direction: column; align-items: stretch; gap: 2px }
+  .portrait { height: 96px }
+  footer { flex-wrap: wrap }
+  .verdict { flex-basis: 100%; order: -1 }
+}

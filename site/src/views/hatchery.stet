@@ -1,0 +1,84 @@
+// The hatchery, where two beetles are paired.
+import icons { Icon }
+import ../drawing/sheet { Sheet }
+import ../rules/mixture { Parent }
+import ../rules/nest { Refusal, pairing_oil, pairing_spring }
+import ../state/colony
+import ../state/pairing
+import ./clutch { ClutchShelf }
+import ./glass { GlassBack }
+import ./paper { Paper }
+import ./parts { PartsPicker }
+
+pub view Hatchery() {
+  live couple = [pairing.mother.id, pairing.father.id]
+
+  fn hatch() {
+    if pairing.hatch() { Window.scroll_into_view("clutch") }
+  }
+
+  <div class="hatchery">
+    <section class="panel pairing" aria-label="Pairing">
+      <div class="couple">
+        for parent in Parent.all { <ParentCard parent={parent}/> }
+      </div>
+      <PartsPicker/>
+      <footer>
+        <button class="primary" disabled={pairing.refusal is not none} on.click={hatch()}>
+          <Icon name={icons.egg}/>"Hatch a clutch"
+        </button>
+        <p class="verdict" class.refused={pairing.refusal is not none} role="status">
+          {verdict(pairing.refusal)}
+        </p>
+        if pairing.refusal is some(:unwound | :dry) {
+          <button
+            on.click={
+              colony.wind(@couple)
+              colony.oil(@couple)
+            }
+          >
+            "Wind and oil both"
+          </button>
+        }
+      </footer>
+    </section>
+    <ClutchShelf/>
+  </div>
+}
+
+fn verdict(refusal: Refusal?) -> Text {
+  (spring, oil) = (pairing_spring.with_commas(), pairing_oil.with_commas())
+  match refusal {
+    none => "It takes {spring} ticks of spring and {oil} of oil from each parent."
+    some(:no_couple) => "It takes two beetles."
+    some(:unwound) => "Each parent needs {spring} ticks of spring."
+    some(:dry) => "Each parent needs {oil} ticks of oil."
+    some(:unfair) => "The young need at least one wheel from each parent."
+    some(:no_room) => "There was no room to mesh those wheels inside the shell. Pick a smaller one."
+  }
+}
+
+view ParentCard(parent: Parent) {
+  live beetle = pairing.beetle_as(parent)
+  live design = @beetle.design
+  live sheet = Sheet(@design.gait())
+  live title = if parent == :mother { "Mother" } else { "Father" }
+
+  <div class="parent {parent.name}">
+    <label>
+      {@title}
+      <select value={@beetle.id} on.change={pairing.pick_parent(parent, value)}>
+        for other in colony.nest.beetles { <option value={other.id}>{other.name}</option> }
+      </select>
+    </label>
+    <div class="portrait"><GlassBack label="{@beetle.name}'s gears" design={@design}/></div>
+    <div class="sample">
+      <Paper
+        label="{@beetle.name}'s path: {@sheet.figure.shape.title}"
+        sheet={@sheet}
+        hue={@design.hue}
+        inked={F64(@sheet.paces)}
+      />
+    </div>
+  </div>
+}
