@@ -11,7 +11,8 @@ pub data Young { design: Design, mixture: Mixture }
 // `misfits` counts the mixtures that were tried first, and had no room in their shells.
 pub data Brood { young: List<Young> = [], misfits: Int = 0 }
 
-// Tries the mixtures in a random order. There are fewer than three young only if no more will fit.
+// Tries the mixtures in a random order. There are fewer than three young only if no more fit that
+// are different.
 pub fn breed(couple: Couple, wishes: Wishes, seed: Int) -> Brood {
   claim result.young.size <= clutch_size
   claim every young in result.young {
@@ -28,15 +29,19 @@ pub fn breed(couple: Couple, wishes: Wishes, seed: Int) -> Brood {
       continue
     }
 
-    if brood.young.any(elder => are_twins(elder.design, design)) { continue }
+    if brood.young.any(elder => are_alike(elder.design, design, wishes)) { continue }
     brood.young.push(Young { design, mixture })
   }
 
   brood
 }
 
-fn are_twins(first: Design, second: Design) -> Bool {
-  first.train.wheels == second.train.wheels and first.swivel == second.swivel
+// Each of the young walks in its own way, unless the wheels that decide that were both picked.
+fn are_alike(first: Design, second: Design, wishes: Wishes) -> Bool {
+  is_walk_picked =
+    wishes.wheels[Int(Job.step)] is not none and wishes.wheels[Int(Job.turn)] is not none
+  first.gait() == second.gait()
+    and (not is_walk_picked or first.train.wheels == second.train.wheels)
 }
 
 // A wheel is this many times as likely to keep its job as to take any one other, so that the young

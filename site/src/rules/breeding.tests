@@ -13,11 +13,11 @@ test "there are 1,632 fair ways to share out the wheels" {
   expect Wishes { swivel: :mother, shell: :father }.mixtures().size == 1632
 }
 
-test "any two founders have three young, all different" {
+test "any two founders have three young, each with its own gait" {
   (mother, father) = (each(0..5), each(0..5))
   young = breed(couple_of(mother, father), Wishes {}, mother * 5 + father).young
   expect young.size == 3
-  expect Set.of(young.map(it => (it.design.train.wheels, Int(it.design.swivel)))).size == 3
+  expect Set.of(young.map(it => it.design.gait())).size == 3
 }
 
 test "most wheels keep their jobs, and some don't" {
@@ -29,6 +29,12 @@ test "most wheels keep their jobs, and some don't" {
   }
 
   expect 160 < kept < 240
+}
+
+test "young whose walk was picked can still differ in their other wheels" {
+  wishes = Wishes { wheels: [from_father(:step), from_mother(:turn), none, none], swivel: :father }
+  young = breed(couple_of(0, 1), wishes, 1).young
+  expect Set.of(young.map(it => it.design.train.wheels)).size == 3
 }
 
 test "picking every part gives just that beetle" {
