@@ -1,10 +1,12 @@
 import widgets/dialog
 import widgets/tabs
+import widgets/toasts
 import widgets/tooltips
 import ./state/colony
 import ./state/rooms { Room }
 import ./views/bench { Bench }
 import ./views/body { Paints }
+import ./views/cabinet { Cabinet }
 import ./views/controls { Controls }
 import ./views/hatchery { Hatchery }
 import ./views/tray { Tray }
@@ -30,11 +32,13 @@ view Page() {
         match rooms.room {
           :bench => <Bench key={colony.chosen.id} beetle={colony.chosen}/>
           :hatchery => <Hatchery/>
+          :cabinet => <Cabinet/>
         }
       </tabs.Panel>
     </main>
     <Paints/>
     <dialog.ConfirmDialog/>
+    <toasts.ToastList/>
     <tooltips.Tooltips/>
   </div>
 }

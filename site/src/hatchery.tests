@@ -1,5 +1,5 @@
 import test_tabs { BrowserTab, css, role }
-import ./tab_helpers { open_paused, text_of, tick_of }
+import ./tab_helpers { click_all, open_paused, text_of, tick_of }
 
 with test_tabs
 
@@ -7,10 +7,6 @@ fn open_hatchery() -> BrowserTab {
   tab = open_paused()
   tab.click("Hatchery")
   tab
-}
-
-fn click_all(tab: BrowserTab, labels: [Str]) {
-  for label in labels { tab.click(label) }
 }
 
 fn young_names(tab: BrowserTab) -> List<Text> { tab.texts(css(".clutch li h2")) }

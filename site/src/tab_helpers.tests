@@ -16,3 +16,7 @@ pub fn tick_of(tab: BrowserTab) -> Int {
 pub fn tick_times(tab: BrowserTab, count: Int) {
   for _ in 0..count { tab.click("One tick") }
 }
+
+pub fn click_all(tab: BrowserTab, labels: [Str]) {
+  for label in labels { tab.click(label) }
+}

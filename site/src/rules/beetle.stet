@@ -1,5 +1,6 @@
 // What a beetle is made of, and the habits that follow from that.
 import json { Json }
+import ./cabinet { Feat }
 import ./meeting { Rhythm }
 import ./motor { Motor }
 import ./route { Gait, Swivel }
@@ -45,6 +46,7 @@ pub fn Design.rhythm(self) -> Rhythm? { meeting.rhythm(@train.wheel(:step), @tra
 
 pub type Origin = founder | stray | bred(mother: Text, father: Text)
 
+// Only a beetle that was bred in the nest has `feats`, so only those can fill the cabinet.
 pub data Beetle {
   key id: Int,
   name: Text,
@@ -52,6 +54,7 @@ pub data Beetle {
   origin: Origin,
   generation: Int = 1,
   motor: Motor = Motor {},
+  feats: List<Feat> = [],
 }
 
 pub Beetle is Json

@@ -3,6 +3,7 @@ import json { Json }
 import random
 import ./beetle { Beetle, Design, Origin }
 import ./breeding { Young, breed }
+import ./cabinet { Feat, Habit, Specimen, feats_of }
 import ./founders { founders }
 import ./mixture { Couple, Wishes, is_child }
 import ./motor { full_oil, full_spring }
@@ -34,6 +35,7 @@ pub type Refusal = no_couple | unwound | dry | unfair | no_room
 pub type Nest {
   pub readonly beetles: List<Beetle>,
   pub readonly clutch: Clutch? = none,
+  pub readonly specimens: List<Specimen> = [],
   next_id: Int,
 }
   claim fewest_beetles <= @beetles.size <= compartments
@@ -208,7 +210,25 @@ pub fn Nest.take_in_stray(edit self, seed: Int) -> Int? {
 
 fn Nest.add(edit self, name: Str, design: Design, origin: Origin, generation: Int) -> Int? {
   if @is_full() { return none }
-  @beetles.push(Beetle { id: @next_id, name, design, origin, generation })
+  feats = if origin is :bred(_, _) { feats_of(design) } else { List<Feat>() }
+  @beetles.push(Beetle { id: @next_id, name, design, origin, generation, feats })
   @next_id += 1
   @next_id - 1
+}
+
+pub fn Nest.specimen_of(self, habit: Habit) -> Specimen? {
+  @specimens.first_where(specimen => specimen.habit == habit)
+}
+
+// Puts each habit that has been shown for the first time in the cabinet, and returns what's new.
+pub fn Nest.collect_specimens(edit self) -> List<Specimen> {
+  before = @specimens.size
+  for beetle in @beetles {
+    for feat in beetle.feats {
+      if feat.tick > beetle.motor.ticks or @specimens.any(it => it.habit == feat.habit) { continue }
+      @specimens.push(Specimen { habit: feat.habit, name: beetle.name, design: beetle.design })
+    }
+  }
+
+  @specimens[before..]
 }

@@ -1,5 +1,7 @@
 // The nest as it is now, and every change that the page makes to it.
 import storage
+import widgets/toasts
+import ../rules/cabinet { Specimen }
 import ../rules/mixture { Wishes }
 import ../rules/nest { Nest, Refusal }
 
@@ -23,7 +25,20 @@ pub fn run(ticks: Size) { @unsaved_ticks += ticks }
 fn save_ticks() {
   ticks = @unsaved_ticks
   @unsaved_ticks = 0
-  if ticks > 0 { @saved.change(it => it.run(ticks)) }
+  if ticks == 0 { return }
+  announce(@saved.change(it => {
+    it.run(ticks)
+    it.collect_specimens()
+  }))
+}
+
+fn announce(specimens: [Specimen]) {
+  for specimen in specimens {
+    toasts.show(
+      "{specimen.name} has earned a place in the cabinet: {specimen.habit.title()}.",
+      kind: :success,
+    )
+  }
 }
 
 task save_each_second {
@@ -54,7 +69,10 @@ pub fn oil(ids: [Int]) {
 
 pub fn run_to(id: Int, tick: Int) {
   save_ticks()
-  @saved.change(it => it.run_to(id, tick))
+  announce(@saved.change(it => {
+    it.run_to(id, tick)
+    it.collect_specimens()
+  }))
 }
 
 pub fn retire(id: Int) {

@@ -4,6 +4,7 @@ import ./colony
 pub table Room | title: Str {
   bench        | "Bench"
   hatchery     | "Hatchery"
+  cabinet      | "Cabinet"
 }
 
 pub var room = Room.bench

@@ -7,8 +7,9 @@ p { margin: 0 }
 
 .cradle { position: relative; height: calc(var(--stage) / 2 - 62px) }
 .newborn { height: 100%; animation: emerge 0.5s calc(var(--delay) + 0.45s) backwards ease-out }
-.sample { --nib: 8; height: calc(var(--stage) / 2 - 58px); border-radius: 8px; background: var(--paper) }
+.sample { --nib: 8; position: relative; height: calc(var(--stage) / 2 - 58px); border-radius: 8px; background: var(--paper) }
 .sample :global(.ink) { animation: trace 2.4s calc(var(--delay) + 0.6s) backwards linear }
+.news { position: absolute; top: -9px; left: 50%; padding: 0 8px; translate: -50%; border-radius: 10px; background: #a80f31; color: #fff; font-size: 0.72rem; line-height: 1.6; white-space: nowrap }
 
 .habits { font-size: 0.82rem; line-height: 1.25; color: var(--faint); text-align: center }
 .habits b { display: block; font: 1.15rem var(--font-heading); color: var(--brass-light) }

@@ -1,6 +1,7 @@
 // The latest clutch, from which the tinkerer keeps whichever young they like.
 import icons { Icon }
 import ../drawing/sheet { Sheet }
+import ../rules/cabinet { feats_of }
 import ../rules/mixture { Parent }
 import ../rules/nest { Clutch, Hatchling }
 import ../rules/train { Job }
@@ -53,6 +54,8 @@ fn report(clutch: Clutch, is_nest_full: Bool) -> Text {
 view Card(hatchling: Hatchling, clutch: Clutch) {
   live design = hatchling.young.design
   live sheet = Sheet(@design.gait())
+  live feats = feats_of(@design)
+  live news = @feats.filter(feat => colony.nest.specimen_of(feat.habit) is none)
 
   <h2>{hatchling.name}</h2>
   <div class="cradle">
@@ -67,6 +70,9 @@ view Card(hatchling: Hatchling, clutch: Clutch) {
       hue={@design.hue}
       inked={F64(@sheet.paces)}
     />
+    if not @news.is_empty() {
+      <span class="news">"New: {@news.map(feat => feat.habit.title()).join(", ")}"</span>
+    }
   </div>
   <p class="habits">
     <b>{@sheet.figure.shape.title}</b>

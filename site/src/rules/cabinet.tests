@@ -1,0 +1,30 @@
+import ./founders { founders }
+import ./mixture { Couple, Wishes }
+
+test "a feat falls due once the figure is drawn or the flourish is seen" {
+  [filigree, tock, _, rover, _] = founders() else panic("there are five founders")
+  expect feats_of(filigree.design) == [Feat { habit: :walks(:snowflake), tick: 418 }]
+  expect feats_of(tock.design)
+    == [Feat { habit: :walks(:square), tick: 70 }, Feat { habit: :show_off, tick: 13 }]
+  expect feats_of(rover.design)[1] == Feat { habit: :wallflower, tick: 8 * 22 }
+}
+
+test "every drawer can be filled by the founders' own young" {
+  set_time_limit(120s)
+  designs = founders().map(founder => founder.design)
+  mixtures = Wishes {}.mixtures()
+  var found = Set<Habit>(), tried = Set<(route.Gait, wheel.Wheel)>()
+  for at, mother in designs {
+    for father in designs[..at] {
+      for mixture in mixtures {
+        young = Couple { mother, father }.assemble(mixture, 0) else continue
+        parts_that_matter = (young.gait(), copy young.train.wheel(:wings))
+        if tried.has(parts_that_matter) { continue }
+        tried.add(parts_that_matter)
+        for feat in feats_of(young) { found.add(feat.habit) }
+      }
+    }
+  }
+
+  expect all_habits.filter(habit => not found.has(habit)) == []
+}
