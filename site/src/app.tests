@@ -1,4 +1,4 @@
-import test_tabs { css, open_blank_tab, open_tab, wait }
+import test_tabs { browser_only, css, open_blank_tab, open_tab, wait }
 import ./tab_helpers { open_paused, text_of, tick_of, tick_times }
 
 with test_tabs
@@ -87,4 +87,15 @@ test "the colony keeps going when nothing can be saved" {
   tick_times(tab, 2)
   wait(2s)
   expect tick_of(tab) == 305
+}
+
+test "the music box plays along without complaint, and can be shut" {
+  browser_only()
+  tab = open_tab("/")
+  tab.click("Music box")
+  wait(1s)
+  tab.click("Skip to it")
+  expect tab.attribute("Music box", "aria-pressed") == "true" and tab.browser_messages() == []
+  tab.click("Music box")
+  expect tab.attribute("Music box", "aria-pressed") == "false"
 }

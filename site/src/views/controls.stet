@@ -2,6 +2,7 @@
 import icons { Icon }
 import ../state/clock { Speed }
 import ../state/colony
+import ../state/music
 
 pub view Controls() {
   live everyone = colony.nest.beetles.map(beetle => beetle.id)
@@ -21,6 +22,15 @@ pub view Controls() {
       <select aria-label="Speed" value={clock.speed} on.change={clock.set_speed(value)}>
         for speed in Speed.all { <option value={speed.name}>{speed.title}</option> }
       </select>
+      <button
+        class="icon"
+        aria-label="Music box"
+        data-tip="Music box"
+        aria-pressed={music.is_on}
+        on.click={music.toggle()}
+      >
+        <Icon name={if music.is_on { icons.volume_2 } else { icons.volume_x }}/>
+      </button>
     </div>
     <div class="row" role="group" aria-label="Care">
       <button on.click={colony.wind(@everyone)}><Icon name={icons.key_round}/>"Wind all"</button>
