@@ -17,7 +17,7 @@
   --paper: #f3ead3;
 
   --gutter: 12px;
-  --stage: clamp(410px, 100dvh - 375px, 720px);
+  --stage: clamp(432px, 100dvh - 362px, 720px);
 }
 
 body { background: var(--baize) radial-gradient(ellipse at 50% 0, #1a312b, transparent 70%) no-repeat }
@@ -32,8 +32,9 @@ body { background: var(--baize) radial-gradient(ellipse at 50% 0, #1a312b, trans
 .workshop > main { display: grid; grid-template-columns: minmax(0, 1fr); gap: var(--gutter) }
 
 .masthead { display: flex; flex-wrap: wrap; align-items: center; justify-content: space-between; gap: 8px 24px; padding: 10px 0 }
-.masthead h1 { margin: 0; font-size: 1.5rem; font-weight: 500; line-height: 1.05; color: var(--brass-light) }
-.masthead h1 small { display: block; font-size: 0.8rem; font-style: italic; font-weight: 400; letter-spacing: 0.02em; color: var(--faint) }
+.masthead hgroup { display: block; margin: 0 }
+.masthead h1 { margin: 0; font-size: 1.5rem; font-weight: 500; line-height: 1.1; letter-spacing: 0; color: var(--brass-light) }
+.masthead hgroup p { margin: 0; font: italic 0.9rem/1.3 var(--font-heading); color: var(--faint) }
 
 .panel { padding: 14px 16px; border: 1px solid var(--line); border-radius: 12px; background: var(--felt) }
 
@@ -43,3 +44,19 @@ h2, h3 { margin: 0; font-family: var(--font-heading); font-weight: 500; color: v
 .masthead [role="tab"] { font: 1.15rem var(--font-heading) }
 .masthead [role="tab"][aria-selected="true"] { color: var(--brass-light) }
 .workshop [role="tabpanel"] { margin: 0; padding: 0 }
+
+/* The look's buttons and fields are tinted to match the baize. */
+.workshop {
+  --background: var(--baize);
+  --card: var(--felt);
+  --popover: #1b332e;
+  --secondary: #28443d;
+  --muted: #28443d;
+  --accent: #33544b;
+}
+
+@media (width < 720px) {
+  :root { --stage: 400px }
+  .workshop { padding-inline: 10px }
+  .masthead [role="tablist"] { order: 1; flex-basis: 100%; justify-content: space-around }
+}

@@ -3,18 +3,23 @@ import widgets/tabs
 import widgets/toasts
 import widgets/tooltips
 import ./state/colony
+import ./state/keys
 import ./state/rooms { Room }
 import ./views/bench { Bench }
 import ./views/body { Paints }
 import ./views/cabinet { Cabinet }
 import ./views/controls { Controls }
+import ./views/guide { Guide }
 import ./views/hatchery { Hatchery }
 import ./views/tray { Tray }
 
 view Page() {
-  <div class="workshop dark">
+  <div class="workshop dark" on.keydown={keys.press(event)}>
     <header class="masthead">
-      <h1><small>"A Nest of "</small>"Clockwork Beetles"</h1>
+      <hgroup>
+        <h1>"A Nest of Clockwork Beetles"</h1>
+        <p>"Wind them, watch their gears, and breed new ways to walk."</p>
+      </hgroup>
       <tabs.Tabs
         id="rooms"
         aria-label="Rooms"
@@ -36,6 +41,7 @@ view Page() {
         }
       </tabs.Panel>
     </main>
+    if rooms.is_guide_open { <Guide on.close={rooms.show_guide(false)}/> }
     <Paints/>
     <dialog.ConfirmDialog/>
     <toasts.ToastList/>

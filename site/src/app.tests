@@ -1,5 +1,5 @@
-import test_tabs { browser_only, css, open_blank_tab, open_tab, wait }
-import ./tab_helpers { open_paused, text_of, tick_of, tick_times }
+import test_tabs { css, open_blank_tab, open_tab, wait }
+import ./tab_helpers { click_all, open_paused, text_of, tick_of, tick_times }
 
 with test_tabs
 
@@ -90,7 +90,6 @@ test "the colony keeps going when nothing can be saved" {
 }
 
 test "the music box plays along without complaint, and can be shut" {
-  browser_only()
   tab = open_tab("/")
   tab.click("Music box")
   wait(1s)
@@ -98,4 +97,36 @@ test "the music box plays along without complaint, and can be shut" {
   expect tab.attribute("Music box", "aria-pressed") == "true" and tab.browser_messages() == []
   tab.click("Music box")
   expect tab.attribute("Music box", "aria-pressed") == "false"
+}
+
+test "the keys do what the handbook says" {
+  tab = open_tab("/")
+  tab.press("p")
+  tab.press("t")
+  expect tick_of(tab) == 301 and tab.is_visible("Play")
+  tab.press("w")
+  expect tab.texts(css(".need")) == ["Dry"]
+  tab.press("o")
+  expect tab.count(css(".need")) == 0
+  tab.press("?")
+  expect tab.is_visible("Teeth keep time")
+  tab.press("escape")
+  expect not tab.is_visible("Teeth keep time")
+}
+
+test "every room fits a phone" {
+  tab = open_paused()
+  tab.resize(360, 740)
+  click_all(tab, ["Hatchery", "Hatch a clutch"])
+  for room in ["Bench", "Hatchery", "Cabinet"] {
+    tab.click(room)
+    expect not tab.overflows_horizontally(css("html"))
+  }
+}
+
+test "nothing that's pressed at random breaks the page" {
+  set_time_limit(120s)
+  tab = open_paused()
+  tab.set_frame_rate(4)
+  tab.run_random_steps(120)
 }

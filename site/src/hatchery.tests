@@ -137,3 +137,9 @@ test "a hatchling that's kept in one tab can't be kept again in another" {
   first.click("Keep {name}")
   expect second.is_visible("Watch {name}") and second.count(css(".compartment")) == 6
 }
+
+test "Breed takes the beetle on the bench to the hatchery, where the next pick is her mate" {
+  tab = open_paused()
+  click_all(tab, ["Rover", "Breed from Rover", css(".compartment[aria-label=Bramble]")])
+  expect couple(tab) == ["Bramble Father", "Rover Mother"]
+}

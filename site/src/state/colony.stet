@@ -12,6 +12,7 @@ live saved = storage.slot("nest", Nest())
 var unsaved_ticks: Size = 0
 
 pub live nest = after(@saved.value, @unsaved_ticks)
+pub live everyone = @nest.beetles.map(beetle => beetle.id)
 
 fn after(start: Nest, ticks: Size) -> Nest {
   var later = copy start

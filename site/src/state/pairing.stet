@@ -61,6 +61,12 @@ pub fn pick_from_tray(id: Int) {
   @next_place = if @next_place == :mother { :father } else { :mother }
 }
 
+// Makes this beetle the mother, so that the next pick from the tray is her mate.
+pub fn start_with(id: Int) {
+  @next_place = :mother
+  pick_from_tray(id)
+}
+
 pub fn set_wishes(take changed: Wishes) {
   @latest_order = Order { couple: @couple, wishes: changed }
 }

@@ -15,3 +15,7 @@ pub fn put_on_bench(id: Int) {
   colony.choose(id)
   @room = :bench
 }
+
+pub var is_guide_open = false
+
+pub fn show_guide(is_open: Bool) { @is_guide_open = is_open }

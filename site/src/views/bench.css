@@ -38,3 +38,14 @@
   font: italic 1.05rem var(--font-heading);
   white-space: nowrap;
 }
+
+@media (width < 1000px) {
+  .bench { grid-template-columns: repeat(2, minmax(0, 1fr)) }
+  .bench > :global(.notes) { grid-column: 1 / -1; order: 1 }
+  .under-glass, .tracing { height: min(var(--stage), 56vw) }
+}
+
+@media (width < 600px) {
+  .bench { grid-template-columns: minmax(0, 1fr) }
+  .under-glass, .tracing { height: min(var(--stage), 94vw) }
+}

@@ -44,7 +44,7 @@ view Tracing(beetle: Beetle, sheet: Sheet, rhythm: Rhythm?) {
   live stars = if rhythm is some(known) { sheet.stars_by(known, @tick) } else { List<Point>() }
   live next = beetle.design.next_flourish(@tick)
 
-  <section class="tracing light" aria-label="Traced path">
+  <section class="tracing" aria-label="Traced path">
     <Zoomable label="Paper" fills={true}>
       <Paper
         label="{beetle.name}'s path: {sheet.figure.shape.title}"

@@ -54,5 +54,6 @@ dd { margin: 0; color: var(--faint) }
 @media (width < 640px) {
   ul { grid-template-columns: minmax(0, 1fr) }
   li { display: grid; grid-template-columns: repeat(2, minmax(0, 1fr)); align-items: center }
-  li > h2, li > :global(button) { grid-column: 1 / -1 }
+  li > h2, li > button, .habits, dl { grid-column: 1 / -1 }
+  dl { justify-self: center }
 }

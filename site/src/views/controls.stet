@@ -3,10 +3,9 @@ import icons { Icon }
 import ../state/clock { Speed }
 import ../state/colony
 import ../state/music
+import ../state/rooms
 
 pub view Controls() {
-  live everyone = colony.nest.beetles.map(beetle => beetle.id)
-
   <div class="controls">
     <div class="row" role="group" aria-label="Clock">
       <button class="play" class.primary={not clock.is_running} on.click={clock.toggle()}>
@@ -33,8 +32,18 @@ pub view Controls() {
       </button>
     </div>
     <div class="row" role="group" aria-label="Care">
-      <button on.click={colony.wind(@everyone)}><Icon name={icons.key_round}/>"Wind all"</button>
-      <button on.click={colony.oil(@everyone)}><Icon name={icons.droplet}/>"Oil all"</button>
+      <button on.click={colony.wind(colony.everyone)}>
+        <Icon name={icons.key_round}/>"Wind all"
+      </button>
+      <button on.click={colony.oil(colony.everyone)}><Icon name={icons.droplet}/>"Oil all"</button>
+      <button
+        class="icon"
+        aria-label="How it works"
+        data-tip="How it works"
+        on.click={rooms.show_guide(true)}
+      >
+        <Icon name={icons.book_open}/>
+      </button>
     </div>
   </div>
 }

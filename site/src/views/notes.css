@@ -1,5 +1,6 @@
 .notes { display: flex; flex-direction: column; justify-content: space-between; gap: 9px; padding-block: 12px }
-header { display: flex; align-items: start; justify-content: space-between; gap: 8px }
+header { display: grid; grid-template-columns: 1fr auto auto; align-items: center; gap: 2px 4px }
+.pedigree { grid-column: 1 / -1 }
 h2 { font-size: 1.7rem; line-height: 1.1 }
 h3 { font-size: 1.25rem; line-height: 1.2 }
 h3 small { margin-right: 6px; font: 0.7rem var(--font-sans); letter-spacing: 0.08em; text-transform: uppercase; color: var(--faint) }

@@ -6,15 +6,21 @@ import ../rules/figure { Figure }
 import ../rules/meeting { Rhythm }
 import ../state/clock
 import ../state/colony
+import ../state/pairing
+import ../state/rooms
 import ./care { Care, condition }
 
 pub view Notes(beetle: Beetle, figure: Figure, rhythm: Rhythm?) {
   <section class="panel notes" aria-label="Notes">
     <header>
-      <div>
-        <h2>{beetle.name}</h2>
-        <p class="pedigree">{pedigree(beetle)}</p>
-      </div>
+      <h2>{beetle.name}</h2>
+      <button
+        class="primary small"
+        aria-label="Breed from {beetle.name}"
+        on.click={breed_from(beetle.id)}
+      >
+        <Icon name={icons.egg}/>"Breed"
+      </button>
       <button
         class="ghost icon small"
         aria-label="Retire {beetle.name}"
@@ -24,6 +30,7 @@ pub view Notes(beetle: Beetle, figure: Figure, rhythm: Rhythm?) {
       >
         <Icon name={icons.door_open}/>
       </button>
+      <p class="pedigree">{pedigree(beetle)}</p>
     </header>
     <PathNote beetle={beetle} figure={figure}/>
     <FlourishNote beetle={beetle} rhythm={rhythm}/>
@@ -41,6 +48,11 @@ fn pedigree(beetle: Beetle) -> Text {
     :stray => "{shell}, taken in as a stray"
     :bred(mother, father) => "{shell}, generation {beetle.generation}, from {mother} and {father}"
   }
+}
+
+fn breed_from(id: Int) {
+  pairing.start_with(id)
+  rooms.enter(:hatchery)
 }
 
 fn retire(id: Int, take name: Text) {

@@ -30,7 +30,7 @@
 .compartment:hover { background: var(--paper) }
 .compartment[aria-pressed="true"] { background: var(--paper); box-shadow: 0 0 0 3px var(--brass) }
 
-.floor { display: block; height: 76px; padding-top: 3px }
+.floor { display: block; height: 76px; padding-top: 6px }
 .floor :global(svg) { overflow: visible }
 .name { display: block; padding: 0 4px 2px; overflow: hidden; font: 600 0.85rem/1.3 var(--font-heading); text-overflow: ellipsis; white-space: nowrap }
 .need { position: absolute; top: 3px; right: 3px; padding: 0 6px; border-radius: 8px; background: #8f2a17; color: #fff; font-size: 0.7rem; line-height: 1.5 }
