@@ -1,4 +1,6 @@
+import json
 import test_tabs { css, role }
+import ./rules/nest { Nest }
 import ./tab_helpers { open_paused, text_of, tick_of, tick_times }
 
 with test_tabs
@@ -14,7 +16,8 @@ test "the notes give Filigree's path and its next flourish" {
 
   // 132 and 362 are both 2 past a multiple of 10, and 17 past a multiple of 23.
   expect text_of(tab, ".flourish h3") == "Next flourish Tick 362"
-  expect text_of(tab, ".flourish p") == "The rubies line up every 230 ticks. That's 1 time so far."
+  expect text_of(tab, ".flourish p")
+    == "The rubies line up every 230 ticks. They've met once so far."
   expect text_of(tab, ".countdown") == "62 ticks to go"
 }
 
@@ -39,6 +42,7 @@ test "skipping stops the clock on the flourish, and moves no other beetle" {
   tab.click("Skip to it")
   expect tick_of(tab) == 592 and tab.is_visible("Play")
   expect text_of(tab, ".fanfare") == "Flourish on tick 592"
+  expect text_of(tab, ".flourish p").ends_with("They've met 3 times so far.")
   expect text_of(tab, ".condition") == "Good for 5,408 more ticks."
   tab.click("Tock")
   expect tick_of(tab) == 30
@@ -58,6 +62,16 @@ test "finishing the figure inks all of it" {
   tab.click("Finish the figure")
   expect tick_of(tab) == 418 and tab.is_disabled("Finished")
   expect tab.attribute(css(".tracing .ink"), "stroke-dasharray") == "84.00 85"
+}
+
+test "a figure that's longer than the spring is finished in stages" {
+  tab = open_paused()
+  tab.store(:local, "nest", json.encode(Nest()).replace(`"spring":5700`, `"spring":100`))
+  tab.click("Run until the spring gives out")
+  expect tick_of(tab) == 400 and tab.is_disabled("Finish the figure")
+  tab.click("Wind Filigree")
+  tab.click("Finish the figure")
+  expect tick_of(tab) == 418
 }
 
 test "the notes say why Rover never flourishes" {

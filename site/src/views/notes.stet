@@ -69,7 +69,8 @@ fn retire(id: Int, take name: Text) {
 
 view PathNote(beetle: Beetle, figure: Figure) {
   live to_go = figure.ticks - beetle.motor.ticks
-  live length = "{figure.paces.with_noun("pace", "paces")}"
+  live range = beetle.motor.range()
+  live length = figure.paces.with_noun("pace", "paces")
 
   <div class="note path">
     <h3><small>"Path "</small>{figure.shape.title}</h3>
@@ -84,11 +85,13 @@ view PathNote(beetle: Beetle, figure: Figure) {
     if figure.shape != :ribbon {
       <button
         class="small"
-        disabled={@to_go <= 0 or @to_go > beetle.motor.range()}
-        on.click={colony.run_to(beetle.id, figure.ticks)}
+        disabled={@to_go <= 0 or @range == 0}
+        on.click={colony.run_to(beetle.id, min(figure.ticks, beetle.motor.ticks + @range))}
       >
         if @to_go <= 0 {
           <Icon name={icons.check}/>"Finished"
+        } else if 0 < @range < @to_go {
+          <Icon name={icons.fast_forward}/>"Run until the spring gives out"
         } else {
           <Icon name={icons.fast_forward}/>"Finish the figure"
         }
@@ -135,10 +138,10 @@ fn pause_on(id: Int, tick: Int) {
 }
 
 fn tally(count: Int) -> Text {
-  if count == 0 {
-    "It hasn't happened yet."
-  } else {
-    "That's {count.with_noun("time", "times")} so far."
+  match count {
+    0 => "They haven't yet."
+    1 => "They've met once so far."
+    else => "They've met {count.with_commas()} times so far."
   }
 }
 
