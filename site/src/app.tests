@@ -1,4 +1,6 @@
+import json
 import test_tabs { css, open_blank_tab, open_tab, wait }
+import ./rules/nest { Nest }
 import ./tab_helpers { click_all, open_paused, text_of, tick_of, tick_times }
 
 with test_tabs
@@ -69,6 +71,14 @@ test "the nest is still there after a reload" {
   wait(1s)
   tab.reload()
   expect tick_of(tab) == 304
+}
+
+test "a saved beetle whose gears don't mesh is never shown" {
+  tab = open_paused()
+  tab.store(:local, "nest", json.encode(Nest()).replace(`"teeth":14`, `"teeth":15`))
+  tab.reload()
+  expect tab.is_visible("The saved nest couldn't be read, so this is a new one.")
+  expect tab.texts(css(".wheel text")) == ["10", "14", "19", "23"]
 }
 
 test "two tabs share one nest, and neither loses the other's ticks" {
