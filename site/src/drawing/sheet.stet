@@ -11,7 +11,7 @@ import ./stance { Instant, mix }
 pub const sheet_size = 1000.0
 
 const drawing_size = 820.0
-const longest_pace = 190.0
+const longest_pace = 300.0
 
 // `span` is how many ticks the sheet shows. A beetle that walks a ribbon then gets a fresh sheet,
 // and any other is back where it began. `line` is path data for the whole drawing.
@@ -40,7 +40,7 @@ pub fn Sheet.new(gait: Gait) -> Sheet {
 fn cycles_for_ribbon(route: Route) -> Int {
   (_, extent) = bounds(footprints(route, route.cycle()))
   shift = route.shift().point()
-  (max(2.0 * extent, 24.0) / shift.x.hypot(shift.y)).ceil().to_int_clamped(2, 10)
+  (max(2.0 * extent, 14.0) / shift.x.hypot(shift.y)).ceil().to_int_clamped(2, 10)
 }
 
 fn footprints(route: Route, until: Tick) -> List<Point> {

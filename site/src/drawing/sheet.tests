@@ -1,6 +1,6 @@
 import ../rules/helpers { gait_of, wheel_of }
 
-// It steps on ticks 1, 7, 13 and so on, and turns right on every 12th. A side is 380 long.
+// It steps on ticks 1, 7, 13 and so on, and turns right on every 12th. A side is 600 long.
 fn square() -> Sheet { Sheet(gait_of(wheel_of(6, [1]), wheel_of(12, [12]), 3)) }
 
 // It steps up and then right in each 12 ticks, and a sheet holds ten of those stairs.
@@ -8,16 +8,16 @@ fn stairs() -> Sheet { Sheet(gait_of(wheel_of(6, [1]), wheel_of(12, [3, -9]), 3)
 
 test "a square is drawn once, in the middle of the sheet" {
   expect square().line.replace(".00", "")
-    == "M310 690L310 500L310 310L500 310L690 310L690 500L690 690L500 690L310 690"
+    == "M200 800L200 500L200 200L500 200L800 200L800 500L800 800L500 800L200 800"
 }
 
 test "the beetle slides and swings through a tick, and the ink keeps up" {
   sheet = square()
   expect sheet.place_at(Instant { tick: 7, progress: 0.5 })
-    == Place { x: 310.0, y: 405.0, angle: 0.0 }
+    == Place { x: 200.0, y: 350.0, angle: 0.0 }
   expect sheet.inked_at(Instant { tick: 7, progress: 0.5 }) == 1.5
   expect sheet.place_at(Instant { tick: 12, progress: 0.5 }).angle == 45.0
-  expect sheet.place_at(Instant { tick: 48_013 }) == Place { x: 500.0, y: 310.0, angle: 90.0 }
+  expect sheet.place_at(Instant { tick: 48_013 }) == Place { x: 500.0, y: 200.0, angle: 90.0 }
   expect sheet.inked_at(Instant { tick: 48_013 }) == 8.0
 }
 
@@ -34,7 +34,7 @@ test "stars mark the flourishes that were made on this sheet" {
   rhythm = Rhythm { first: 7, period: 60 }
   expect square().stars_by(rhythm, 6).is_empty()
   expect square().stars_by(rhythm, 67)
-    == [Point { x: 310.0, y: 310.0 }, Point { x: 690.0, y: 310.0 }]
+    == [Point { x: 200.0, y: 200.0 }, Point { x: 800.0, y: 200.0 }]
   expect stairs().stars_by(rhythm, 130) == [Point { x: 172.0, y: 828.0 }]
   expect stairs().point_ahead(100, 127) is none
   expect stairs().point_ahead(121, 127) == Point { x: 172.0, y: 828.0 }

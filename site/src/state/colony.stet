@@ -54,7 +54,11 @@ task save_each_second {
 task own_up_to_damage {
   run while @saved.is_unreadable
 
-  toasts.show("The saved nest couldn't be read, so this is a new one.", kind: :warning, duration: 0s)
+  toasts.show(
+    "The saved nest couldn't be read, so this is a new one.",
+    kind: :warning,
+    duration: 0s,
+  )
 }
 
 var chosen_id: Int? = none
