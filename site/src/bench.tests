@@ -1,4 +1,4 @@
-import test_tabs { css, wait }
+import test_tabs { BrowserTab, css, wait }
 import ./tab_helpers { open_paused, text_of, tick_of, tick_times }
 
 with test_tabs
@@ -53,4 +53,35 @@ test "left alone, every beetle runs down on the tick that its spring allowed" {
   tab.click("Play")
   wait(40s)
   expect tick_of(tab) == 6000 and tab.count(css(".need", text: "Run down")) == 5
+}
+
+test "the beetle under the glass blinks and opens its wings on its pegs' ticks" {
+  tab = open_paused()
+  (shut_eyes, wings) =
+    (css(".under-glass .eye[transform='scale(1 0.10)']"), css(".under-glass .wing"))
+  var blinks = List<Int>(), wings_out = List<Int>()
+  for tick in 301..=322 {
+    tick_times(tab, 1)
+    if tab.count(shut_eyes) == 2 { blinks.push(tick) }
+    if tab.count(wings) == 2 { wings_out.push(tick) }
+  }
+
+  // The wings open on tick 316, and take three more to fold.
+  expect blinks == [308, 311] and wings_out == [316, 317, 318, 319]
+}
+
+test "the gears under the glass turn by one tooth a tick, each against the last" {
+  tab = open_paused()
+  before = angles(tab)
+  tick_times(tab, 1)
+  after = angles(tab)
+  turned = List.filled_by(4, at => (after[at] - before[at]).to_fixed(2))
+  expect turned == ["-36.00", "25.71", "-18.95", "15.65"]
+}
+
+fn angles(tab: BrowserTab) -> List<F64> {
+  ["step", "turn", "blink", "wings"].map(job => {
+    transform = tab.attribute(css(".wheel.job-{job} .turning"), "transform") else ""
+    transform.replace("rotate(", "").replace(")", "").to_float() else panic("it isn't a rotation")
+  })
 }

@@ -157,7 +157,7 @@ view Head(shell: Shell, stance: Stance) {
   for side in [1, -1] {
     <g transform="translate({side * 54} -146)">
       <circle class="socket" r="28"/>
-      <g class="eye" transform="scale(1 {1.0 - 0.9 * stance.blink})">
+      <g class="eye" transform="scale(1 {(1.0 - 0.9 * stance.blink).to_fixed(2)})">
         <circle class="iris" r="22"/>
         <circle class="pupil" cy="-3" r="10"/>
       </g>
