@@ -57,6 +57,7 @@ test "winding and oiling fill the gauges, and don't move the beetle" {
   tab = open_paused()
   tick_times(tab, 3)
   expect text_of(tab, ".condition") == "Good for 5,697 more ticks."
+  expect tab.attribute(css(".gauge.spring"), "aria-valuenow") == "5697"
   tab.click("Wind Filigree")
   expect text_of(tab, ".condition") == "Good for 6,000 more ticks."
   expect tab.attribute(css(".gauge.oil"), "aria-valuenow") == "10997"

@@ -17,6 +17,15 @@ test "Tock is drawn on its square, with as much ink as it has walked" {
     == "translate(910.0 226.7) rotate(180) scale(0.115)"
 }
 
+test "each compartment of the tray has its own beetle's path" {
+  tab = open_paused()
+  inks = ["Filigree", "Tock"].map(name => {
+    tab.attribute(css(".compartment[aria-label={name}] .ink"), "stroke-dasharray") else ""
+  })
+
+  expect inks == ["60.00 85", "10.00 25"]
+}
+
 test "each flourish leaves a star, and the next is marked ahead" {
   tab = open_paused()
   tab.click("Tock")

@@ -57,4 +57,7 @@ test "a specimen outlasts its beetle, and isn't displaced by a later one" {
   expect text_of(tab, ".cabinet h2") == "2 of 15 habits bred"
   expect tab.texts(css(".filled h3")) == ["Star", "Wallflower"]
   expect tab.texts(css(".filled p"))[0] == "{first}: 6 · 18 · 12 · 10"
+
+  // The star has twelve strokes of six paces.
+  expect tab.attribute(css(".cabinet li:nth-child(5) .ink"), "pathLength") == "72"
 }

@@ -15,6 +15,16 @@ fn couple(tab: BrowserTab) -> List<Text> { tab.texts(css(".compartment[aria-pres
 
 fn picked(tab: BrowserTab) -> Int { tab.count(css(".offer [aria-pressed=true]")) }
 
+test "the hatchery shows each parent's own gears, path and parts" {
+  tab = open_hatchery()
+  expect tab.texts(css(".mother .wheel text")) == ["10", "14", "19", "23"]
+  expect tab.texts(css(".father .wheel text")) == ["6", "18", "12", "24"]
+  expect tab.attribute(css(".father .paper"), "aria-label") == "Tock's path: Square"
+  expect text_of(tab, ".part.job-turn text") == "10 | 14 | 19 | 23 | 6 | 18 | 12 | 24"
+  expect tab.attribute("Turn: Filigree's step wheel", "data-tip")
+    == "Filigree's step wheel: 10 teeth, pegged at 2, 8"
+}
+
 test "a hatchling that's kept joins the nest, and can be watched" {
   tab = open_hatchery()
   expect tab.is_visible("No eggs have hatched yet")
