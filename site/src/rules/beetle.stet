@@ -42,7 +42,13 @@ pub fn Design.next_flourish(self, after: Tick) -> Tick? {
   meeting.next_meeting(@train.wheel(:step), @train.wheel(:wings), after)
 }
 
-pub fn Design.rhythm(self) -> Rhythm? { meeting.rhythm(@train.wheel(:step), @train.wheel(:wings)) }
+pub fn Design.rhythm(self) -> Rhythm? {
+  claim every tick: Tick {
+    is_flourish(self, tick) == (result is some(found) and found.ticks_since(tick) == 0)
+  }
+
+  meeting.rhythm(@train.wheel(:step), @train.wheel(:wings))
+}
 
 pub type Origin = founder | stray | bred(mother: Text, father: Text)
 

@@ -43,8 +43,18 @@ pub fn next_meeting(first: Wheel, second: Wheel, after: Tick) -> Tick? {
 pub data Rhythm { first: Tick, period: Int } where period > 0
 
 pub fn rhythm(first: Wheel, second: Wheel) -> Rhythm? {
+  claim every tick: Tick {
+    are_lined_up(first, second, tick) == (result is some(found) and found.ticks_since(tick) == 0)
+  }
+
   once = try next_meeting(first, second, 0)
   again = try next_meeting(first, second, once)
+  prove every tick: Tick {
+    are_lined_up(first, second, tick) == (tick >= once and (tick - once) % (again - once) == 0)
+  } by {
+    meetings_are_regular(first, second, once, again, tick)
+  }
+
   Rhythm { first: once, period: again - once }
 }
 
@@ -73,4 +83,31 @@ proof fn has_twin(first: Wheel, second: Wheel, tick: Int, after: Tick) {
   spans = (tick - after - 1).floor_div(span)
   wheel.whole_turns_change_nothing(first.teeth, twin, spans * second.teeth)
   wheel.whole_turns_change_nothing(second.teeth, twin, spans * first.teeth)
+}
+
+// Between two meetings both wheels make whole turns, so all that follows is a repeat.
+proof fn meetings_are_regular(first: Wheel, second: Wheel, once: Tick, again: Tick, tick: Tick) {
+  require once < again and are_lined_up(first, second, once) and are_lined_up(first, second, again)
+  require every other in 1..again { other == once or not are_lined_up(first, second, other) }
+  claim are_lined_up(first, second, tick) == (tick >= once and (tick - once) % (again - once) == 0)
+
+  if tick >= once {
+    (periods, rest) = ((tick - once) / (again - once), (tick - once) % (again - once))
+    repeats(first.teeth, once, again, periods, once + rest)
+    repeats(second.teeth, once, again, periods, once + rest)
+  }
+}
+
+proof fn repeats(teeth: Teeth, once: Tick, again: Tick, periods: Int, tick: Int) {
+  require periods >= 0
+    and tick >= 0
+    and once < again
+    and clicked_to(teeth, once) == clicked_to(teeth, again)
+  claim clicked_to(teeth, tick + periods * (again - once)) == clicked_to(teeth, tick)
+
+  clicks_go_round(teeth, once)
+  clicks_go_round(teeth, again)
+  turns = (again + teeth - 1) / teeth - (once + teeth - 1) / teeth
+  prove again - once == turns * teeth
+  wheel.whole_turns_change_nothing(teeth, tick, periods * turns)
 }
