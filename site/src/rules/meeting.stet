@@ -108,6 +108,8 @@ proof fn repeats(teeth: Teeth, once: Tick, again: Tick, periods: Int, tick: Int)
   clicks_go_round(teeth, once)
   clicks_go_round(teeth, again)
   turns = (again + teeth - 1) / teeth - (once + teeth - 1) / teeth
+
+  // The wheel is on the same tooth at both meetings, so it has made whole turns between them.
   prove again - once == turns * teeth
   wheel.whole_turns_change_nothing(teeth, tick, periods * turns)
 }

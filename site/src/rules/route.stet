@@ -74,7 +74,6 @@ pub fn Route.new(gait: Gait) -> Route {
 
   var poses: List<Pose> = [Pose {}]
   loop {
-    invariant poses.size >= 1
     invariant every tick, pose in poses { as_walker(pose) == walked(gait, tick) }
 
     now = poses.size

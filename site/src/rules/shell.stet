@@ -69,7 +69,6 @@ pub proof fn nothing_pokes_out(shell: Shell, seat: Seat, x: Int, y: Int) {
   along = seat.y.clamp(-shell.half_spine, shell.half_spine)
   room = shell.radius - seat.tip_radius()
   reaches_add(seat.x, seat.y - along, room, x - seat.x, y - seat.y, seat.tip_radius())
-  prove is_within(x, y - along, shell.radius)
 }
 
 pub proof fn nothing_clashes(first: Seat, second: Seat, x: Int, y: Int) {
@@ -95,6 +94,8 @@ proof fn reaches_add(x: Int, y: Int, reach: Int, dx: Int, dy: Int, further: Int)
 
   dot = x * dx + y * dy
   cross = x * dy - y * dx
+
+  // By Lagrange's identity, the dot product is no more than the product of the two lengths.
   prove dot * dot + cross * cross == (x * x + y * y) * (dx * dx + dy * dy)
   products_keep_order(x * x + y * y, reach * reach, dx * dx + dy * dy, further * further)
   roots_keep_order(dot, reach * further)

@@ -52,7 +52,6 @@ pub proof fn whole_turns_change_nothing(teeth: Teeth, ticks: Int, turns: Int) {
   claim clicked_to(teeth, ticks + turns * teeth) == clicked_to(teeth, ticks)
 
   clicks_go_round(teeth, ticks)
-  clicks_go_round(teeth, ticks + turns * teeth)
 }
 
 // The tooth that's at the lever on this tick.
