@@ -1,4 +1,4 @@
-.parts { display: grid; gap: 4px; padding-top: 6px; border-top: 1px solid var(--line) }
+.parts { display: grid; flex: 1; grid-template-rows: auto repeat(4, 1.3fr) repeat(2, 1fr); gap: 4px; max-height: 440px; padding-top: 6px; border-top: 1px solid var(--line) }
 header { display: flex; align-items: center; justify-content: space-between; gap: 8px; min-height: 28px }
 header p { margin: 0; font-size: 0.82rem; line-height: 1.3; color: var(--faint) }
 
