@@ -1,4 +1,6 @@
+import json
 import test_tabs { BrowserTab, css, open_tab }
+import ./rules/nest { Nest }
 
 // With the clock stopped, a test can count every tick.
 pub fn open_paused(address: Str = "/") -> BrowserTab {
@@ -19,4 +21,9 @@ pub fn tick_times(tab: BrowserTab, count: Int) {
 
 pub fn click_all(tab: BrowserTab, labels: [Str]) {
   for label in labels { tab.click(label) }
+}
+
+pub fn saved_nest(tab: BrowserTab) -> Nest {
+  saved = tab.stored(:local, "nest") else panic("nothing has been saved")
+  json.try_decode<Nest>(saved) else panic("the saved nest can't be read")
 }

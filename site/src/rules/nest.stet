@@ -6,7 +6,7 @@ import ./breeding { Young, breed }
 import ./cabinet { Feat, Habit, Specimen, feats_of }
 import ./founders { founders }
 import ./mixture { Couple, Wishes, is_child }
-import ./motor { full_oil, full_spring }
+import ./motor { Motor, full_oil, full_spring }
 import ./names { unused_name }
 import ./stray { stray_design }
 
@@ -49,7 +49,12 @@ pub Nest is Json
 
 pub fn Nest.new() -> Nest { Nest { beetles: founders(), next_id: 6 } }
 
-pub fn Nest.find(self, id: Int) -> Beetle? { @beetles.first_where(beetle => beetle.id == id) }
+pub fn Nest.find(self, id: Int) -> Beetle? {
+  claim every beetle in @beetles { (result == beetle) == (beetle.id == id) }
+  claim if result is some(found) { @beetles.has(found) }
+
+  @beetles.first_where(beetle => beetle.id == id)
+}
 
 pub fn Nest.is_full(self) -> Bool { @beetles.size == compartments }
 
@@ -64,7 +69,13 @@ spec fn keep_time(before: [Beetle], after: [Beetle]) -> Bool {
   }
 }
 
+// Whether the young that are waiting and the specimens in the cabinet are as they were.
+spec fn keep_shelves(before: Nest, after: Nest) -> Bool {
+  after.clutch == before.clutch and after.specimens == before.specimens
+}
+
 pub fn Nest.run(edit self, ticks: Size) {
+  claim keep_shelves(old self, self)
   claim @beetles.size == old @beetles.size
   claim every at, was in old @beetles {
     @beetles[at] == Beetle { ..was, motor: was.motor.after(ticks) }
@@ -74,7 +85,12 @@ pub fn Nest.run(edit self, ticks: Size) {
 }
 
 pub fn Nest.wind(edit self, ids: [Int]) {
+  claim keep_shelves(old self, self)
   claim keep_time(old @beetles, @beetles)
+  claim every at, was in old @beetles {
+    wound = Beetle { ..was, motor: Motor { ..was.motor, spring: full_spring } }
+    @beetles[at] == if ids.has(was.id) { wound } else { was }
+  }
 
   for edit beetle in @beetles {
     if ids.has(beetle.id) { beetle.motor.spring = full_spring }
@@ -82,7 +98,12 @@ pub fn Nest.wind(edit self, ids: [Int]) {
 }
 
 pub fn Nest.oil(edit self, ids: [Int]) {
+  claim keep_shelves(old self, self)
   claim keep_time(old @beetles, @beetles)
+  claim every at, was in old @beetles {
+    oiled = Beetle { ..was, motor: Motor { ..was.motor, oil: full_oil } }
+    @beetles[at] == if ids.has(was.id) { oiled } else { was }
+  }
 
   for edit beetle in @beetles {
     if ids.has(beetle.id) { beetle.motor.oil = full_oil }
@@ -92,10 +113,17 @@ pub fn Nest.oil(edit self, ids: [Int]) {
 // Runs one beetle ahead to this tick. It stays where it is if it has already passed the tick, or
 // would run down on the way.
 pub fn Nest.run_to(edit self, id: Int, tick: Int) {
+  claim keep_shelves(old self, self)
   claim @beetles.size == old @beetles.size
   claim every at, was in old @beetles {
     is_moved = was.id == id and 0 <= tick - was.motor.ticks <= was.motor.range()
     if is_moved { @beetles[at].motor.ticks == tick } else { @beetles[at] == was }
+  }
+
+  // A skip does nothing to a beetle that waiting for those ticks wouldn't.
+  claim every at, was in old @beetles {
+    skipped = @beetles[at].motor.ticks - was.motor.ticks
+    skipped >= 0 and @beetles[at] == Beetle { ..was, motor: was.motor.after(skipped) }
   }
 
   for edit beetle in @beetles {
@@ -107,6 +135,14 @@ pub fn Nest.run_to(edit self, id: Int, tick: Int) {
 }
 
 pub fn Nest.retire(edit self, id: Int) {
+  claim keep_shelves(old self, self)
+
+  // Those that stay are just as they were, and only the one that was named can leave.
+  claim every beetle in @beetles { (old @beetles).has(beetle) }
+  claim every was in old @beetles {
+    @beetles.has(was) == (was.id != id or old @beetles.size == fewest_beetles)
+  }
+
   if not @can_retire() { return }
   at = @beetles.find_where(beetle => beetle.id == id) else return
   _ = @beetles.remove(at)
@@ -183,6 +219,14 @@ fn Nest.names_in_use(self) -> List<Text> {
   @beetles.map(beetle => beetle.name) + waiting
 }
 
+// Whether there's one more beetle, wound and oiled on its tick 0, and the rest are as they were.
+spec fn has_joined(before: [Beetle], after: [Beetle], id: Int) -> Bool {
+  after.size == before.size + 1
+    and after[..before.size] == before
+    and after[before.size].id == id
+    and after[before.size].motor == Motor { ticks: 0, spring: full_spring, oil: full_oil }
+}
+
 // Moves a hatchling into the nest, wound and oiled, and returns its id.
 pub fn Nest.keep(edit self, name: Str) -> Int? {
   claim if result is none { identical(self, old self) }
@@ -195,6 +239,8 @@ pub fn Nest.keep(edit self, name: Str) -> Int? {
     }
   }
 
+  claim if result is some(id) { has_joined(old @beetles, @beetles, id) }
+
   var clutch = try @clutch
   at = try clutch.hatchlings.find_where(it => it.name == name and it.kept_as is none)
   origin = Origin.bred(mother: clutch.mother, father: clutch.father)
@@ -205,6 +251,11 @@ pub fn Nest.keep(edit self, name: Str) -> Int? {
 }
 
 pub fn Nest.take_in_stray(edit self, seed: Int) -> Int? {
+  claim keep_shelves(old self, self)
+  claim (result is none) == (old @beetles.size == compartments)
+  claim if result is none { identical(self, old self) }
+  claim if result is some(id) { has_joined(old @beetles, @beetles, id) }
+
   @add(unused_name(seed, @names_in_use()), stray_design(seed), :stray, 1)
 }
 
@@ -222,6 +273,9 @@ pub fn Nest.specimen_of(self, habit: Habit) -> Specimen? {
 
 // Puts each habit that has been shown for the first time in the cabinet, and returns what's new.
 pub fn Nest.collect_specimens(edit self) -> List<Specimen> {
+  claim @beetles == old @beetles and @clutch == old @clutch
+  claim @specimens == old @specimens + result
+
   before = @specimens.size
   for beetle in @beetles {
     for feat in beetle.feats {

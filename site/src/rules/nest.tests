@@ -36,6 +36,13 @@ test "a beetle runs ahead only to a tick that it can reach" {
   expect ticks_of(nest) == [300, 50, 90, 100, 200]
 }
 
+test "a skip of thousands of ticks is the same as waiting for them" {
+  var skipped = Nest(), waited = Nest()
+  skipped.run_to(1, 5300)
+  for _ in 0..5000 { waited.run(1) }
+  expect skipped.beetles[0] == waited.beetles[0] and skipped.beetles[1..] == Nest().beetles[1..]
+}
+
 test "the last pair can't be retired" {
   var nest = Nest()
   for id in [2, 2, 99, 1, 5, 3, 4] { nest.retire(id) }
