@@ -14,12 +14,15 @@ pub type Hue = Int where 0 <= it < 360
 pub data Design { train: Train, swivel: Swivel, hue: Hue }
 
 pub fn Design.gait(self) -> Gait {
+  claim result.legs == @train.wheels[0] and result.steering == @train.wheels[1]
+  claim result.swivel == @swivel
+
   Gait { legs: @train.wheel(:step), steering: @train.wheel(:turn), swivel: @swivel }
 }
 
 // A flourish comes when the rubies line up on the two wheels that are furthest apart in the train.
 spec fn is_flourish(design: Design, tick: Int) -> Bool {
-  meeting.are_lined_up(design.train.wheel(:step), design.train.wheel(:wings), tick)
+  meeting.are_lined_up(design.train.wheels[0], design.train.wheels[3], tick)
 }
 
 pub fn Design.flourishes_at(self, tick: Tick) -> Bool {
@@ -44,7 +47,7 @@ pub fn Design.next_flourish(self, after: Tick) -> Tick? {
 
 pub fn Design.rhythm(self) -> Rhythm? {
   claim every tick: Tick {
-    is_flourish(self, tick) == (result is some(found) and found.ticks_since(tick) == 0)
+    is_flourish(self, tick) == (result is some(found) and meeting.is_on_beat(found, tick))
   }
 
   meeting.rhythm(@train.wheel(:step), @train.wheel(:wings))

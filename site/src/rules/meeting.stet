@@ -42,9 +42,18 @@ pub fn next_meeting(first: Wheel, second: Wheel, after: Tick) -> Tick? {
 // The rubies first meet on the tick `first`, and from then on once in every `period` ticks.
 pub data Rhythm { first: Tick, period: Int } where period > 0
 
+pub spec fn is_on_beat(rhythm: Rhythm, tick: Int) -> Bool {
+  tick >= rhythm.first and (tick - rhythm.first) % rhythm.period == 0
+}
+
+spec fn beats_counted(rhythm: Rhythm, tick: Int) -> Int {
+  if tick < 0 { return 0 }
+  beats_counted(rhythm, tick - 1) + if is_on_beat(rhythm, tick) { 1 } else { 0 }
+}
+
 pub fn rhythm(first: Wheel, second: Wheel) -> Rhythm? {
   claim every tick: Tick {
-    are_lined_up(first, second, tick) == (result is some(found) and found.ticks_since(tick) == 0)
+    are_lined_up(first, second, tick) == (result is some(found) and is_on_beat(found, tick))
   }
 
   once = try next_meeting(first, second, 0)
@@ -60,16 +69,35 @@ pub fn rhythm(first: Wheel, second: Wheel) -> Rhythm? {
 
 // How many meetings there have been, up to and including this tick.
 pub fn Rhythm.count_by(self, tick: Tick) -> Int {
+  claim result == beats_counted(self, tick)
+
+  proof beats_add_up(self, tick)
   if tick < @first { 0 } else { (tick - @first) / @period + 1 }
 }
 
 // How many ticks ago the last meeting was.
 pub fn Rhythm.ticks_since(self, tick: Tick) -> Int? {
+  claim (result is none) == (tick < @first)
+  claim if result is some(ago) { 0 <= ago < @period and is_on_beat(self, tick - ago) }
+  claim (result == 0) == is_on_beat(self, tick)
+
   if tick < @first { none } else { (tick - @first) % @period }
 }
 
 // The tick of the last meeting.
-pub fn Rhythm.latest_by(self, tick: Tick) -> Int? { tick - try @ticks_since(tick) }
+pub fn Rhythm.latest_by(self, tick: Tick) -> Int? {
+  claim (result is none) == (tick < @first)
+  claim if result is some(last) { tick - @period < last <= tick and is_on_beat(self, last) }
+
+  tick - try @ticks_since(tick)
+}
+
+proof fn beats_add_up(rhythm: Rhythm, tick: Int) {
+  claim beats_counted(rhythm, tick)
+    == if tick < rhythm.first { 0 } else { (tick - rhythm.first) / rhythm.period + 1 }
+
+  if tick >= 0 { beats_add_up(rhythm, tick - 1) }
+}
 
 // Any tick has a twin soon after `after`, on which both wheels stand just the same.
 proof fn has_twin(first: Wheel, second: Wheel, tick: Int, after: Tick) {

@@ -15,8 +15,41 @@ pub data Motor { ticks: Tick = 0, spring: Spring = full_spring, oil: Oil = full_
 
 pub Motor is Json
 
+// The model pays for one tick at a time, and stops at the first that it can't afford.
+
+spec data Gauges { ticks: Int, spring: Int, oil: Int }
+
+spec fn ticked(motor: Motor, wanted: Int) -> Gauges {
+  if wanted <= 0 {
+    return Gauges { ticks: motor.ticks, spring: motor.spring, oil: motor.oil }
+  }
+
+  before = ticked(motor, wanted - 1)
+  cost = if before.oil > 0 { 1 } else { 2 }
+  if before.spring < cost { return before }
+  Gauges { ticks: before.ticks + 1, spring: before.spring - cost, oil: max(before.oil - 1, 0) }
+}
+
+proof fn oil_goes_first(motor: Motor, wanted: Int) {
+  require wanted >= 0
+
+  spec oiled = min(wanted, min(motor.oil, motor.spring))
+  spec dry = min(wanted - oiled, (motor.spring - oiled) / 2)
+  claim ticked(motor, wanted) == Gauges {
+    ticks: motor.ticks + oiled + dry,
+    spring: motor.spring - oiled - 2 * dry,
+    oil: motor.oil - oiled,
+  }
+
+  if wanted > 0 { oil_goes_first(motor, wanted - 1) }
+}
+
 // How many more ticks it can run.
 pub fn Motor.range(self) -> Int {
+  claim every wanted: Size { ticked(self, wanted).ticks == @ticks + min(wanted, result) } by {
+    oil_goes_first(self, wanted)
+  }
+
   if @oil >= @spring { @spring } else { @oil + (@spring - @oil) / 2 }
 }
 
@@ -24,9 +57,12 @@ pub fn Motor.is_running(self) -> Bool { @range() > 0 }
 
 // The motor after this many ticks, or where it ran down if that comes first.
 pub fn Motor.after(self, wanted: Size) -> Motor {
+  claim Gauges { ticks: result.ticks, spring: result.spring, oil: result.oil }
+    == ticked(self, wanted)
   claim result.ticks == @ticks + min(wanted, @range())
   claim result.spring <= @spring - (result.ticks - @ticks) and result.oil <= @oil
 
+  proof oil_goes_first(self, wanted)
   ticks = min(wanted, @range())
   oiled = min(ticks, @oil)
   Motor { ticks: @ticks + ticks, spring: @spring - oiled - 2 * (ticks - oiled), oil: @oil - oiled }

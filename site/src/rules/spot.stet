@@ -27,6 +27,16 @@ pub table pace(heading: Heading) -> Spot {
   else => Spot { x: -1, y_roots: -1 }
 }
 
+// The first pace is one unit up the page, and each is the one before it turned 30° clockwise. That
+// takes (x, y) to (√3·x - y, x + √3·y) / 2.
+pub proof fn paces_go_round_the_clock(hour: Heading) {
+  spec this = pace(hour)
+  spec next = pace((hour + 1) % 12)
+  claim pace(0) == Spot { y: -2 }
+  claim 2 * next.x == 3 * this.x_roots - this.y and 2 * next.x_roots == this.x - this.y_roots
+  claim 2 * next.y == this.x + 3 * this.y_roots and 2 * next.y_roots == this.x_roots + this.y
+}
+
 pub fn Spot.plus(self, other: Spot, times: Int = 1) -> Spot {
   Spot {
     x: @x + other.x * times,

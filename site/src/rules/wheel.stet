@@ -76,11 +76,50 @@ pub fn Wheel.peg_at(self, tick: Tick) -> Peg? {
   @pegs.first_where(peg => peg.tooth == tooth)
 }
 
-pub fn Wheel.trips_at(self, tick: Tick) -> Bool { @peg_at(tick) is not none }
+pub fn Wheel.trips_at(self, tick: Tick) -> Bool {
+  claim result == (tick > 0 and peg_under_lever(self, tick) is not none)
+
+  @peg_at(tick) is not none
+}
+
+// The model counts the trips one tick at a time.
+pub spec fn trips_counted(wheel: Wheel, ticks: Int) -> Int {
+  if ticks <= 0 { return 0 }
+  trips_counted(wheel, ticks - 1) + if peg_under_lever(wheel, ticks) is none { 0 } else { 1 }
+}
 
 // How many times the lever has been tripped, up to and including this tick.
 pub fn Wheel.trips_by(self, tick: Tick) -> Int {
-  tick / @teeth * @pegs.size + @pegs.count(peg => peg.tooth <= tick % @teeth)
+  claim result == trips_counted(self, tick)
+
+  proof trips_add_up(self, tick)
+  tick / @teeth * @pegs.size + @pegs_up_to(tick % @teeth)
+}
+
+fn Wheel.pegs_up_to(self, tooth: Int) -> Int { @pegs.count(peg => peg.tooth <= tooth) }
+
+proof fn trips_add_up(wheel: Wheel, tick: Tick) {
+  claim trips_counted(wheel, tick)
+    == tick / wheel.teeth * wheel.pegs.size + wheel.pegs_up_to(tick % wheel.teeth)
+
+  if tick > 0 {
+    trips_add_up(wheel, tick - 1)
+    clicks_go_round(wheel.teeth, tick)
+    one_peg_at_most(wheel, (tick - 1) % wheel.teeth + 1)
+    prove wheel.pegs_up_to(0) == 0 and wheel.pegs_up_to(wheel.teeth) == wheel.pegs.size
+  }
+}
+
+proof fn one_peg_at_most(wheel: Wheel, tooth: Int) {
+  require 1 <= tooth <= wheel.teeth
+  claim wheel.pegs_up_to(tooth)
+    == wheel.pegs_up_to(tooth - 1) + if wheel.pegs.any(peg => peg.tooth == tooth) { 1 } else { 0 }
+
+  if wheel.pegs.find_where(peg => peg.tooth == tooth) is some(at) {
+    count_differs_at(wheel.pegs, at, peg => peg.tooth <= tooth, peg => peg.tooth <= tooth - 1)
+  } else {
+    count_same(wheel.pegs, peg => peg.tooth <= tooth, peg => peg.tooth <= tooth - 1)
+  }
 }
 
 // How many ticks ago the lever was last tripped. That's 0 if it's tripped on this very tick.
