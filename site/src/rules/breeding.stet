@@ -1,7 +1,7 @@
 // Draws a clutch of young from a couple.
 import random { Rng }
 import ./beetle { Design, Hue }
-import ./mixture { Couple, Mixture, Wishes, follows, is_child }
+import ./mixture { Couple, Mixture, Wishes, follows, gives_none_twice, is_child }
 import ./train { Job }
 
 pub const clutch_size = 3
@@ -18,6 +18,7 @@ pub fn breed(couple: Couple, wishes: Wishes, seed: Int) -> Brood {
   claim every young in result.young {
     is_child(young.design, couple.mother, couple.father)
       and follows(young.design, couple, young.mixture)
+      and gives_none_twice(young.mixture)
       and wishes.allow(young.mixture)
   }
 

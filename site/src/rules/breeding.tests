@@ -1,5 +1,6 @@
 import ./founders { founders }
 import ./mixture { Source }
+import ./wheel
 
 fn couple_of(mother: Int, father: Int) -> Couple {
   Couple { mother: founders()[mother].design, father: founders()[father].design }
@@ -65,4 +66,20 @@ test "enamel blends the short way round the color wheel" {
 
 test "wishes are called fair just when some mixture grants them" (wishes: Wishes) {
   expect wishes.can_be_fair() == not wishes.mixtures().is_empty()
+}
+
+test "no young hatch only if no mixture has room" (sources: [Source; 3]) {
+  couple = couple_of(0, 4)
+  wishes = Wishes { wheels: [sources[0], none, sources[1], sources[2]] }
+  has_room = wishes.mixtures().any(mixture => {
+    wheels: [wheel.Wheel; 4] = [
+      couple.wheel(mixture.wheels[0]),
+      couple.wheel(mixture.wheels[1]),
+      couple.wheel(mixture.wheels[2]),
+      couple.wheel(mixture.wheels[3]),
+    ]
+    train.fit(couple.of(mixture.shell).train.shell, wheels) is not none
+  })
+
+  expect breed(couple, wishes, 1).young.is_empty() == not has_room
 }

@@ -51,15 +51,30 @@ pub spec fn is_child(young: Design, mother: Design, father: Design) -> Bool {
 
 // Whether each part is just the one that the mixture names.
 pub spec fn follows(young: Design, couple: Couple, mixture: Mixture) -> Bool {
-  (every at in 0..4 { young.train.wheels[at] == couple.wheel(mixture.wheels[at]) })
-    and young.swivel == couple.of(mixture.swivel).swivel
-    and young.train.shell == couple.of(mixture.shell).train.shell
+  (every at, source in mixture.wheels {
+    young.train.wheels[at] == giver(couple, source.parent).train.wheels[Int(source.job)]
+  })
+    and young.swivel == giver(couple, mixture.swivel).swivel
+    and young.train.shell == giver(couple, mixture.shell).train.shell
+}
+
+spec fn giver(couple: Couple, parent: Parent) -> Design {
+  match parent {
+    :mother => couple.mother
+    :father => couple.father
+  }
+}
+
+pub spec fn gives_none_twice(mixture: Mixture) -> Bool {
+  every later in 0..4 {
+    every earlier in 0..later { mixture.wheels[earlier] != mixture.wheels[later] }
+  }
 }
 
 // Returns none if the mixture isn't fair, or its wheels don't fit its shell.
 pub fn Couple.assemble(self, mixture: Mixture, hue: Hue) -> Design? {
   claim if result is some(young) { is_child(young, @mother, @father) }
-  claim if result is some(young) { follows(young, self, mixture) }
+  claim if result is some(young) { follows(young, self, mixture) and gives_none_twice(mixture) }
 
   if not is_fair(mixture.wheels) { return none }
   [step, turn, blink, wings] = mixture.wheels
@@ -72,6 +87,13 @@ pub fn Couple.assemble(self, mixture: Mixture, hue: Hue) -> Design? {
 pub data Wishes { wheels: [Source?; 4] = [none; 4], swivel: Parent? = none, shell: Parent? = none }
 
 pub fn Wishes.allow(self, mixture: Mixture) -> Bool {
+  claim result
+    == ((every at, wished in @wheels {
+      if wished is some(source) { mixture.wheels[at] == source }
+    })
+      and (if @swivel is some(parent) { mixture.swivel == parent })
+      and (if @shell is some(parent) { mixture.shell == parent }))
+
   Job.all.all(job => @wheels[Int(job)] is none or @wheels[Int(job)] == mixture.wheels[Int(job)])
     and (@swivel is none or @swivel == mixture.swivel)
     and (@shell is none or @shell == mixture.shell)

@@ -5,7 +5,7 @@ import ./beetle { Beetle, Design, Origin }
 import ./breeding { Young, breed }
 import ./cabinet { Feat, Habit, Specimen, feats_of }
 import ./founders { founders }
-import ./mixture { Couple, Wishes, is_child }
+import ./mixture { Couple, Wishes, follows, gives_none_twice, is_child }
 import ./motor { Motor, full_oil, full_spring }
 import ./names { unused_name }
 import ./stray { stray_design }
@@ -150,12 +150,34 @@ pub fn Nest.retire(edit self, id: Int) {
 
 // Why these two can't be paired just now, if they can't.
 pub fn Nest.refusal(self, mother_id: Int, father_id: Int, wishes: Wishes) -> Refusal? {
+  claim if mother_id != father_id
+      and @find(mother_id) is some(mother)
+      and @find(father_id) is some(father) {
+    has_spring = min(mother.motor.spring, father.motor.spring) >= pairing_spring
+    has_oil = min(mother.motor.oil, father.motor.oil) >= pairing_oil
+    match result {
+      none => has_spring and has_oil and wishes.can_be_fair()
+      some(:unwound) => not has_spring
+      some(:dry) => not has_oil
+      some(:unfair) => not wishes.can_be_fair()
+      else => false
+    }
+  } else {
+    result == :no_couple
+  }
+
   parents = @beetles.filter(beetle => beetle.id == mother_id or beetle.id == father_id)
   if parents.size != 2 { return :no_couple }
   if parents.any(parent => parent.motor.spring < pairing_spring) { return :unwound }
   if parents.any(parent => parent.motor.oil < pairing_oil) { return :dry }
   if not wishes.can_be_fair() { return :unfair }
   none
+}
+
+spec fn has_paid(before: Beetle, after: Beetle) -> Bool {
+  after == Beetle { ..before, motor: after.motor }
+    and after.motor.spring == before.motor.spring - pairing_spring
+    and after.motor.oil == before.motor.oil - pairing_oil
 }
 
 // Replaces the clutch with a new one. A pairing that's refused costs nothing.
@@ -168,8 +190,25 @@ pub fn Nest.pair(edit self, mother_id: Int, father_id: Int, wishes: Wishes, seed
       and @clutch is some(clutch)
       and clutch.hatchlings.size > 0
       and every hatchling in clutch.hatchlings {
-        is_child(hatchling.young.design, mother.design, father.design)
+        (design, mixture) = (hatchling.young.design, hatchling.young.mixture)
+        is_child(design, mother.design, father.design)
+          and follows(design, Couple { mother: mother.design, father: father.design }, mixture)
+          and gives_none_twice(mixture)
+          and wishes.allow(mixture)
       }
+  }
+
+  // Only the parents pay, and a couple that's ready is turned down only for want of room.
+  claim every at, was in old @beetles {
+    is_paying = result is none and (was.id == mother_id or was.id == father_id)
+    if is_paying { has_paid(was, @beetles[at]) } else { @beetles[at] == was }
+  }
+
+  claim @specimens == old @specimens
+  claim if (old self).refusal(mother_id, father_id, wishes) is some(refusal) {
+    result == refusal
+  } else {
+    result is none or result == :no_room
   }
 
   if @refusal(mother_id, father_id, wishes) is some(refusal) { return refusal }

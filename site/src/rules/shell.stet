@@ -55,7 +55,7 @@ pub spec fn is_within(x: Int, y: Int, reach: Int) -> Bool { x * x + y * y <= rea
 
 // Whether the gear's teeth sweep over this point as it turns.
 pub spec fn sweeps(seat: Seat, x: Int, y: Int) -> Bool {
-  is_within(x - seat.x, y - seat.y, seat.tip_radius())
+  is_within(x - seat.x, y - seat.y, seat.teeth * radius_per_tooth + tooth_height)
 }
 
 pub spec fn is_inside(shell: Shell, x: Int, y: Int) -> Bool {

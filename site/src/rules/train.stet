@@ -98,6 +98,18 @@ fn seat_from(at: Int, shell: Shell, wheels: [Wheel; 4], edit seats: [Seat; 5]) -
   false
 }
 
+// Each wheel's rolling circle just touches its driver's, so it neither slips nor binds. This works
+// from the wheels' own tooth counts, and shares no helper with the check in `fit`.
+pub proof fn drives_every_wheel(train: Train, at: Int) {
+  require 0 <= at < 4
+
+  spec across = train.seats[at + 1].x - train.seats[at].x
+  spec down = train.seats[at + 1].y - train.seats[at].y
+  spec driver_teeth = if at == 0 { barrel_teeth } else { train.wheels[at - 1].teeth }
+  spec apart = radius_per_tooth * (driver_teeth + train.wheels[at].teeth)
+  claim across * across + down * down == apart * apart
+}
+
 // No tooth ever scrapes the shell, or jams on a gear that it isn't meant to drive.
 pub proof fn runs_freely(train: Train, at: Int, x: Int, y: Int) {
   require 0 <= at < 5 and shell.sweeps(train.seats[at], x, y)
