@@ -1,7 +1,8 @@
 // Names the figure that a route draws.
 import ./route { Route }
 import ./spot { Heading }
-import ./wheel { Tick }
+import ./trail { are_paces_of, is_home, is_repeated, offset_on, plus }
+import ./wheel { Tick, trips_counted }
 
 pub table Shape | title: Str    | summary: Str {
   square        | "Square"      | "Four equal sides, and nothing else."
@@ -24,29 +25,60 @@ pub data Figure { shape: Shape, paces: Int, ticks: Tick }
 data Pace { tick: Tick, heading: Heading }
 
 pub fn figure_of(route: Route) -> Figure {
+  spec legs = route.gait.legs
+  spec end = offset_on(route.gait, result.ticks)
+
+  // It takes the stated pace on the stated tick, and is home then unless it walks a ribbon.
+  claim legs.trips_at(result.ticks) and trips_counted(legs, result.ticks) == result.paces
+  claim is_home(end) == (result.shape != :ribbon)
+
+  // Wherever it is, that many more paces carry it just as far again. So a figure is finished, with
+  // nothing new to draw, and a ribbon goes further from home with each repeat.
+  claim every tick: Tick {
+    every later: Tick {
+      if trips_counted(legs, later) == trips_counted(legs, tick) + result.paces {
+        offset_on(route.gait, later) == plus(offset_on(route.gait, tick), end)
+      }
+    }
+  }
+
   paces = paces_of(route)
+  headings = paces.map(pace => pace.heading)
+  length = shortest_repeat(headings)
+  proof trail.repeats_forever(route, headings, length, paces[length - 1].tick)
   bends = List.filled_by(paces.size, at => {
-    (paces[(at + 1) % paces.size].heading - paces[at].heading).floor_mod(12)
+    (headings[(at + 1) % paces.size] - headings[at]).floor_mod(12)
   })
 
   // The figure is one twist, drawn again and again until the beetle faces the way that it began.
   twist = bends[..shortest_repeat(bends)]
   swing = twist.sum() % 12
-  folds = 12 / swing.gcd(12)
   shape = if not route.comes_home() {
     Shape.ribbon
   } else if twist.count(bend => bend != 0) == 1 {
     polygon(min(swing, 12 - swing))
   } else {
-    rosette(folds)
+    rosette(length / twist.size)
   }
 
-  Figure { shape, paces: twist.size * folds, ticks: paces[twist.size * folds - 1].tick }
+  Figure { shape, paces: length, ticks: paces[length - 1].tick }
 }
 
 fn paces_of(route: Route) -> List<Pace> {
+  spec legs = route.gait.legs
+  claim result.size > 0 by { wheel.trips_add_up(legs, route.cycle()) }
+  claim are_paces_of(route.gait, route.cycle(), result.map(pace => pace.heading))
+  claim every at, pace in result {
+    legs.trips_at(pace.tick) and trips_counted(legs, pace.tick) == at + 1
+  }
+
   var paces = List<Pace>()
-  for tick in 1..=route.cycle() {
+  for tick in 1..route.cycle() + 1 {
+    invariant are_paces_of(route.gait, tick - 1, paces.map(pace => pace.heading))
+    invariant every at, pace in paces {
+      legs.trips_at(pace.tick) and trips_counted(legs, pace.tick) == at + 1
+    }
+
     if route.gait.legs.trips_at(tick) {
       paces.push(Pace { tick, heading: route.pose_at(tick).heading })
     }
@@ -57,6 +89,8 @@ fn paces_of(route: Route) -> List<Pace> {
 
 // The length of the shortest list that gives this one when it's repeated.
 fn shortest_repeat(items: [Int]) -> Int {
+  claim if items.size > 0 { is_repeated(items, result) }
+
   for length in 1..items.size {
     if items.size % length == 0 and items[length..] == items[..items.size - length] {
       return length

@@ -12,9 +12,9 @@ pub data Pose { spot: Spot = spot.home, heading: Heading = 0 }
 
 // The model walks tick by tick from home, for as long as it's asked to.
 
-spec data Walker { heading: Int, x: Int, x_roots: Int, y: Int, y_roots: Int }
+pub spec data Walker { heading: Int, x: Int, x_roots: Int, y: Int, y_roots: Int }
 
-spec fn walked(gait: Gait, ticks: Int) -> Walker {
+pub spec fn walked(gait: Gait, ticks: Int) -> Walker {
   claim 0 <= result.heading < 12
 
   if ticks <= 0 {
@@ -109,7 +109,7 @@ pub proof fn never_drifts(route: Route, tick: Tick) {
   cycle_repeats(route, tick)
 }
 
-proof fn cycle_repeats(route: Route, ticks: Int) {
+pub proof fn cycle_repeats(route: Route, ticks: Int) {
   require ticks >= 0
   claim walked(route.gait, ticks + route.cycle())
     == moved(walked(route.gait, ticks), route.shift(), 1)

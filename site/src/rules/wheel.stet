@@ -84,6 +84,8 @@ pub fn Wheel.trips_at(self, tick: Tick) -> Bool {
 
 // The model counts the trips one tick at a time.
 pub spec fn trips_counted(wheel: Wheel, ticks: Int) -> Int {
+  claim result >= 0
+
   if ticks <= 0 { return 0 }
   trips_counted(wheel, ticks - 1) + if peg_under_lever(wheel, ticks) is none { 0 } else { 1 }
 }
@@ -98,7 +100,7 @@ pub fn Wheel.trips_by(self, tick: Tick) -> Int {
 
 fn Wheel.pegs_up_to(self, tooth: Int) -> Int { @pegs.count(peg => peg.tooth <= tooth) }
 
-proof fn trips_add_up(wheel: Wheel, tick: Tick) {
+pub proof fn trips_add_up(wheel: Wheel, tick: Tick) {
   claim trips_counted(wheel, tick)
     == tick / wheel.teeth * wheel.pegs.size + wheel.pegs_up_to(tick % wheel.teeth)
 
