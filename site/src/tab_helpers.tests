@@ -1,5 +1,7 @@
 import json
 import test_tabs { BrowserTab, css, open_tab }
+import ./rules/beetle { Beetle, Design }
+import ./rules/motor { Motor }
 import ./rules/nest { Nest }
 
 // With the clock stopped, a test can count every tick.
@@ -26,4 +28,12 @@ pub fn click_all(tab: BrowserTab, labels: [Str]) {
 pub fn saved_nest(tab: BrowserTab) -> Nest {
   saved = tab.stored(:local, "nest") else panic("nothing has been saved")
   json.try_decode<Nest>(saved) else panic("the saved nest can't be read")
+}
+
+// Puts a beetle of this design on the bench, on this tick, as another tab's save would.
+pub fn put_on_bench(tab: BrowserTab, design: Design, ticks: Int) {
+  beetle = Beetle { id: 1, name: "Probe", design, origin: :stray, motor: Motor { ticks } }
+  beetles = json.encode([beetle, Beetle { ..beetle, id: 2, name: "Spare" }])
+  tab.store(:local, "nest", `{"next_id":3,"beetles":` + beetles + "}")
+  expect text_of(tab, ".notes h2") == "Probe" and tick_of(tab) == ticks
 }

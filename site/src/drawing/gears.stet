@@ -1,7 +1,7 @@
 // The outlines of gears, and the angles at which their teeth fall into each other's gaps.
 // Angles are in degrees, clockwise from three o'clock.
 import math { pi }
-import ../rules/shell { Seat }
+import ../rules/shell { Seat, tooth_height }
 import ../rules/spot { Point }
 import ../rules/train { Train }
 import ./stance { Instant, mix }
@@ -52,7 +52,10 @@ pub fn Gear.outline(self) -> Text { @rim() + @windows() }
 // Path data for the teeth alone.
 pub fn Gear.rim(self) -> Text {
   (rolling, pitch) = (F64(@seat.radius()), @pitch())
-  profile = [(-11.0, -0.31), (0.0, -0.23), (9.0, -0.1), (9.0, 0.1), (0.0, 0.23), (-11.0, 0.31)]
+
+  // A tooth stops just short of the height that the fit allows for, and its gap is a little deeper.
+  (tip, root) = (F64(tooth_height - 1), F64(-tooth_height - 1))
+  profile = [(root, -0.29), (0.0, -0.22), (tip, -0.08), (tip, 0.08), (0.0, 0.22), (root, 0.29)]
   var corners = List<Point>()
   for tooth in 0..@seat.teeth {
     for (rise, along) in profile {
