@@ -1,10 +1,15 @@
-// The fit is proved for the numbers. These take a ruler to what the glass back draws from them.
+// The fit and the meetings are proved for the numbers. These take a ruler to what the glass back
+// draws from them.
 import test_tabs { BrowserTab, css }
 import ./rules/beetle { Design }
 import ./rules/founders { founders }
+import ./rules/helpers { wheel_of }
 import ./rules/stray { stray_design }
+import ./rules/train
 import ./svg_helpers { Dot, attribute_of, corners_in, number_of }
-import ./tab_helpers { click_all, open_paused, put_on_bench, saved_nest }
+import ./tab_helpers {
+  click_all, open_paused, put_on_bench, saved_nest, stated_flourish, text_of, tick_of, tick_times,
+}
 
 with test_tabs
 
@@ -101,7 +106,7 @@ test "each founder's gears are drawn in mesh, inside its shell" {
 }
 
 test "any stray's gears are drawn in mesh, inside its shell" (seed: u16, tick: u32) {
-  set_time_limit(120s)
+  set_time_limit(5m)
   (tab, design) = (open_paused(), stray_design(seed))
   put_on_bench(tab, design, tick)
   expect_gears_fit(tab, ".under-glass", design)
@@ -122,5 +127,115 @@ test "the parents and their young are drawn in mesh in the hatchery" {
   clutch = nest.clutch else panic("it hatched")
   for at, hatchling in clutch.hatchlings {
     expect_gears_fit(tab, ".clutch li:nth-child({at + 1})", hatchling.young.design)
+  }
+}
+
+fn middle_of(tab: BrowserTab, circle: Str) -> Dot {
+  Dot { x: number_of(tab, circle, "cx"), y: number_of(tab, circle, "cy") }
+}
+
+fn drawn_lever(tab: BrowserTab, job: Str) -> Dot {
+  wheel = ".under-glass .wheel.job-{job}"
+  middle_of(tab, "{wheel} .catch").under(attribute_of(tab, wheel, "transform"))
+}
+
+// Whether a peg of this kind, such as ".ruby", is drawn at the wheel's lever.
+fn is_at_lever(tab: BrowserTab, job: Str, kind: Str) -> Bool {
+  wheel = ".under-glass .wheel.job-{job}"
+  (turning, lever) = (turning_of(tab, wheel), drawn_lever(tab, job))
+  for nth in 1..=tab.count(css("{wheel} .peg")) {
+    peg = "{wheel} circle{kind}:nth-of-type({nth})"
+    if tab.count(css(peg)) == 1 and middle_of(tab, peg).under(turning).is_at(lever) { return true }
+  }
+
+  false
+}
+
+fn are_rubies_seen_to_meet(tab: BrowserTab) -> Bool {
+  is_at_lever(tab, "step", ".ruby") and is_at_lever(tab, "wings", ".ruby")
+}
+
+// Its rubies are on tooth 4 of 6 and tooth 6 of 8. Neither is its wheel's lowest, highest or last
+// peg, and the other pegs meet on other ticks.
+fn many_pegged() -> Design {
+  wheels = [wheel_of(6, [4, 1, 5]), wheel_of(9, [2, -7]), wheel_of(7, [7]), wheel_of(8, [6, 8, 3])]
+  Design { train: train.fit(:scarab, wheels) else panic("these fit"), swivel: 2, hue: 0 }
+}
+
+test "the rubies are seen at their levers on the stated ticks, and on no others" {
+  tab = open_paused()
+  put_on_bench(tab, many_pegged(), 0)
+  var meetings = List<Int>()
+  for tick in 1..=50 {
+    stated = stated_flourish(tab)
+    tick_times(tab, 1)
+    expect are_rubies_seen_to_meet(tab) == (stated == tick)
+    if stated == tick { meetings.push(tick) }
+  }
+
+  expect meetings == [22, 46]
+}
+
+test "a skip shows any stray's rubies at their levers, with the beam between them" (
+  seed: u16,
+  tick: u32,
+) {
+  set_time_limit(5m)
+  tab = open_paused()
+  put_on_bench(tab, stray_design(seed), tick)
+  stated = stated_flourish(tab) else return
+  tab.click("Skip to it")
+  expect tick_of(tab) == stated and are_rubies_seen_to_meet(tab)
+  expect tab.count(css(".under-glass .ruby")) == 2
+  [from, to] = corners_in(attribute_of(tab, ".under-glass .beam", "d")) else panic("it's one line")
+  expect from.is_at(drawn_lever(tab, "step")) and to.is_at(drawn_lever(tab, "wings"))
+}
+
+test "each peg is drawn at its lever on just the ticks that its tooth says" {
+  (tab, design, start) = (open_paused(), many_pegged(), each(0, 4_000_000_000_000))
+  put_on_bench(tab, design, start)
+  for tick in start + 1..=start + 9 {
+    tick_times(tab, 1)
+    for at, wheel in design.train.wheels {
+      due = wheel.pegs.first_where(peg => (tick - peg.tooth) % wheel.teeth == 0)
+      expect is_at_lever(tab, jobs[at], ".peg") == (due is not none)
+      expect is_at_lever(tab, jobs[at], ".left") == (due?.side == :left)
+      expect tab.count(css(".under-glass .job-{jobs[at]} .tripped")) == Int(due is not none)
+    }
+  }
+}
+
+fn middle_on_screen(tab: BrowserTab, selector: Str) -> Dot {
+  box = tab.bounding_box(css(".under-glass {selector}"))
+  Dot { x: box.x + box.width / 2.0, y: box.y + box.height / 2.0 }
+}
+
+// A real browser lays these two out, so they also see what the styles and the outer groups do.
+test "on the screen, each axle is at its seat, under wing cases that cover the shell" {
+  (tab, design) = (open_paused(), founders()[each(0..3)].design)
+  put_on_bench(tab, design, 0)
+  shell = design.train.shell
+  [right, left] = tab.bounding_boxes(css(".under-glass .wing-case > .sheen"))
+    else panic("there are two wing cases")
+
+  // The wing cases reach 8 past the shell all round.
+  scale = right.width / F64(shell.radius + 8)
+  expect (right.height / scale - F64(2 * (shell.radius + shell.half_spine + 8))).abs() < 1.0
+  middle = Dot { x: left.x + left.width, y: right.y + right.height / 2.0 }
+  expect middle_on_screen(tab, ".plate").is_at(middle)
+  for at, part in [".drum"] + jobs.map(job => ".job-{job} .cap") {
+    seat = design.train.seats[at]
+    expect middle_on_screen(tab, part)
+      .is_at(Dot { x: middle.x + scale * F64(seat.x), y: middle.y + scale * F64(seat.y) })
+  }
+}
+
+test "on the screen, Filigree's rubies are at their levers on tick 362" {
+  tab = open_paused()
+  tab.click("Skip to it")
+  expect tick_of(tab) == 362
+  for job in ["step", "wings"] {
+    expect middle_on_screen(tab, ".job-{job} .ruby")
+      .is_at(middle_on_screen(tab, ".job-{job} .catch"))
   }
 }

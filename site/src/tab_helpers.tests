@@ -37,3 +37,10 @@ pub fn put_on_bench(tab: BrowserTab, design: Design, ticks: Int) {
   tab.store(:local, "nest", `{"next_id":3,"beetles":` + beetles + "}")
   expect text_of(tab, ".notes h2") == "Probe" and tick_of(tab) == ticks
 }
+
+// The tick that the notes give for the next flourish, or none if they say "Never".
+pub fn stated_flourish(tab: BrowserTab) -> Int? {
+  stated = text_of(tab, ".flourish h3").replace(",", "")
+  if stated == "Next flourish Never" { return none }
+  stated.replace("Next flourish Tick ", "").to_int() else panic("{stated} has no tick")
+}

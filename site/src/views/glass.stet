@@ -46,11 +46,11 @@ view Pegwheel(job: Job, wheel: Wheel, gear: Gear, now: Instant) {
   <g class="wheel job-{job.name}" transform="translate({gear.seat.x} {gear.seat.y})">
     <g class="turning" transform="rotate({gear.angle_at(now)})">
       <path class="teeth" d={@outline}/>
-      for at, peg in wheel.pegs key at {
+      for peg in wheel.pegs key peg.tooth {
         point = gear.peg_point(peg.tooth)
         <circle
           class="peg"
-          class.ruby={at == 0 and job.shows_ruby()}
+          class.ruby={job.shows_ruby() and peg.tooth == wheel.ruby()}
           class.left={job == :turn and peg.side == :left}
           cx={point.x}
           cy={point.y}
