@@ -20,6 +20,18 @@ test "the clock runs at the chosen speed, on a fast screen or a slow one" {
   expect 31 <= tick_of(tab) - start <= 33
 }
 
+test "the clock doesn't drift at any speed, though a frame is no whole number of ticks" {
+  (speed, rate) = each(("Slow", 2), ("Steady", 8), ("Brisk", 32), ("Whirring", 160))
+  tab = open_paused()
+  tab.set_frame_rate(7)
+  tab.type("Speed", speed)
+  tab.click("Play")
+  wait(1s)
+  start = tick_of(tab)
+  wait(30s)
+  expect (tick_of(tab) - start - 30 * rate).abs() <= 1
+}
+
 test "a paused colony moves only a tick at a time" {
   tab = open_tab("/")
   tab.click("Pause")

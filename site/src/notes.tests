@@ -1,7 +1,9 @@
 import json
-import test_tabs { css, role }
+import test_tabs { becomes_true, css, role, wait }
 import ./rules/nest { Nest }
-import ./tab_helpers { open_paused, text_of, tick_of, tick_times }
+import ./rules/stray { stray_design }
+import ./svg_helpers { Dot, attribute_of, corners_in }
+import ./tab_helpers { open_paused, put_on_bench, stated_flourish, text_of, tick_of, tick_times }
 
 with test_tabs
 
@@ -62,6 +64,63 @@ test "finishing the figure inks all of it" {
   tab.click("Finish the figure")
   expect tick_of(tab) == 418 and tab.is_disabled("Finished")
   expect tab.attribute(css(".tracing .ink"), "stroke-dasharray") == "84.00 85"
+}
+
+test "a stray is drawn at home after the stated paces, on the stated tick" {
+  tab = open_paused()
+  var figures = 0
+  for seed in 0..30 {
+    put_on_bench(tab, stray_design(seed), 0)
+    line = corners_in(attribute_of(tab, ".tracing .ink", "d"))
+    if text_of(tab, ".path h3") == "Path Ribbon" {
+      expect not line[0].is_at(line[line.size - 1]) and not tab.is_visible("Finish the figure")
+      continue
+    }
+
+    tab.click("Finish the figure")
+    paces = text_of(tab, ".score .job-step .total").replace("×", "")
+    expect text_of(tab, ".path p")
+      .ends_with("It's home after {paces} paces, on tick {text_of(tab, ".counter b")}.")
+    expect attribute_of(tab, ".tracing .ink", "stroke-dasharray")
+      == "{line.size - 1}.00 {line.size}"
+    walker = Dot { x: 0.0, y: 0.0 }.under(attribute_of(tab, ".tracing .walker", "transform"))
+    expect walker.is_at(line[0]) and walker.is_at(line[line.size - 1])
+    figures += 1
+  }
+
+  expect 20 <= figures < 30
+}
+
+test "a ribbon's repeat is given in paces" {
+  tab = open_paused()
+  tab.click("Rover")
+
+  // Its turns cancel out in 20 ticks, and its 3 paces take 8, so both start over after 40.
+  expect text_of(tab, ".path p").ends_with("Each repeat is 15 paces.")
+}
+
+test "a flourish can be skipped to on the spring's very last tick, and not one later" {
+  tab = open_paused()
+  tab.store(:local, "nest", json.encode(Nest()).replace(`"spring":5700`, `"spring":61`))
+  expect tab.is_disabled("Skip to it")
+  tab.store(:local, "nest", json.encode(Nest()).replace(`"spring":5700`, `"spring":62`))
+  tab.click("Skip to it")
+  expect tick_of(tab) == 362 and text_of(tab, ".fanfare") == "Flourish on tick 362"
+}
+
+test "a prediction still holds after the beetle has run down, been wound and run dry" {
+  tab = open_paused()
+  tab.store(
+    :local,
+    "nest",
+    json.encode(Nest()).replace(`"spring":5700,"oil":11000`, `"spring":20,"oil":30`),
+  )
+  tab.click("Play")
+  wait(5s)
+  expect tick_of(tab) == 320 and stated_flourish(tab) == 362
+  tab.click("Wind Filigree")
+  expect becomes_true(10s, () => tab.count(css(".fanfare")) == 1)
+  expect tick_of(tab) == 362 and text_of(tab, ".fanfare") == "Flourish on tick 362"
 }
 
 test "a figure that's longer than the spring is finished in stages" {

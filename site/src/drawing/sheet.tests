@@ -1,4 +1,6 @@
+import math { pi }
 import ../rules/helpers { gait_of, wheel_of }
+import ../svg_helpers { Dot, corners_in }
 
 // It steps on ticks 1, 7, 13 and so on, and turns right on every 12th. A side is 600 long.
 fn square() -> Sheet { Sheet(gait_of(wheel_of(6, [1]), wheel_of(12, [12]), 3)) }
@@ -43,4 +45,34 @@ test "stars mark the flourishes that were made on this sheet" {
 test "the beetle is always on the paper" (gait: Gait, tick: u32) {
   place = Sheet(gait).place_at(Instant { tick, progress: 0.5 })
   expect 89.0 < place.x < 911.0 and 89.0 < place.y < 911.0
+}
+
+test "the line is a turtle's walk, and the beetle is at the end of the ink" (gait: Gait) {
+  sheet = Sheet(gait)
+  line = corners_in(sheet.line)
+  var turtle = line[0], degrees = 0, paces = 0, tick = 0
+  while paces < line.size - 1 {
+    tick += 1
+    for peg in gait.steering.pegs {
+      if (tick - peg.tooth) % gait.steering.teeth != 0 { continue }
+      degrees += 30 * gait.swivel * (if peg.side == :left { -1 } else { 1 })
+    }
+
+    if gait.legs.pegs.any(peg => (tick - peg.tooth) % gait.legs.teeth == 0) {
+      angle = F64(degrees) * pi / 180.0
+      turtle = Dot {
+        x: turtle.x + sheet.scale * angle.sin(),
+        y: turtle.y - sheet.scale * angle.cos(),
+      }
+
+      paces += 1
+    }
+
+    place = sheet.place_at(Instant { tick })
+    expect turtle.is_at(line[paces]) and turtle.is_at(Dot { x: place.x, y: place.y })
+    expect place.angle == F64(degrees.floor_mod(360))
+    expect sheet.inked_at(Instant { tick }) == F64(paces)
+  }
+
+  expect turtle.is_at(line[0]) == (sheet.figure.shape != :ribbon)
 }
