@@ -1,5 +1,7 @@
 import test_tabs { BrowserTab, css, wait }
-import ./tab_helpers { open_paused, text_of, tick_of, tick_times }
+import ./rules/helpers { many_pegged }
+import ./svg_helpers { attribute_of }
+import ./tab_helpers { open_paused, put_on_bench, text_of, tick_of, tick_times }
 
 with test_tabs
 
@@ -36,6 +38,17 @@ test "each flourish leaves a star, and the next is marked ahead" {
   expect tab.attribute(css(".star.foretold"), "transform") == "translate(910.0 226.7)"
   tick_times(tab, 7)
   expect tab.count(css(".star")) == 3
+}
+
+test "the beetle makes its flourish on the star that foretold it" {
+  tab = open_paused()
+  put_on_bench(tab, many_pegged(), 0)
+  for _ in 0..2 {
+    foretold = attribute_of(tab, ".star.foretold", "transform")
+    tab.click("Skip to it")
+    expect attribute_of(tab, ".tracing .walker", "transform").starts_with(foretold)
+    expect tab.count(css(".star:not(.foretold)[transform='{foretold}']")) == 1
+  }
 }
 
 test "Dozy has run down, and walks on once it's wound" {
@@ -77,6 +90,36 @@ test "the beetle under the glass blinks and opens its wings on its pegs' ticks" 
 
   // The wings open on tick 316, and take three more to fold.
   expect blinks == [308, 311] and wings_out == [316, 317, 318, 319]
+}
+
+test "legs, eyes and wings still follow their own wheels after half a trillion ticks" {
+  // Wheels of 6, 9, 7 and 8 teeth all start over every 504 ticks.
+  tab = open_paused()
+  put_on_bench(tab, many_pegged(), 504_000_000_000)
+  leg = ".under-glass .beetle > g[transform='scale(1 1)'] > .leg:first-child"
+  var steps = List<Int>(), blinks = List<Int>(), flaps = List<Int>()
+  for tick in 1..=21 {
+    before = attribute_of(tab, leg, "transform")
+    tick_times(tab, 1)
+    if attribute_of(tab, leg, "transform") != before { steps.push(tick) }
+    if tab.count(css(".under-glass .eye[transform='scale(1 0.10)']")) == 2 { blinks.push(tick) }
+
+    // The flourish from two ticks before the start holds the wings open at first.
+    if tick > 8 and tab.count(css(".under-glass .wing-case[transform*='rotate(-22.8']")) == 2 {
+      flaps.push(tick)
+    }
+  }
+
+  expect steps == [1, 4, 5, 7, 10, 11, 13, 16, 17, 19]
+  expect blinks == [7, 14, 21] and flaps == [11, 14, 16, 19]
+}
+
+test "a beetle that has run down shuts its eyes until it's wound" {
+  (tab, shut_eyes) = (open_paused(), css(".under-glass .eye[transform='scale(1 0.10)']"))
+  tab.click("Dozy")
+  expect tab.count(shut_eyes) == 2
+  tab.click("Wind Dozy")
+  expect tab.count(shut_eyes) == 0
 }
 
 test "the gears under the glass turn by one tooth a tick, each against the last" {

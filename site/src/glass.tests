@@ -3,9 +3,8 @@
 import test_tabs { BrowserTab, css }
 import ./rules/beetle { Design }
 import ./rules/founders { founders }
-import ./rules/helpers { wheel_of }
+import ./rules/helpers { many_pegged }
 import ./rules/stray { stray_design }
-import ./rules/train
 import ./svg_helpers { Dot, attribute_of, corners_in, number_of }
 import ./tab_helpers {
   click_all, open_paused, put_on_bench, saved_nest, stated_flourish, text_of, tick_of, tick_times,
@@ -155,13 +154,6 @@ fn are_rubies_seen_to_meet(tab: BrowserTab) -> Bool {
   is_at_lever(tab, "step", ".ruby") and is_at_lever(tab, "wings", ".ruby")
 }
 
-// Its rubies are on tooth 4 of 6 and tooth 6 of 8. Neither is its wheel's lowest, highest or last
-// peg, and the other pegs meet on other ticks.
-fn many_pegged() -> Design {
-  wheels = [wheel_of(6, [4, 1, 5]), wheel_of(9, [2, -7]), wheel_of(7, [7]), wheel_of(8, [6, 8, 3])]
-  Design { train: train.fit(:scarab, wheels) else panic("these fit"), swivel: 2, hue: 0 }
-}
-
 test "the rubies are seen at their levers on the stated ticks, and on no others" {
   tab = open_paused()
   put_on_bench(tab, many_pegged(), 0)
@@ -227,6 +219,19 @@ test "on the screen, each axle is at its seat, under wing cases that cover the s
     seat = design.train.seats[at]
     expect middle_on_screen(tab, part)
       .is_at(Dot { x: middle.x + scale * F64(seat.x), y: middle.y + scale * F64(seat.y) })
+  }
+}
+
+test "on the screen, each wheel is as wide as its teeth say" {
+  tab = open_paused()
+  scale = tab.bounding_box(css(".under-glass .drum")).width / 72.0
+  for at, teeth in [10, 14, 19, 23] {
+    wheel = ".under-glass .job-{jobs[at]}"
+
+    // The browser gives the box around the wheel's own box, which has turned with it.
+    across = Dot { x: 1.0, y: 0.0 }.under(attribute_of(tab, "{wheel} .turning", "transform"))
+    width = tab.bounding_box(css("{wheel} .teeth")).width / (across.x.abs() + across.y.abs())
+    expect F64(5 * teeth + 5) < width / scale / 2.0 < F64(5 * teeth + 10)
   }
 }
 

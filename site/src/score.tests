@@ -1,5 +1,6 @@
 import test_tabs { BrowserTab, css }
-import ./tab_helpers { open_paused, tick_times }
+import ./rules/helpers { many_pegged }
+import ./tab_helpers { open_paused, put_on_bench, tick_times }
 
 with test_tabs
 
@@ -33,6 +34,26 @@ test "the score marks each action that's coming" {
   expect marked(tab, ".job-blink", 300, 330) == [308, 311, 327]
   expect marked(tab, ".job-wings", 300, 370) == [316, 339, 362]
   expect marked(tab, ".flourish", 300, 370) == [362]
+}
+
+test "the score is still in time after half a trillion ticks" {
+  // Wheels of 6, 9, 7 and 8 teeth all start over every 504 ticks.
+  (tab, start) = (open_paused(), 504_000_000_000)
+  put_on_bench(tab, many_pegged(), start)
+  marks = [
+    ".job-step", ".job-step.ruby", ".job-turn", ".job-blink", ".job-wings", ".job-wings.ruby",
+    ".flourish",
+  ]
+  found = marks.map(mark => marked(tab, mark, start + 13, start + 25).map(tick => tick - start))
+  expect found == [
+    [13, 16, 17, 19, 22, 23],
+    [16, 22],
+    [16, 18, 20],
+    [14, 21],
+    [14, 16, 19, 22, 24],
+    [14, 22],
+    [22],
+  ]
 }
 
 test "the tick that's now is under the playhead" {

@@ -1,4 +1,6 @@
+import ./beetle { Design }
 import ./route { Gait, Swivel }
+import ./train
 import ./wheel { Wheel }
 
 pub fn wheel_of(teeth: Int, pegged: [Int]) -> Wheel {
@@ -7,4 +9,16 @@ pub fn wheel_of(teeth: Int, pegged: [Int]) -> Wheel {
 
 pub fn gait_of(legs: Wheel, steering: Wheel, swivel: Swivel) -> Gait {
   Gait { legs, steering, swivel }
+}
+
+// Its rubies are on tooth 4 of 6 and tooth 6 of 8. Neither is its wheel's lowest, highest or last
+// peg, and the other pegs meet on other ticks. It comes home, so it stays on one sheet of paper.
+pub fn many_pegged() -> Design {
+  wheels = [
+    wheel_of(6, [4, 1, 5]),
+    wheel_of(9, [2, -7, 9]),
+    wheel_of(7, [7]),
+    wheel_of(8, [6, 8, 3]),
+  ]
+  Design { train: train.fit(:scarab, wheels) else panic("these fit"), swivel: 2, hue: 0 }
 }
