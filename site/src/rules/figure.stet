@@ -75,9 +75,6 @@ fn paces_of(route: Route) -> List<Pace> {
   var paces = List<Pace>()
   for tick in 1..route.cycle() + 1 {
     invariant are_paces_of(route.gait, tick - 1, paces.map(pace => pace.heading))
-    invariant every at, pace in paces {
-      legs.trips_at(pace.tick) and trips_counted(legs, pace.tick) == at + 1
-    }
 
     if route.gait.legs.trips_at(tick) {
       paces.push(Pace { tick, heading: route.pose_at(tick).heading })

@@ -133,6 +133,7 @@ proof fn repeats(teeth: Teeth, once: Tick, again: Tick, periods: Int, tick: Int)
     and clicked_to(teeth, once) == clicked_to(teeth, again)
   claim clicked_to(teeth, tick + periods * (again - once)) == clicked_to(teeth, tick)
 
+  // The two meetings are treated alike, though the prover can find one of these by itself.
   clicks_go_round(teeth, once)
   clicks_go_round(teeth, again)
   turns = (again + teeth - 1) / teeth - (once + teeth - 1) / teeth

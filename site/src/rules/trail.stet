@@ -81,6 +81,7 @@ pub proof fn repeats_forever(route: Route, headings: [Int], length: Int, end: Ti
       }
     }
   } by {
+    // Both places follow from their counts of paces, which are one repeat apart.
     keeps_pace(route, headings, length, tick)
     keeps_pace(route, headings, length, later)
     one_repeat_adds(headings, length, trips_counted(gait.legs, tick))

@@ -116,12 +116,6 @@ proof fn one_peg_at_most(wheel: Wheel, tooth: Int) {
   require 1 <= tooth <= wheel.teeth
   claim wheel.pegs_up_to(tooth)
     == wheel.pegs_up_to(tooth - 1) + if wheel.pegs.any(peg => peg.tooth == tooth) { 1 } else { 0 }
-
-  if wheel.pegs.find_where(peg => peg.tooth == tooth) is some(at) {
-    count_differs_at(wheel.pegs, at, peg => peg.tooth <= tooth, peg => peg.tooth <= tooth - 1)
-  } else {
-    count_same(wheel.pegs, peg => peg.tooth <= tooth, peg => peg.tooth <= tooth - 1)
-  }
 }
 
 // How many ticks ago the lever was last tripped. That's 0 if it's tripped on this very tick.
