@@ -95,7 +95,7 @@ test "the beetle under the glass blinks and opens its wings on its pegs' ticks" 
 test "legs, eyes and wings still follow their own wheels after half a trillion ticks" {
   // Wheels of 6, 9, 7 and 8 teeth all start over every 504 ticks.
   tab = open_paused()
-  put_on_bench(tab, many_pegged(), 504_000_000_000)
+  put_on_bench(tab, many_pegged(), 504 * 999_999_937)
   leg = ".under-glass .beetle > g[transform='scale(1 1)'] > .leg:first-child"
   var steps = List<Int>(), blinks = List<Int>(), flaps = List<Int>()
   for tick in 1..=21 {

@@ -184,7 +184,7 @@ test "a skip shows any stray's rubies at their levers, with the beam between the
 }
 
 test "each peg is drawn at its lever on just the ticks that its tooth says" {
-  (tab, design, start) = (open_paused(), many_pegged(), each(0, 4_000_000_000_000))
+  (tab, design, start) = (open_paused(), many_pegged(), each(0, 3_999_999_999_937))
   put_on_bench(tab, design, start)
   for tick in start + 1..=start + 9 {
     tick_times(tab, 1)

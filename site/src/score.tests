@@ -38,7 +38,7 @@ test "the score marks each action that's coming" {
 
 test "the score is still in time after half a trillion ticks" {
   // Wheels of 6, 9, 7 and 8 teeth all start over every 504 ticks.
-  (tab, start) = (open_paused(), 504_000_000_000)
+  (tab, start) = (open_paused(), 504 * 999_999_937)
   put_on_bench(tab, many_pegged(), start)
   marks = [
     ".job-step", ".job-step.ruby", ".job-turn", ".job-blink", ".job-wings", ".job-wings.ruby",
