@@ -24,7 +24,9 @@ It's written in Stet, whose pages are experimental. This one has been tried only
 ## The rules that it keeps
 
 The proofs are about the code in site/src/rules. They cover calls that return, which leaves out a
-count of ticks or paces that's too large for 64 bits. Nothing that's drawn is proved.
+count of ticks or paces that's too large for 64 bits. They stop where the page takes over: nothing
+that's drawn is proved, and nor is which rule a button calls. Tests press the buttons, and read the
+drawings and the saved nest back.
 
 ### Every action follows exactly from whole tooth counts and peg positions, with no drift
 
@@ -33,15 +35,25 @@ its place is kept as whole numbers of halves and of halves of √3, which are ro
 
 **Proved**
 - On any tick, a wheel's lever is tripped by just the peg that would be there if the wheel had been
-  clicked round a tooth at a time.
+  clicked round a tooth at a time, and its count of actions so far is the count of those trips.
 - A beetle's place and heading on any tick are those that it would reach by walking there tick by
-  tick. One that's home at the end of a cycle retreads its own footprints forever.
-- Running for some ticks and then some more leaves the count, the spring and the oil just as one
-  longer run would.
-- Winding, oiling and pairing never change a beetle's gears or its count of ticks.
+  tick, stepping by its first wheel and turning by its second. Each pace is one unit toward its hour.
+  One that's home at the end of a cycle retreads its own footprints forever.
+- "It's home after 84 paces, on tick 418" is true of any figure: that pace falls on that tick, the
+  beetle is exactly home, and from then on it only retraces the figure. A ribbon isn't home after
+  its stated repeat, and each repeat carries it just as far again.
+- A run of any length leaves the count, the spring and the oil just as paying for one tick at a time
+  would, so it doesn't matter how a run is split up.
+- Running and skipping ahead change nothing about a beetle but its ticks, spring and oil, and a skip
+  moves no other beetle.
+- Winding, oiling, pairing, keeping a hatchling, taking in a stray, retiring and filling the cabinet
+  never change the gears, the swivel or the count of ticks of a beetle that stays. Only the beetle
+  that's named can be retired, and a newcomer starts on tick 0. Each of these has its own claim, so
+  a new kind of change to the nest will need one too.
 
-**Only tested:** that a pace points at its hour, which wheel is wired to which action, the counts of
-actions so far, the names and lengths of figures, and turning seconds into ticks.
+**Only tested:** a figure's name, and that its stated length is its shortest repeat; that the paper,
+the score, the pegs, legs, eyes and wings are drawn to match, each from its own wheel; and turning
+seconds into ticks.
 
 ### The hatchery fits only gears that mesh inside the shell
 
@@ -54,28 +66,37 @@ again when a saved nest is read.
 - In any beetle, no point that a tooth sweeps over is outside the shell, or is swept by a gear other
   than its neighbors in the train.
 - Every wheel of a hatchling is one of its parents' wheels, peg for peg, with at least one from each
-  parent. Its swivel and shell are a parent's too. Keeping it doesn't change any of them.
-- A pairing that's refused changes nothing.
+  parent and none given twice. Its swivel and shell are a parent's too. Each part that was picked by
+  hand is the one that it gets. Keeping it doesn't change any of them.
+- A pairing that's refused changes nothing, and one that isn't costs only the two parents.
+- A refusal for want of a couple, spring or oil is true. Two beetles that have enough of both are
+  refused only for unfair picks or for want of room.
 
-**Only tested:** that the search finds room when there's plenty, that a pairing is refused for the
-right reasons, that no wheel is given twice, and that teeth are drawn in each other's gaps. The
-search tries twelve directions from each axle, so it can turn down a tight fit that another angle
-would allow.
+**Only tested**
+- That picks which are called unfair are so, and that room is found whenever there is any along the
+  twelve directions that the search tries from each axle. It can turn down a tight fit that another
+  angle would allow.
+- That the glass back shows the fit. Tests measure the drawn outlines, for the founders, a clutch
+  and many strays: each gear has its count of teeth, they reach into its neighbors' gaps without
+  crossing, and they clear the other gears and the drawn shell.
 
 ### A predicted meeting of two pegs always happens on the stated tick
 
 **Proved**
-- The rubies do line up on the predicted tick, and on none between now and then.
+- The rubies on the first and last wheels do line up on the predicted tick, and on none between now
+  and then.
 - If the prediction is "never", they line up on no tick at all.
 - The stated rhythm, such as "every 230 ticks", gives all of a beetle's flourishes and no others.
-- Skipping ahead lands on exactly the tick that was asked for if the spring lasts, and otherwise
-  moves nothing.
+  The count of flourishes so far and the tick of the latest follow that rhythm.
+- Skipping ahead lands on exactly the tick that was asked for, if it's still to come and the spring
+  lasts, and otherwise moves nothing.
 
-**Only tested:** that the page shows those ticks and draws the flourish on them, the count of
-flourishes so far, and the stars on the paper.
+**Only tested:** that the page states those ticks, that the rubies are seen at their levers on them
+and on no others, that the flourish is drawn on them, and the stars on the paper.
 
-Everything else is only tested too: the cabinet, saving, sharing a nest between tabs, and the
-controls. The tests check which notes the music box picks, but nobody has listened to it.
+Everything else is only tested too: what earns a place in the cabinet, saving, sharing a nest between
+tabs, and the controls. The tests check which notes the music box picks, but nobody has listened to
+it.
 
 ## What the brief left open
 
