@@ -280,6 +280,14 @@ pub fn Nest.keep(edit self, name: Str) -> Int? {
 
   claim if result is some(id) { has_joined(old @beetles, @beetles, id) }
 
+  // Those that are still waiting keep their parts too.
+  claim @specimens == old @specimens
+  claim if old @clutch is some(before) {
+    @clutch is some(after)
+      and after.hatchlings.size == before.hatchlings.size
+      and every at, was in before.hatchlings { after.hatchlings[at].young == was.young }
+  }
+
   var clutch = try @clutch
   at = try clutch.hatchlings.find_where(it => it.name == name and it.kept_as is none)
   origin = Origin.bred(mother: clutch.mother, father: clutch.father)
