@@ -1,6 +1,6 @@
 // Whatever was on the screen when the tinkerer left is there when they come back.
-import test_tabs { wait }
-import ./tab_helpers { open_paused, tick_of, tick_times }
+import test_tabs { BrowserTab, css, role, wait }
+import ./tab_helpers { click_all, open_paused, text_of, tick_of, tick_times }
 
 with test_tabs
 
@@ -19,4 +19,66 @@ test "a tab that has just been hidden doesn't push a skip past its flourish" {
   second.click("Skip to it")
   wait(2s)
   expect tick_of(second) == 362
+}
+
+type Chore = tick | play | wind | skip | stray | breed | retire
+
+fn carry_out(tab: BrowserTab, chore: Chore) {
+  match chore {
+    :tick => tab.click("One tick")
+    :play => {
+      tab.click("Play")
+      wait(1300ms)
+      tab.click("Pause")
+    }
+    :wind => click_all(tab, ["Wind all", "Oil all"])
+    :skip => if tab.is_visible("Skip to it") { tab.click("Skip to it") }
+    :stray => tab.click("Take in a stray")
+    :breed => {
+      click_all(tab, ["Wind all", "Oil all", "Hatchery", "Hatch a clutch"])
+      click_all(tab, [css(".clutch li:first-child > button"), "Bench"])
+    }
+    :retire => click_all(tab, ["Retire {text_of(tab, ".notes h2")}", role(:button, "Retire")])
+  }
+}
+
+type Exit = reload | close | hide
+
+// Returns the tab in which the tinkerer next sees the nest.
+fn leave(tab: BrowserTab, exit: Exit) -> BrowserTab {
+  match exit {
+    :reload => {
+      tab.reload()
+      tab.click("Pause")
+      return tab
+    }
+    :close => tab.close()
+    :hide => tab.hide()
+  }
+
+  open_paused()
+}
+
+// Who's in the tray and the clutch, and the first beetle's tick and notes.
+fn nest_as_seen(tab: BrowserTab) -> List<Text> {
+  tab.click(css(".tray li:first-child button"))
+  seen = tab.texts(css(".compartment, .counter, .notes"))
+  tab.click("Hatchery")
+  clutch = tab.texts(css(".clutch"))
+  tab.click("Bench")
+  seen + clutch
+}
+
+test "after any chore and any way out, the nest is as it was left" {
+  set_time_limit(120s)
+  exit = Exit.all[each(0..3)]
+  var tab = open_paused()
+  for chore in Chore.all {
+    tab.set_frame_rate(4)
+    tab.click("One tick")
+    carry_out(tab, chore)
+    left = nest_as_seen(tab)
+    tab = leave(tab, exit)
+    expect nest_as_seen(tab) == left
+  }
 }
