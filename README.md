@@ -12,7 +12,8 @@ or a rose window, and when two ruby pegs will line up for a flourish.
 - **The cabinet** has fifteen habits to breed for.
 
 The book button opens a handbook with the keys, and the speaker turns the pegs into a music box. The
-nest is saved in the browser about once a second, and rests while the page is closed or hidden.
+nest is saved in the browser about once a second and as you leave, and rests while the page is closed
+or hidden.
 
 It's written in Stet, whose pages are experimental. This one has been tried only in Chromium.
 

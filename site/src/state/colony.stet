@@ -51,6 +51,14 @@ task save_each_second {
   }
 }
 
+// The page may never run again, and another tab may be about to take over.
+task save_on_leaving {
+  loop {
+    await Window.wait_for(["visibilitychange", "pagehide"])
+    save_ticks()
+  }
+}
+
 task own_up_to_damage {
   run while @saved.is_unreadable
 
