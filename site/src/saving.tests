@@ -21,6 +21,18 @@ test "a tab that has just been hidden doesn't push a skip past its flourish" {
   expect tick_of(second) == 362
 }
 
+test "a stray that came while the device was full is saved once there's room" {
+  tab = open_paused()
+  tab.set_storage_full(true)
+  tab.click("Take in a stray")
+  wait(3s)
+  tab.set_storage_full(false)
+  wait(2s)
+  expect tab.stored(:local, "nest") is not none
+  tab.reload()
+  expect tab.count(css(".compartment")) == 6
+}
+
 type Chore = tick | play | wind | skip | stray | breed | retire
 
 fn carry_out(tab: BrowserTab, chore: Chore) {
