@@ -83,12 +83,14 @@ fn nest_as_seen(tab: BrowserTab) -> List<Text> {
 
 test "after any chore and any way out, the nest is as it was left" {
   set_time_limit(120s)
-  exit = Exit.all[each(0..3)]
+  (exit, is_full_meanwhile) = (Exit.all[each(0..3)], each(false, true))
   var tab = open_paused()
   for chore in Chore.all {
     tab.set_frame_rate(4)
+    tab.set_storage_full(is_full_meanwhile)
     tab.click("One tick")
     carry_out(tab, chore)
+    tab.set_storage_full(false)
     left = nest_as_seen(tab)
     tab = leave(tab, exit)
     expect nest_as_seen(tab) == left
