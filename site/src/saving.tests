@@ -33,6 +33,16 @@ test "a stray that came while the device was full is saved once there's room" {
   expect tab.count(css(".compartment")) == 6
 }
 
+test "the notice of a failed save stays dismissed while it's tried again" {
+  tab = open_paused()
+  tab.set_storage_full(true)
+  tab.click("Take in a stray")
+  expect tab.is_visible("Your changes couldn't be saved on this device.")
+  tab.click("Dismiss")
+  wait(3s)
+  expect not tab.is_visible("Your changes couldn't be saved on this device.")
+}
+
 type Chore = tick | play | wind | skip | stray | breed | retire
 
 fn carry_out(tab: BrowserTab, chore: Chore) {

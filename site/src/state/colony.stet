@@ -22,11 +22,14 @@ fn after(start: Nest, ticks: Size) -> Nest {
 
 pub fn run(ticks: Size) { @unsaved_ticks += ticks }
 
+// A save fails while the device is full, and has to be tried again.
+live has_unsaved = @unsaved_ticks > 0 or @saved.has_failed
+
 // Every other change calls this first, so that it's made to the nest that's on the screen.
-fn save_ticks() {
+fn save() {
+  if not @has_unsaved { return }
   ticks = @unsaved_ticks
   @unsaved_ticks = 0
-  if ticks == 0 { return }
   announce(@saved.change(it => {
     it.run(ticks)
     it.collect_specimens()
@@ -43,11 +46,11 @@ fn announce(specimens: [Specimen]) {
 }
 
 task save_each_second {
-  run while @unsaved_ticks > 0
+  run while @has_unsaved
 
   loop {
     await sleep(1s)
-    save_ticks()
+    save()
   }
 }
 
@@ -55,7 +58,7 @@ task save_each_second {
 task save_on_leaving {
   loop {
     await Window.wait_for(["visibilitychange", "pagehide"])
-    save_ticks()
+    save()
   }
 }
 
@@ -77,17 +80,17 @@ pub live chosen = @nest.find(@chosen_id else 0) else @nest.beetles[0]
 pub fn choose(id: Int) { @chosen_id = id }
 
 pub fn wind(ids: [Int]) {
-  save_ticks()
+  save()
   @saved.change(it => it.wind(ids))
 }
 
 pub fn oil(ids: [Int]) {
-  save_ticks()
+  save()
   @saved.change(it => it.oil(ids))
 }
 
 pub fn run_to(id: Int, tick: Int) {
-  save_ticks()
+  save()
   announce(@saved.change(it => {
     it.run_to(id, tick)
     it.collect_specimens()
@@ -95,23 +98,23 @@ pub fn run_to(id: Int, tick: Int) {
 }
 
 pub fn retire(id: Int) {
-  save_ticks()
+  save()
   @saved.change(it => it.retire(id))
 }
 
 pub fn pair(mother_id: Int, father_id: Int, wishes: Wishes) -> Refusal? {
-  save_ticks()
+  save()
   seed = new_seed()
   @saved.change(it => it.pair(mother_id, father_id, wishes, seed))
 }
 
 pub fn keep(name: Str) -> Int? {
-  save_ticks()
+  save()
   @saved.change(it => it.keep(name))
 }
 
 pub fn take_in_stray() -> Int? {
-  save_ticks()
+  save()
   seed = new_seed()
   @saved.change(it => it.take_in_stray(seed))
 }
