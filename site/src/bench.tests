@@ -1,5 +1,7 @@
 import test_tabs { BrowserTab, css, wait }
-import ./rules/helpers { many_pegged }
+import ./rules/beetle { Design }
+import ./rules/helpers { many_pegged, wheel_of }
+import ./rules/train
 import ./svg_helpers { attribute_of }
 import ./tab_helpers { open_paused, put_on_bench, text_of, tick_of, tick_times }
 
@@ -90,6 +92,21 @@ test "the beetle under the glass blinks and opens its wings on its pegs' ticks" 
 
   // The wings open on tick 316, and take three more to fold.
   expect blinks == [308, 311] and wings_out == [316, 317, 318, 319]
+}
+
+test "a beetle that flourishes every 10 ticks still folds its wings, and opens them by each peg" {
+  tab = open_paused()
+  wheels = [wheel_of(10, [2, 8]), wheel_of(18, [18]), wheel_of(12, [6]), wheel_of(10, [2, 8])]
+  fitted = train.fit(:scarab, wheels) else panic("these fit")
+  put_on_bench(tab, Design { train: fitted, swivel: 3, hue: 0 }, 100)
+  var openings = List<Int>()
+  for tick in 101..=120 {
+    was_folded = tab.count(css(".under-glass .wing")) == 0
+    tick_times(tab, 1)
+    if was_folded and tab.count(css(".under-glass .wing")) == 2 { openings.push(tick) }
+  }
+
+  expect openings == [102, 108, 112, 118]
 }
 
 test "legs, eyes and wings still follow their own wheels after half a trillion ticks" {
