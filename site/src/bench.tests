@@ -1,6 +1,7 @@
 import test_tabs { BrowserTab, css, wait }
 import ./rules/beetle { Design }
 import ./rules/helpers { many_pegged, wheel_of }
+import ./rules/stray { stray_design }
 import ./rules/train
 import ./svg_helpers { attribute_of }
 import ./tab_helpers { open_paused, put_on_bench, text_of, tick_of, tick_times }
@@ -109,6 +110,35 @@ test "a beetle that flourishes every 10 ticks still folds its wings, and opens t
   expect openings == [102, 108, 112, 118]
 }
 
+// How far the wing cases have swung out, in degrees.
+fn wing_spread(tab: BrowserTab) -> F64 {
+  transform = attribute_of(tab, ".under-glass .wing-case[transform^='scale(1 1)']", "transform")
+  (degrees, _) = transform.replace("scale(1 1) rotate(", "").cut(' ')
+  (degrees.to_float() else panic("it isn't a rotation")).abs()
+}
+
+test "wings open from shut on each peg's tick and on no other, even just after a flourish" {
+  set_time_limit(120s)
+  tab = open_paused()
+  for design in [many_pegged()] + List.filled_by(16, seed => stray_design(seed)) {
+    wings = design.train.wheel(:wings)
+    start = (design.next_flourish(0) else 1) - 1
+    put_on_bench(tab, design, start)
+    for tick in start + 1..=start + wings.teeth + 1 {
+      before = wing_spread(tab)
+      tick_times(tab, 1)
+      if not wings.trips_at(tick) {
+        expect wing_spread(tab) < before or wing_spread(tab) == 0.0
+        continue
+      }
+
+      // Pegs on neighboring teeth leave no time to fold.
+      expect before == 0.0 or wings.trips_at(tick - 1)
+      expect wing_spread(tab).round() == if design.flourishes_at(tick) { 38.0 } else { 23.0 }
+    }
+  }
+}
+
 test "legs, eyes and wings still follow their own wheels after half a trillion ticks" {
   // Wheels of 6, 9, 7 and 8 teeth all start over every 504 ticks.
   tab = open_paused()
@@ -120,15 +150,13 @@ test "legs, eyes and wings still follow their own wheels after half a trillion t
     tick_times(tab, 1)
     if attribute_of(tab, leg, "transform") != before { steps.push(tick) }
     if tab.count(css(".under-glass .eye[transform='scale(1 0.10)']")) == 2 { blinks.push(tick) }
-
-    // The flourish from two ticks before the start holds the wings open at first.
-    if tick > 8 and tab.count(css(".under-glass .wing-case[transform*='rotate(-22.8']")) == 2 {
+    if tab.count(css(".under-glass .wing-case[transform*='rotate(-22.8']")) == 2 {
       flaps.push(tick)
     }
   }
 
   expect steps == [1, 4, 5, 7, 10, 11, 13, 16, 17, 19]
-  expect blinks == [7, 14, 21] and flaps == [11, 14, 16, 19]
+  expect blinks == [7, 14, 21] and flaps == [3, 6, 8, 11, 14, 16, 19]
 }
 
 test "a beetle that has run down shuts its eyes until it's wound" {
