@@ -136,6 +136,9 @@ test "wings open from shut on each peg's tick and on no other, even just after a
       expect before == 0.0 or wings.trips_at(tick - 1)
       expect wing_spread(tab).round() == if design.flourishes_at(tick) { 38.0 } else { 23.0 }
     }
+
+    // Until they're saved, these ticks would be added to the next beetle's.
+    wait(1s)
   }
 }
 

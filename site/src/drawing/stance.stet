@@ -33,13 +33,28 @@ pub fn stance_at(design: Design, rhythm: Rhythm?, now: Instant) -> Stance {
   }
 }
 
+const flourish_ticks = 14
+
 fn stance_on(design: Design, rhythm: Rhythm?, tick: Tick) -> Stance {
+  since_flourish = if rhythm is some(known) { known.ticks_since(tick) } else { none }
   Stance {
     stride: if design.train.wheel(:step).trips_by(tick) % 2 == 0 { 1.0 } else { -1.0 },
     blink: fading(design.train.wheel(:blink).ticks_since_trip(tick), over: 2),
-    wings: fading(design.train.wheel(:wings).ticks_since_trip(tick), over: 4),
-    flourish: fading(if rhythm is some(known) { known.ticks_since(tick) } else { none }, over: 14),
+    wings: wings_on(design, tick),
+    flourish: fading(since_flourish, over: flourish_ticks),
   }
+}
+
+// A flourish opens the wings wider, and for longer. Either way they're folded before the next peg
+// comes, so that it's seen to open them.
+fn wings_on(design: Design, tick: Tick) -> F64 {
+  wheel = design.train.wheel(:wings)
+  ago = wheel.ticks_since_trip(tick) else return 0.0
+  opened = tick - ago
+  (width, longest) = if design.flourishes_at(opened) { (1.0, flourish_ticks) } else { (0.6, 4) }
+  var held = 1
+  while held < longest and not wheel.trips_at(opened + held + 1) { held += 1 }
+  width * fading(ago, over: held)
 }
 
 // This is 1 on the tick of an action, and is back to 0 `over` that many ticks.

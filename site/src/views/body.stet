@@ -45,14 +45,13 @@ pub fn frame_of(shell: Shell) -> Text {
 // With `is_glass`, the wing cases are clear, and show the children that are drawn under them.
 pub view Body(shell: Shell, hue: Hue, stance: Stance, is_glass: Bool = false, children: view()) {
   live neck = -shell.radius - shell.half_spine
-  live spread = max(stance.wings * 0.6, stance.flourish)
 
   <g class="beetle" class.glass={is_glass} style.--hue={hue}>
     if stance.flourish > 0.0 { <Halo strength={stance.flourish}/> }
     for side in [1, -1] {
       <g transform="scale({side} 1)">
         <Legs shell={shell} stride={stance.stride * F64(side)}/>
-        if @spread > 0.0 { <Wing neck={@neck} spread={@spread}/> }
+        if stance.wings > 0.0 { <Wing neck={@neck} spread={stance.wings}/> }
       </g>
     }
     <g transform="translate(0 {@neck})"><Head shell={shell} stance={stance}/></g>
@@ -66,7 +65,7 @@ pub view Body(shell: Shell, hue: Hue, stance: Stance, is_glass: Bool = false, ch
     />
     children()
     for side in [1, -1] {
-      <g class="wing-case" transform="scale({side} 1) rotate({-38.0 * @spread} 0 {@neck})">
+      <g class="wing-case" transform="scale({side} 1) rotate({-38.0 * stance.wings} 0 {@neck})">
         <WingCase shell={shell}/>
       </g>
     }
