@@ -155,3 +155,13 @@ test "a beetle is retired only once that's confirmed, and the last pair stays" {
   expect tab.texts(css(".compartment .name")) == ["Rover", "Dozy"]
   expect tab.is_disabled("Retire Rover")
 }
+
+test "the keyboard can find out why the last pair can't be retired" {
+  tab = open_paused()
+  put_on_bench(tab, stray_design(0), 0)
+  tab.press_in("Breed from Probe", "tab")
+  wait(1s)
+  expect tab.texts(role(:tooltip)) == ["The last pair has to stay"]
+  tab.press("enter")
+  expect tab.count(role(:button, "Retire")) == 0
+}
