@@ -1,7 +1,8 @@
 import json
 import test_tabs { css, open_blank_tab, open_tab, wait }
+import ./rules/helpers { many_pegged }
 import ./rules/nest { Nest }
-import ./tab_helpers { click_all, open_paused, text_of, tick_of, tick_times }
+import ./tab_helpers { click_all, open_paused, put_on_bench, text_of, tick_of, tick_times }
 
 with test_tabs
 
@@ -135,6 +136,17 @@ test "the keys do what the handbook says" {
   expect tab.is_visible("Teeth keep time")
   tab.press("escape")
   expect not tab.is_visible("Teeth keep time")
+}
+
+test "every tooltip is on a button that the keyboard can reach" {
+  tab = open_paused()
+  put_on_bench(tab, many_pegged(), 0)
+  click_all(tab, ["Hatchery", "Hatch a clutch"])
+  for room in ["Bench", "Hatchery", "Cabinet"] {
+    tab.click(room)
+    reachable = tab.count(css("button[data-tip]:not([disabled]):not([tabindex='-1'])"))
+    expect reachable > 0 and reachable == tab.count(css("[data-tip]"))
+  }
 }
 
 test "every room fits a phone" {
