@@ -21,12 +21,13 @@ pub view Notes(beetle: Beetle, figure: Figure, rhythm: Rhythm?) {
       >
         <Icon name={icons.egg}/>"Breed"
       </button>
+      // It isn't `disabled`, or the keyboard couldn't reach the tooltip that says why.
       <button
         class="ghost icon small"
         aria-label="Retire {beetle.name}"
         data-tip={if colony.nest.can_retire() { "Retire" } else { "The last pair has to stay" }}
-        disabled={not colony.nest.can_retire()}
-        on.click={await retire(beetle.id, beetle.name)}
+        aria-disabled={not colony.nest.can_retire()}
+        on.click={if colony.nest.can_retire() { await retire(beetle.id, beetle.name) }}
       >
         <Icon name={icons.door_open}/>
       </button>
