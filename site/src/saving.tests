@@ -1,5 +1,7 @@
 // Whatever was on the screen when the tinkerer left is there when they come back.
+import json
 import test_tabs { BrowserTab, css, role, wait }
+import ./rules/nest { Nest }
 import ./tab_helpers { click_all, open_paused, text_of, tick_of, tick_times }
 
 with test_tabs
@@ -105,4 +107,16 @@ test "after any chore and any way out, the nest is as it was left" {
     tab = leave(tab, exit)
     expect nest_as_seen(tab) == left
   }
+}
+
+const unreadable = "The saved nest couldn't be read, so this is a new one."
+
+test "a save with more ticks than can be counted is set aside, and the page still opens" {
+  tab = open_paused()
+  damaged = json.encode(Nest()).replace(`"ticks":300`, `"ticks":9223372036854775800`)
+  tab.store(:local, "nest", damaged)
+  tab.reload()
+  expect tab.is_visible(unreadable) and tick_of(tab) == 300
+  wait(2s)
+  expect tab.stored(:local, "nest.unread") == damaged
 }
