@@ -1,6 +1,7 @@
 // Whatever was on the screen when the tinkerer left is there when they come back.
 import json
-import test_tabs { BrowserTab, css, role, wait }
+import test_tabs { BrowserTab, css, open_blank_tab, role, wait }
+import ./rules/mixture { Wishes }
 import ./rules/nest { Nest }
 import ./tab_helpers { click_all, open_paused, text_of, tick_of, tick_times }
 
@@ -119,4 +120,56 @@ test "a save with more ticks than can be counted is set aside, and the page stil
   expect tab.is_visible(unreadable) and tick_of(tab) == 300
   wait(2s)
   expect tab.stored(:local, "nest.unread") == damaged
+}
+
+// A save that has every kind of field: a clutch, a beetle that was kept from it, and a specimen.
+fn well_used_save() -> Text {
+  var nest = Nest()
+  _ = nest.pair(1, 2, Wishes {}, 7)
+  _ = nest.keep((nest.clutch else panic("they hatch")).hatchlings[0].name)
+  nest.run(3000)
+  expect not nest.collect_specimens().is_empty()
+  json.encode(nest)
+}
+
+// The names of the fields that hold a number, each with its closing quote and its colon.
+fn numbered_fields(save: Str) -> List<Text> {
+  pieces = save.split('"').list()
+  var fields = List<Text>()
+  for at in 1..pieces.size {
+    if pieces[at].size < 2 or not pieces[at][1].is_digit() { continue }
+    field = `"` + pieces[at - 1] + `":`
+    if not fields.has(field) { fields.push(field) }
+  }
+
+  fields
+}
+
+const numerals = ascii_set("-0123456789")
+
+fn with_every(save: Str, field: Str, number: Int) -> Text {
+  pieces = save.split_text(field).list()
+  tails = pieces[1..].map(piece => {
+    end = piece.bytes.skip(0, numerals)
+    if end == 0 { Text(piece) } else { "{number}{piece[end..]}" }
+  })
+
+  ([Text(pieces[0])] + tails).join(field)
+}
+
+test "whichever numbers in a save are as large or as small as can be, the page still works" {
+  set_time_limit(120s)
+  (save, number) = (well_used_save(), each(Int.max_value(), Int.min_value()))
+  fields = numbered_fields(save)
+  expect fields.has(`"ticks":`) and fields.has(`"next_id":`)
+  for field in fields {
+    tab = open_blank_tab(browser: field)
+    tab.store(:local, "nest", with_every(save, field, number))
+    tab.visit("/")
+    click_all(tab, ["One tick", "Cabinet", "Bench"])
+    before = tab.count(css(".compartment"))
+    for chore in [Chore.breed, Chore.skip, Chore.stray] { carry_out(tab, chore) }
+    expect tab.count(css(".compartment")) == before + 2
+    tab.close()
+  }
 }
