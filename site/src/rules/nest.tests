@@ -49,8 +49,18 @@ test "the last pair can't be retired" {
   expect nest.beetles.map(beetle => beetle.name) == ["Bramble", "Rover"]
 }
 
-test "a nest reads back as it was saved" {
-  expect json.try_decode<Nest>(json.encode(Nest())) == Nest()
+test "a nest reads back as it was saved" { expect read_saved(json.encode(Nest())) == Nest() }
+
+test "a save is refused for a count that no tinkerer could reach, and not for one less" {
+  var nest = Nest()
+  _ = nest.pair(1, 2, Wishes {}, 7)
+  (field, count) = each(("ticks", 300), ("next_id", 6), ("generation", 1), ("generation", 2))
+  is_read = ["1000000000000000", "1000000000000001"].map(high => {
+    named = `"` + field + `":`
+    read_saved(json.encode(nest).replace("{named}{count}", "{named}{high}")) is not none
+  })
+
+  expect is_read == [true, false]
 }
 
 fn hatchlings_of(nest: Nest) -> List<Hatchling> {
@@ -125,5 +135,5 @@ test "whatever the tinkerer does, no name is shared and the nest can be saved" (
     expect Set.of(nest.beetles.map(beetle => beetle.name)).size == nest.beetles.size
   }
 
-  expect json.try_decode<Nest>(json.encode(nest)) == nest
+  expect read_saved(json.encode(nest)) == nest
 }

@@ -3,9 +3,9 @@ import storage
 import widgets/toasts
 import ../rules/cabinet { Specimen }
 import ../rules/mixture { Wishes }
-import ../rules/nest { Nest, Refusal }
+import ../rules/nest { Nest, Refusal, read_saved }
 
-live saved = storage.slot("nest", Nest())
+live saved = storage.slot("nest", Nest(), from_text: read_saved)
 
 // Ticks come too fast to save each one, so they're added to the saved nest in batches. A run gives
 // the same result however it's split up, and this way two tabs never undo each other's work.
