@@ -1,4 +1,7 @@
+import json
 import test_tabs { BrowserTab, css, role }
+import ./rules/helpers { wheel_of }
+import ./rules/train { Train }
 import ./tab_helpers { click_all, open_paused, text_of, tick_of }
 
 with test_tabs
@@ -77,6 +80,25 @@ test "wheels that don't fit are refused at no cost, until one is changed" {
   expect tab.is_enabled("Hatch a clutch")
   tab.click("Bench")
   expect text_of(tab, ".condition") == "Good for 5,700 more ticks."
+}
+
+test "the hatchery doesn't say that there's no room for wheels that its search can't place" {
+  tab = open_hatchery()
+  click_all(tab, [
+    "Step: Filigree's step wheel",
+    "Turn: Filigree's blink wheel",
+    "Blink: Tock's turn wheel",
+    "Wings: Tock's wings wheel",
+    "Hatch a clutch",
+  ])
+
+  // These seats pass the check that every train has to, at angles that the search doesn't try.
+  wheels = json.encode([10, 19, 18, 24].map(teeth => wheel_of(teeth, [1])))
+  seats = `[{"x":0,"y":-254,"teeth":10},{"x":-96,"y":-226,"teeth":10},`
+    + `{"x":-113,"y":-82,"teeth":19},{"x":72,"y":-82,"teeth":18},{"x":72,"y":128,"teeth":24}]`
+  by_hand = `{"shell":"scarab","wheels":` + wheels + `,"seats":` + seats + "}"
+  expect json.try_decode<Train>(by_hand) is not none
+  expect text_of(tab, ".verdict").starts_with("The hatchery couldn't find a way to mesh")
 }
 
 test "one parent can't give all four wheels" {
