@@ -74,7 +74,7 @@ test "wheels that don't fit are refused at no cost, until one is changed" {
     "Hatch a clutch",
   ])
 
-  expect text_of(tab, ".verdict").starts_with("There was no room")
+  expect text_of(tab, ".verdict").starts_with("The hatchery couldn't find a way to mesh")
   expect young_names(tab).is_empty() and tab.is_disabled("Hatch a clutch")
   tab.click("Step: by chance")
   expect tab.is_enabled("Hatch a clutch")

@@ -8,7 +8,7 @@ pub const clutch_size = 3
 
 pub data Young { design: Design, mixture: Mixture }
 
-// `misfits` counts the mixtures that were tried first, and had no room in their shells.
+// `misfits` counts the mixtures that were tried first, and that `fit` found no room for.
 pub data Brood { young: List<Young> = [], misfits: Int = 0 }
 
 // Tries the mixtures in a random order. There are fewer than three young only if no more fit that

@@ -210,7 +210,7 @@ pub fn Nest.pair(edit self, mother_id: Int, father_id: Int, wishes: Wishes, seed
       }
   }
 
-  // Only the parents pay, and a couple that's ready is turned down only for want of room.
+  // Only the parents pay, and a couple that's ready is turned down only with `no_room`.
   claim every at, was in old @beetles {
     is_paying = result is none and (was.id == mother_id or was.id == father_id)
     if is_paying { has_paid(was, @beetles[at]) } else { @beetles[at] == was }

@@ -54,7 +54,7 @@ fn verdict(refusal: Refusal?) -> Text {
     some(:unwound) => "Each parent needs {spring} ticks of spring."
     some(:dry) => "Each parent needs {oil} ticks of oil."
     some(:unfair) => "The young need at least one wheel from each parent."
-    some(:no_room) => "There was no room to mesh those wheels inside the shell. Pick a smaller one."
+    some(:no_room) => "The hatchery couldn't find a way to mesh those wheels. Try a smaller one."
   }
 }
 
