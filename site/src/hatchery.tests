@@ -161,6 +161,13 @@ test "a clutch waits through a reload, and for room in a full nest" {
   expect young_names(tab) == names and tab.count(css(".compartment")) == 10
 }
 
+test "the tinkerer is warned that the next clutch replaces this one, even in a full nest" {
+  tab = open_hatchery()
+  tab.click("Hatch a clutch")
+  for _ in 0..each(0, 5) { tab.click("Take in a stray") }
+  expect tab.has_text(css(".report"), "Any that you don't keep make way for the next clutch.")
+}
+
 test "a hatchling that's kept in one tab can't be kept again in another" {
   first = open_hatchery()
   first.click("Hatch a clutch")
