@@ -45,7 +45,7 @@ fn report(clutch: Clutch, is_nest_full: Bool) -> Text {
   }
 
   if is_nest_full {
-    return "{said} The nest is full, so retire a beetle at the bench to make room."
+    said.add(" The nest is full, so retire a beetle at the bench to make room.")
   }
 
   "{said} Any that you don't keep make way for the next clutch."
