@@ -38,6 +38,11 @@ pub fn Design.next_flourish(self, after: Tick) -> Tick? {
       and every sooner in after + 1..tick { not is_flourish(self, sooner) }
   }
 
+  // It's a meeting of real pegs, which trip both levers on that tick.
+  claim if result is some(tick) {
+    @train.wheels[0].trips_at(tick) and @train.wheels[3].trips_at(tick)
+  }
+
   claim if result is none {
     every tick: Int { not is_flourish(self, tick) }
   }

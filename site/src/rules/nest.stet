@@ -280,13 +280,24 @@ spec fn has_joined(before: [Beetle], after: [Beetle], id: Int) -> Bool {
 
 // Moves a hatchling into the nest, wound and oiled, and returns its id.
 pub fn Nest.keep(edit self, name: Str) -> Int? {
+  // One that's waiting is turned away only by a full nest.
+  spec is_waiting = old @clutch is some(clutch)
+    and any hatchling in clutch.hatchlings { hatchling.name == name and hatchling.kept_as is none }
+  claim (result is not none) == (is_waiting and old @beetles.size < compartments)
   claim if result is none { identical(self, old self) }
   claim @beetles[..old @beetles.size] == old @beetles
-  claim if result is not none {
-    old @clutch is some(clutch) and any hatchling in clutch.hatchlings {
-      hatchling.name == name
-        and hatchling.kept_as is none
-        and @beetles.last()?.design == hatchling.young.design
+
+  // Just the one that has moved is marked as kept, so it can't be had twice, and the rest still
+  // can.
+  claim if result is some(id) {
+    old @clutch is some(before) and @clutch is some(after) and any at, was in before.hatchlings {
+      was.name == name
+        and was.kept_as is none
+        and @beetles.last()?.design == was.young.design
+        and after.hatchlings[at] == Hatchling { ..was, kept_as: id }
+        and every other, left in before.hatchlings {
+          other == at or after.hatchlings[other] == left
+        }
     }
   }
 
@@ -330,10 +341,31 @@ pub fn Nest.specimen_of(self, habit: Habit) -> Specimen? {
   @specimens.first_where(specimen => specimen.habit == habit)
 }
 
+spec fn has_earned(beetle: Beetle, specimen: Specimen) -> Bool {
+  specimen.name == beetle.name and specimen.design == beetle.design and any feat in beetle.feats {
+    feat.habit == specimen.habit and feat.tick <= beetle.motor.ticks
+  }
+}
+
 // Puts each habit that has been shown for the first time in the cabinet, and returns what's new.
 pub fn Nest.collect_specimens(edit self) -> List<Specimen> {
   claim @beetles == old @beetles and @clutch == old @clutch
   claim @specimens == old @specimens + result
+
+  // A drawer is filled once, by a beetle whose feat has fallen due, and no such feat is missed.
+  claim every at in old @specimens.size..@specimens.size {
+    every earlier in 0..at { @specimens[earlier].habit != @specimens[at].habit }
+  }
+
+  claim every specimen in result {
+    any beetle in @beetles { has_earned(beetle, specimen) }
+  }
+
+  claim every beetle in @beetles {
+    every feat in beetle.feats {
+      if feat.tick <= beetle.motor.ticks { @specimens.any(it => it.habit == feat.habit) }
+    }
+  }
 
   before = @specimens.size
   for beetle in @beetles {

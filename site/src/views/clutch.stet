@@ -41,7 +41,9 @@ pub view ClutchShelf() {
 fn report(clutch: Clutch, is_nest_full: Bool) -> Text {
   var said = "The young of {clutch.mother} and {clutch.father}."
   if clutch.misfits > 0 {
-    said.add(" The hatchery couldn't fit {clutch.misfits.with_noun("other mixture", "other mixtures")}.")
+    said.add(
+      " The hatchery couldn't fit {clutch.misfits.with_noun("other mixture", "other mixtures")}."
+    )
   }
 
   if is_nest_full {
