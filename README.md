@@ -12,8 +12,8 @@ or a rose window, and when two ruby pegs will line up for a flourish.
 - **The cabinet** has fifteen habits to breed for.
 
 The book button opens a handbook with the keys, and the speaker turns the pegs into a music box. The
-nest is saved in the browser about once a second and as you leave, and rests while the page is closed
-or hidden.
+nest is saved in the browser about once a second and as you leave, and rests while the page is
+closed or hidden.
 
 It's written in Stet, whose pages are experimental. This one has been tried only in Chromium.
 
@@ -22,12 +22,36 @@ It's written in Stet, whose pages are experimental. This one has been tried only
     stet test --thorough --scripts      # runs the tests, some of them in Chromium
     stet release                        # writes the site to site/dist
 
+## Questions for the owner
+
+The brief doesn't settle these. Each says what the page does now, and then the alternative.
+
+1. **Should the hatchery find every fit?** It tries twelve directions from each axle, and turns down
+   about a third of the founders' mixtures. Over half of those would fit at another angle, such as
+   wheels of 10, 19, 18 and 24 teeth in a scarab. A finer search would make the shell matter less.
+2. **Should only one window run the clock?** Two that are both showing each add their own ticks, so
+   the colony runs at double speed, in jumps, and *Skip to it* doesn't stay on the flourish. A
+   change can also be lost if both save within a few milliseconds, or if one saves while the other
+   is waiting for room on a full device. The second window could be made to only watch.
+3. **Should the nest outlast a browser that's killed?** That can lose the last minute, with any
+   beetle that was kept in it. Stet's `:unsent` storage wouldn't, but saved nests would have to be
+   moved there, and it would write to disk every second.
+4. **Should a flourish always be shown?** At the fastest speed it's counted and leaves its star, but
+   isn't drawn or played, since it would strobe. The music box also skips a tick that shares a frame
+   with the next. A steady "Flourish on tick T" could stay up instead.
+5. **Should tick 0 count?** Nothing happens on it, but the last tooth starts at the lever. So about
+   one stray in 200 arrives with its rubies lined up, while the notes say that they haven't met yet.
+   The wheels could start half a tooth on.
+6. **Should hatching ask before it replaces young that weren't kept?** It only warns, under the
+   clutch, and a double click hatches twice.
+
 ## The rules that it keeps
 
 The proofs are about the code in site/src/rules. They cover calls that return, which leaves out a
-count of ticks or paces that's too large for 64 bits. They stop where the page takes over: nothing
-that's drawn is proved, and nor is which rule a button calls. Tests press the buttons, and read the
-drawings and the saved nest back.
+count of ticks or paces that's too large for 64 bits. A save that counts past 10^15 is refused as
+damaged, which is only tested. The proofs stop where the page takes over: nothing that's drawn is
+proved, and nor is which rule a button calls. Tests press the buttons, and read the drawings and the
+saved nest back.
 
 ### Every action follows exactly from whole tooth counts and peg positions, with no drift
 
@@ -69,14 +93,16 @@ again when a saved nest is read.
 - Every wheel of a hatchling is one of its parents' wheels, peg for peg, with at least one from each
   parent and none given twice. Its swivel and shell are a parent's too. Each part that was picked by
   hand is the one that it gets. Keeping it doesn't change any of them.
+- A hatchling that's waiting can be kept whenever the nest has room. It's then marked as kept, so it
+  can't be kept twice, and the rest of the clutch still wait.
 - A pairing that's refused changes nothing, and one that isn't costs only the two parents.
-- A refusal for want of a couple, spring or oil is true. Two beetles that have enough of both are
-  refused only for unfair picks or for want of room.
+- A refusal for want of a couple, spring or oil is true. Any other gives unfair picks or want of
+  room as its reason. That a pairing ever succeeds is only tested.
 
 **Only tested**
 - That picks which are called unfair are so, and that room is found whenever there is any along the
-  twelve directions that the search tries from each axle. It can turn down a tight fit that another
-  angle would allow.
+  twelve directions that the search tries from each axle. It often turns down a fit that another
+  angle would allow (question 1).
 - That the glass back shows the fit. Tests measure the drawn outlines, for the founders, a clutch
   and many strays: each gear has its count of teeth, they reach into its neighbors' gaps without
   crossing, and they clear the other gears and the drawn shell.
@@ -85,7 +111,7 @@ again when a saved nest is read.
 
 **Proved**
 - The rubies on the first and last wheels do line up on the predicted tick, and on none between now
-  and then.
+  and then. Both are real pegs, which trip their levers on that tick.
 - If the prediction is "never", they line up on no tick at all.
 - The stated rhythm, such as "every 230 ticks", gives all of a beetle's flourishes and no others.
   The count of flourishes so far and the tick of the latest follow that rhythm.
@@ -93,11 +119,14 @@ again when a saved nest is read.
   lasts, and otherwise moves nothing.
 
 **Only tested:** that the page states those ticks, that the rubies are seen at their levers on them
-and on no others, that the flourish is drawn on them, and the stars on the paper.
+and on no others after tick 0, that the flourish is drawn on them, and the stars on the paper.
 
-Everything else is only tested too: what earns a place in the cabinet, saving, sharing a nest between
-tabs, and the controls. The tests check which notes the music box picks, but nobody has listened to
-it.
+### The rest
+
+It's proved that collecting for the cabinet fills a drawer at most once, from a beetle that has
+reached the tick recorded for that habit, and misses no such habit. Which habits and ticks are
+recorded for a beetle is only tested. So are saving, sharing a nest between tabs, and the controls.
+The tests check which notes the music box picks, but nobody has listened to it.
 
 ## What the brief left open
 
@@ -106,12 +135,15 @@ it.
 - A steering peg turns the beetle left or right by its *swivel*, which is 1 to 5 hours of the clock
   and is inherited. If a turn and a step come on one tick, the turn is first.
 - A flourish takes the ruby on the first wheel and the ruby on the last. It doesn't bend the path.
+  It opens the wings wider and for longer, but they're folded before their next peg comes.
 - There are no mutations, but an inherited wheel may take another job. Only strays bring new wheels.
 - Pairing takes spring and oil from both parents, and any beetle can be mother or father. A new
   clutch replaces the young that weren't kept. The last two beetles can't be retired.
 - Only beetles that were bred in the nest fill the cabinet, once they've shown the habit.
 - A beetle that never comes home gets a fresh sheet of paper when it reaches the edge.
 - Two tabs share one nest, and each adds its own ticks while it's showing.
+- A save that fails is tried again each second. A saved nest that's damaged gives way to a new one,
+  with a warning, and its text is kept in the browser under "nest.unread".
 - At the fastest speed, wings, eyes and flourishes are drawn at rest so that they don't strobe. For
   someone who has asked for less motion, the page opens paused.
 
