@@ -8,7 +8,7 @@ import ../rules/nest { Nest, Refusal, read_saved }
 live saved = storage.slot("nest", Nest(), from_text: read_saved)
 
 // Ticks come too fast to save each one, so they're added to the saved nest in batches. A run gives
-// the same result however it's split up, and this way two tabs never undo each other's work.
+// the same result however it's split up, and this way each tab adds to the other's work.
 var unsaved_ticks: Size = 0
 
 pub live nest = after(@saved.value, @unsaved_ticks)
