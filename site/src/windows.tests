@@ -1,5 +1,6 @@
 // One window tends the nest, and the others only watch.
 import json
+import random
 import test_tabs { BrowserTab, css, open_tab, wait }
 import ./rules/nest { Nest }
 import ./tab_helpers { click_all, open_paused, saved_nest, text_of, tick_of, tick_times }
@@ -139,4 +140,127 @@ test "a window that's hidden and shown again keeps a stray that's waiting for ro
   tab.set_storage_full(false)
   wait(2s)
   expect saved_nest(tab).beetles.size == 6 and not tab.is_visible(lost)
+}
+
+fn expect_out_of_use(tab: BrowserTab, controls: [Str]) {
+  for control in controls {
+    expect tab.is_disabled(control) or tab.attribute(control, "aria-disabled") == "true"
+  }
+}
+
+test "a window that watches can visit every room, where nothing that changes the nest is in use" {
+  set_time_limit(120s)
+  (tab, tender) = (open_paused(), open_paused())
+  click_all(tender, ["Hatchery", "Hatch a clutch"])
+  before = saved_nest(tender)
+
+  expect_out_of_use(tab, ["Wind all", "Oil all", "Play", "One tick", "Take in a stray"])
+  expect_out_of_use(tab, ["Wind Filigree", "Oil Filigree", "Retire Filigree"])
+  expect_out_of_use(tab, ["Finish the figure", "Skip to it"])
+  tab.click("Breed from Filigree")
+  expect_out_of_use(tab, ["Hatch a clutch", css(".clutch li:first-child > button")])
+  tab.click(css(".compartment[aria-label=Dozy]"))
+  expect_out_of_use(tab, ["Wind and oil both"])
+  click_all(tab, ["Cabinet", "Bench"])
+  wait(2s)
+  expect saved_nest(tender) == before and tick_of(tab) == 300 and tab.is_disabled("Speed")
+}
+
+// What a window should be doing, going by what the tinkerer has done in it.
+data Seat { tab: BrowserTab, ticks_a_second: Int = 8, is_paused: Bool = false }
+
+type Move = open | reload | show | tend | key | speed | stray | fill | rest
+
+// Filigree's tick, and who's in the tray.
+fn seen_in(tab: BrowserTab) -> (Int, List<Text>) {
+  (tick_of(tab), tab.texts(css(".compartment .name")))
+}
+
+fn open_seat() -> Seat {
+  tab = open_tab("/")
+  tab.set_frame_rate(4)
+  Seat { tab }
+}
+
+test "whatever is done in three windows, one clock runs and nothing is lost unannounced" {
+  set_time_limit(5m)
+  var rng = random.new(each(0..4)), seats: List<Seat> = [open_seat(), open_seat()]
+  var tender = 1, is_full = false
+  for _ in 0..40 {
+    (move, last_tender) = (Move.all[rng.below(Move.all.size)], seats[tender].tab)
+    at = rng.below(seats.size)
+    tab = seats[at].tab
+    (tick, names) = seen_in(last_tender)
+    var expected_tick = tick, expected_beetles = names.size, slack = 0
+    match move {
+      :open => if seats.size < 3 {
+        seats.push(open_seat())
+        tender = seats.size - 1
+      }
+      :reload => if not is_full or at != tender {
+        tab.reload()
+        tab.set_frame_rate(4)
+        seats[at] = Seat { tab }
+        tender = at
+      }
+      :show => {
+        tab.hide()
+        tab.show()
+        tender = at
+      }
+      :tend => if at != tender {
+        tab.click("Tend it here")
+        tender = at
+      }
+      :key => {
+        key = ["p", "t", "w", "o"][rng.below(4)]
+        tab.press(key)
+        if at == tender and key == "p" { seats[at].is_paused = not seats[at].is_paused }
+        if at == tender and key == "t" {
+          seats[at].is_paused = true
+          expected_tick += 1
+        }
+      }
+      :speed => if at == tender {
+        (title, rate) = [("Slow", 2), ("Steady", 8), ("Brisk", 32)][rng.below(3)]
+        tab.type("Speed", title)
+        seats[at].ticks_a_second = rate
+      }
+      :stray => if names.size < 10 {
+        click_all(last_tender, ["Take in a stray", "Filigree"])
+        expected_beetles += 1
+      }
+      :fill => {
+        is_full = not is_full
+        tab.set_storage_full(is_full)
+      }
+      :rest => {
+        wait(2500ms)
+        if not seats[tender].is_paused {
+          expected_tick += seats[tender].ticks_a_second * 5 / 2
+
+          // A clock that has just started spends a frame on that, and another may be under way.
+          slack = seats[tender].ticks_a_second / 2
+        }
+      }
+    }
+
+    now = seen_in(seats[tender].tab)
+    if last_tender.is_visible(lost) {
+      expect is_full and last_tender != seats[tender].tab and seen_in(last_tender) == now
+      last_tender.click(css("[data-kind=warning] button"))
+    } else {
+      expect (now.0 - expected_tick).abs() <= slack and now.1.size == expected_beetles
+    }
+
+    for other, seat in seats {
+      if move == :rest and not is_full {
+        (followed, followed_names) = seen_in(seat.tab)
+        behind = if seats[tender].is_paused { 0 } else { seats[tender].ticks_a_second * 3 / 2 }
+        expect 0 <= now.0 - followed <= behind and followed_names == now.1
+      }
+
+      expect seat.tab.is_visible(taken_over) == (other != tender)
+    }
+  }
 }
