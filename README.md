@@ -29,20 +29,16 @@ The brief doesn't settle these. Each says what the page does now, and then the a
 1. **Should the hatchery find every fit?** It tries twelve directions from each axle, and turns down
    about a third of the founders' mixtures. Over half of those would fit at another angle, such as
    wheels of 10, 19, 18 and 24 teeth in a scarab. A finer search would make the shell matter less.
-2. **Should only one window run the clock?** Two that are both showing each add their own ticks, so
-   the colony runs at double speed, in jumps, and *Skip to it* doesn't stay on the flourish. A
-   change can also be lost if both save within a few milliseconds, or if one saves while the other
-   is waiting for room on a full device. The second window could be made to only watch.
-3. **Should the nest outlast a browser that's killed?** That can lose the last minute, with any
+2. **Should the nest outlast a browser that's killed?** That can lose the last minute, with any
    beetle that was kept in it. Stet's `:unsent` storage wouldn't, but saved nests would have to be
    moved there, and it would write to disk every second.
-4. **Should a flourish always be shown?** At the fastest speed it's counted and leaves its star, but
+3. **Should a flourish always be shown?** At the fastest speed it's counted and leaves its star, but
    isn't drawn or played, since it would strobe. The music box also skips a tick that shares a frame
    with the next. A steady "Flourish on tick T" could stay up instead.
-5. **Should tick 0 count?** Nothing happens on it, but the last tooth starts at the lever. So about
+4. **Should tick 0 count?** Nothing happens on it, but the last tooth starts at the lever. So about
    one stray in 200 arrives with its rubies lined up, while the notes say that they haven't met yet.
    The wheels could start half a tooth on.
-6. **Should hatching ask before it replaces young that weren't kept?** It only warns, under the
+5. **Should hatching ask before it replaces young that weren't kept?** It only warns, under the
    clutch, and a double click hatches twice.
 
 ## The rules that it keeps
@@ -121,11 +117,37 @@ again when a saved nest is read.
 **Only tested:** that the page states those ticks, that the rubies are seen at their levers on them
 and on no others after tick 0, that the flourish is drawn on them, and the stars on the paper.
 
+### One window tends the nest
+
+It's the one that was last opened, reloaded or shown again, or in which *Tend it here* was last
+pressed. It keeps its own speed and pause. Every other window says that it has been taken over, and
+only watches: it follows the saved nest about a second behind, and you can look round its beetles
+and rooms. Its clock and music box stop, its buttons and keys change nothing, and an open question
+about retiring goes away.
+
+A window saves before it hands over, so nothing is lost. The exception is a change that the device
+still has no room for. The window that held it then says so, and stops showing it.
+
+**Proved:** a window saves only while it has noted that it holds the browser's lock on saving.
+
+**Only tested:** that just one window holds that lock, which one it is, and all the rest above.
+
+**Limits**
+- Browsers give locks only to a page on https or localhost. On plain http every window tends the
+  nest, and they can undo each other's changes. So can a window left open from before this rule.
+- A window that's hung can't hand over, and nor can one that's put to sleep with a change unsaved.
+  The next one says that it's waiting, until that one wakes or is closed.
+- A window's last save can reach the next a few milliseconds after the lock does. A change that's
+  made in that gap would replace it.
+- If the tending window is closed or hidden, the colony rests until a window takes over.
+- Closing or reloading a window drops a change that the device has no room for. The only warning
+  is the earlier one, that it couldn't be saved.
+
 ### The rest
 
 It's proved that collecting for the cabinet fills a drawer at most once, from a beetle that has
 reached the tick recorded for that habit, and misses no such habit. Which habits and ticks are
-recorded for a beetle is only tested. So are saving, sharing a nest between tabs, and the controls.
+recorded for a beetle is only tested. So are saving and the controls.
 The tests check which notes the music box picks, but nobody has listened to it.
 
 ## What the brief left open
@@ -141,7 +163,6 @@ The tests check which notes the music box picks, but nobody has listened to it.
   clutch replaces the young that weren't kept. The last two beetles can't be retired.
 - Only beetles that were bred in the nest fill the cabinet, once they've shown the habit.
 - A beetle that never comes home gets a fresh sheet of paper when it reaches the edge.
-- Two tabs share one nest, and each adds its own ticks while it's showing.
 - A save that fails is tried again each second. A saved nest that's damaged gives way to a new one,
   with a warning, and its text is kept in the browser under "nest.unread".
 - At the fastest speed, wings, eyes and flourishes are drawn at rest so that they don't strobe. For
@@ -153,7 +174,7 @@ The tests check which notes the music box picks, but nobody has listened to it.
 |-|-|
 | rules/ | Wheels, meetings, shells, routes, breeding and the nest, with their claims |
 | drawing/ | Plain functions from those rules to outlines, angles, sheets of paper and notes |
-| state/ | The saved nest, the clock and the other vars |
+| state/ | The saved nest, which window tends it, the clock and the other vars |
 | views/ | The HTML and SVG, each file with its own styles |
 
 It uses Stet's look, icons, tabs, dialog, toasts, tooltips, shortcuts and extra/zoomable. It leaves

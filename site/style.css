@@ -38,6 +38,10 @@ body { background: var(--baize) radial-gradient(ellipse at 50% 0, #1a312b, trans
 
 .panel { padding: 14px 16px; border: 1px solid var(--line); border-radius: 12px; background: var(--felt) }
 
+/* It stays in sight, since it's the reason that the buttons below it are out of use. */
+.watching { position: sticky; top: 6px; z-index: 5; display: flex; flex-wrap: wrap; align-items: center; justify-content: center; gap: 6px 16px; padding-block: 8px; border-color: var(--brass) }
+.watching p { margin: 0; font: 1.1rem var(--font-heading); color: var(--brass-light) }
+
 h2, h3 { margin: 0; font-family: var(--font-heading); font-weight: 500; color: var(--brass-light) }
 
 .masthead [role="tablist"] { margin: 0; border: 0; box-shadow: none }

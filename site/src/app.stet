@@ -5,6 +5,7 @@ import widgets/tooltips
 import ./state/colony
 import ./state/keys
 import ./state/rooms { Room }
+import ./state/tending
 import ./views/bench { Bench }
 import ./views/body { Paints }
 import ./views/cabinet { Cabinet }
@@ -12,6 +13,9 @@ import ./views/controls { Controls }
 import ./views/guide { Guide }
 import ./views/hatchery { Hatchery }
 import ./views/tray { Tray }
+
+// Only the window that tends the nest ever saves it.
+claim never uses Storage.set except [colony.write, tending.hold_lock]
 
 view Page() {
   <div class="workshop dark" on.keydown={keys.press(event)}>
@@ -32,6 +36,16 @@ view Page() {
       <Controls/>
     </header>
     <main>
+      if tending.is_elsewhere {
+        <div class="panel watching" role="alert">
+          <p>"Another window has taken over the nest"</p>
+          <button class="primary" on.click={tending.take_over()}>"Tend it here"</button>
+        </div>
+      } else if tending.is_held_up {
+        <div class="panel watching" role="alert">
+          <p>"Waiting for another window to hand over the nest"</p>
+        </div>
+      }
       <Tray/>
       <tabs.Panel id="rooms">
         match rooms.room {

@@ -96,8 +96,9 @@ test "a saved beetle whose gears don't mesh is never shown" {
 }
 
 test "two tabs share one nest, and neither loses the other's ticks" {
-  (first, second) = (open_paused(), open_paused())
+  first = open_paused()
   tick_times(first, 3)
+  second = open_paused()
   tick_times(second, 2)
   wait(2s)
   expect tick_of(first) == 305 and tick_of(second) == 305

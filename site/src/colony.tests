@@ -70,15 +70,12 @@ test "skipping changes no gears, and no other beetle's ticks" {
   expect saved_designs(tab) == founders_designs()
 }
 
-test "two tabs that change the nest at once keep each other's work" {
+test "two tabs that change the nest by turns keep each other's work" {
   (first, second) = (open_three_ticks_on(), open_paused())
   tick_times(second, 2)
-  click_all(second, ["Tock", "Retire Tock"])
-  click_all(first, ["Rover", "Retire Rover", role(:button, "Retire"), "Skip to it"])
-  second.click(role(:button, "Retire"))
+  click_all(first, ["Tend it here", "Rover", "Retire Rover", role(:button, "Retire"), "Skip to it"])
+  click_all(second, ["Tend it here", "Tock", "Retire Tock", role(:button, "Retire")])
   wait(2s)
-
-  // Filigree skipped to 362 before the second tab had handed in its two ticks.
   expect saved_nest(first).beetles.map(beetle => beetle.name) == ["Filigree", "Bramble", "Dozy"]
-  expect saved_ticks(first) == [364, 95, 200]
+  expect saved_ticks(first) == [362, 95, 200]
 }

@@ -173,7 +173,7 @@ test "a hatchling that's kept in one tab can't be kept again in another" {
   first.click("Hatch a clutch")
   name = copy young_names(first)[0]
   second = open_hatchery()
-  first.click("Keep {name}")
+  click_all(first, ["Tend it here", "Keep {name}"])
   expect second.is_visible("Watch {name}") and second.count(css(".compartment")) == 6
 }
 

@@ -3,6 +3,7 @@ import ../drawing/stance { Instant, Stance, stance_at }
 import ../rules/beetle { Beetle }
 import ../rules/meeting { Rhythm }
 import ./colony
+import ./tending
 
 pub table Speed | title: Str | ticks_a_second: Int {
   slow          | "Slow"     | 2
@@ -19,14 +20,14 @@ var progress = 1.0
 
 pub fn set_speed(chosen: Speed) { @speed = chosen }
 
-pub fn pause() {
-  @is_running = false
-  @progress = 1.0
+// A window that only watches keeps its pause as it was, for when it takes over.
+fn set_running(is_running: Bool) {
+  if tending.is_here { @is_running = is_running }
 }
 
-pub fn toggle() {
-  if @is_running { pause() } else { @is_running = true }
-}
+pub fn pause() { set_running(false) }
+
+pub fn toggle() { set_running(not @is_running) }
 
 pub fn tick_once() {
   pause()
@@ -37,8 +38,9 @@ pub fn tick_once() {
 const longest_frame_ms = 250.0
 
 task keep_time {
-  run while @is_running
+  run while @is_running and tending.is_here
 
+  on_exit(() => @progress = 1.0)
   var owed = 0.0
   var last_frame = await Window.next_frame()
   loop {

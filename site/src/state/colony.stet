@@ -4,14 +4,23 @@ import widgets/toasts
 import ../rules/cabinet { Specimen }
 import ../rules/mixture { Wishes }
 import ../rules/nest { Nest, Refusal, read_saved }
+import ./tending
 
-live saved = storage.slot("nest", Nest(), from_text: read_saved)
+// A slot that has failed to save stops following the device. So the nest is read from one that
+// never saves, and is written through another.
+live saved = storage.slot("nest", Nest(), from_text: read_saved, on.outside_change: drop_unsaved())
+live writer = storage.slot("nest", Nest(), from_text: read_saved)
 
 // Ticks come too fast to save each one, so they're added to the saved nest in batches. A run gives
-// the same result however it's split up, and this way each tab adds to the other's work.
+// the same result however it's split up.
 var unsaved_ticks: Size = 0
 
-pub live nest = after(@saved.value, @unsaved_ticks)
+// The nest that the device had no room for, which has to be tried again.
+var unsaved_nest: Nest? = none
+
+pub live has_unsaved = @unsaved_ticks > 0 or @unsaved_nest is not none
+
+pub live nest = after(@unsaved_nest else @saved.value, @unsaved_ticks)
 pub live everyone = @nest.beetles.map(beetle => beetle.id)
 
 fn after(start: Nest, ticks: Size) -> Nest {
@@ -20,20 +29,63 @@ fn after(start: Nest, ticks: Size) -> Nest {
   later
 }
 
-pub fn run(ticks: Size) { @unsaved_ticks += ticks }
+pub fn run(ticks: Size) {
+  if tending.has_pen { @unsaved_ticks += ticks }
+}
 
-// A save fails while the device is full, and has to be tried again.
-live has_unsaved = @unsaved_ticks > 0 or @saved.has_failed
+// Changes the nest that's on the screen, and saves it. It does nothing, and returns none, unless
+// this window tends the nest.
+fn change<R: Owned>(make_change: pure fn(edit Nest) -> R) -> R? {
+  @saved.read_again()
+  if not tending.has_pen { return none }
 
-// Every other change calls this first, so that it's made to the nest that's on the screen.
-fn save() {
-  if not @has_unsaved { return }
-  ticks = @unsaved_ticks
+  // Habits are collected first too, in case the change retires a beetle that has just shown one.
+  var changed = copy @nest
+  var specimens = changed.collect_specimens()
+  outcome = make_change(edit changed)
+  specimens.append(changed.collect_specimens())
+  write(changed)
+  announce(specimens)
+  outcome
+}
+
+fn write(take changed: Nest) {
+  proved require tending.has_pen
+
   @unsaved_ticks = 0
-  announce(@saved.change(it => {
-    it.run(ticks)
-    it.collect_specimens()
-  }))
+  @unsaved_nest = none
+  @writer.set(changed)
+  if @writer.has_failed { @unsaved_nest = changed }
+}
+
+fn save() {
+  if @has_unsaved {
+    _ = change(_ => {})
+  }
+}
+
+// A window that has been asleep hasn't heard what the others have saved.
+task catch_up {
+  run while tending.has_pen
+
+  @saved.read_again()
+}
+
+// The last thing that a window does before another tends the nest.
+pub fn hand_over() {
+  save()
+  drop_unsaved()
+}
+
+// Once another window has the nest, saving these would undo its work or move its clock.
+fn drop_unsaved() {
+  @unsaved_ticks = 0
+  if @unsaved_nest.take() is none { return }
+  toasts.show(
+    "A change was lost. The device had no room for it when another window took over.",
+    kind: :warning,
+    duration: 0s,
+  )
 }
 
 fn announce(specimens: [Specimen]) {
@@ -54,7 +106,7 @@ task save_each_second {
   }
 }
 
-// The page may never run again, and another tab may be about to take over.
+// The page may never run again.
 task save_on_leaving {
   loop {
     await Window.wait_for(["visibilitychange", "pagehide"])
@@ -79,44 +131,24 @@ pub live chosen = @nest.find(@chosen_id else 0) else @nest.beetles[0]
 
 pub fn choose(id: Int) { @chosen_id = id }
 
-pub fn wind(ids: [Int]) {
-  save()
-  @saved.change(it => it.wind(ids))
-}
+pub fn wind(ids: [Int]) { _ = change(it => it.wind(ids)) }
 
-pub fn oil(ids: [Int]) {
-  save()
-  @saved.change(it => it.oil(ids))
-}
+pub fn oil(ids: [Int]) { _ = change(it => it.oil(ids)) }
 
-pub fn run_to(id: Int, tick: Int) {
-  save()
-  announce(@saved.change(it => {
-    it.run_to(id, tick)
-    it.collect_specimens()
-  }))
-}
+pub fn run_to(id: Int, tick: Int) { _ = change(it => it.run_to(id, tick)) }
 
-pub fn retire(id: Int) {
-  save()
-  @saved.change(it => it.retire(id))
-}
+pub fn retire(id: Int) { _ = change(it => it.retire(id)) }
 
-pub fn pair(mother_id: Int, father_id: Int, wishes: Wishes) -> Refusal? {
-  save()
+pub fn pair(mother_id: Int, father_id: Int, wishes: Wishes) -> (Refusal?)? {
   seed = new_seed()
-  @saved.change(it => it.pair(mother_id, father_id, wishes, seed))
+  change(it => it.pair(mother_id, father_id, wishes, seed))
 }
 
-pub fn keep(name: Str) -> Int? {
-  save()
-  @saved.change(it => it.keep(name))
-}
+pub fn keep(name: Str) -> Int? { try change(it => it.keep(name)) }
 
 pub fn take_in_stray() -> Int? {
-  save()
   seed = new_seed()
-  @saved.change(it => it.take_in_stray(seed))
+  try change(it => it.take_in_stray(seed))
 }
 
 fn new_seed() -> Int { Random.below(1_000_000_000) }

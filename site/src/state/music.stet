@@ -3,6 +3,7 @@ import browser
 import ../drawing/tune { Note, notes_at }
 import ./clock
 import ./colony
+import ./tending
 
 pub var is_on = false
 
@@ -15,7 +16,7 @@ pub fn toggle() {
 }
 
 task play_along {
-  run while @is_on and not clock.is_blurred
+  run while @is_on and tending.is_here and not clock.is_blurred
 
   loop {
     (id, tick) = (colony.chosen.id, colony.chosen.motor.ticks)

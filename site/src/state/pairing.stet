@@ -84,7 +84,7 @@ pub fn wish_wheel(job: Job, source: Source?) {
 
 // Returns whether there's a new clutch.
 pub fn hatch() -> Bool {
-  refused = colony.pair(@mother.id, @father.id, @wishes)
+  refused = colony.pair(@mother.id, @father.id, @wishes) else return false
   @latest_order = Order { ..@order, had_no_room: refused == :no_room }
   refused is none
 }

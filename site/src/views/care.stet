@@ -3,6 +3,7 @@ import icons { Icon }
 import ../rules/beetle { Beetle }
 import ../rules/motor { Motor, full_oil, full_spring }
 import ../state/colony
+import ../state/tending
 
 pub view Care(beetle: Beetle) {
   live motor = beetle.motor
@@ -10,12 +11,22 @@ pub view Care(beetle: Beetle) {
   <div class="care">
     <span>"Spring"</span>
     <Gauge label="{beetle.name}'s spring" class="spring" level={@motor.spring} full={full_spring}/>
-    <button class="small" aria-label="Wind {beetle.name}" on.click={colony.wind([beetle.id])}>
+    <button
+      class="small"
+      aria-label="Wind {beetle.name}"
+      disabled={not tending.is_here}
+      on.click={colony.wind([beetle.id])}
+    >
       <Icon name={icons.key_round}/>"Wind"
     </button>
     <span>"Oil"</span>
     <Gauge label="{beetle.name}'s oil" class="oil" level={@motor.oil} full={full_oil}/>
-    <button class="small" aria-label="Oil {beetle.name}" on.click={colony.oil([beetle.id])}>
+    <button
+      class="small"
+      aria-label="Oil {beetle.name}"
+      disabled={not tending.is_here}
+      on.click={colony.oil([beetle.id])}
+    >
       <Icon name={icons.droplet}/>"Oil"
     </button>
   </div>

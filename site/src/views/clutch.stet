@@ -7,6 +7,7 @@ import ../rules/nest { Clutch, Hatchling }
 import ../rules/train { Job }
 import ../state/colony
 import ../state/rooms
+import ../state/tending
 import ./glass { GlassBack }
 import ./paper { Paper }
 
@@ -111,6 +112,7 @@ fn name_of(parent: Parent, clutch: Clutch) -> Text {
 view KeepButton(hatchling: Hatchling) {
   live is_kept = hatchling.kept_as is not none
   live is_retired = hatchling.kept_as is some(id) and colony.nest.find(id) is none
+  live can_keep = tending.is_here and not colony.nest.is_full()
 
   fn press() {
     if hatchling.kept_as is some(id) {
@@ -120,7 +122,7 @@ view KeepButton(hatchling: Hatchling) {
     }
   }
 
-  <button disabled={@is_retired or (not @is_kept and colony.nest.is_full())} on.click={press()}>
+  <button disabled={@is_retired or not (@is_kept or @can_keep)} on.click={press()}>
     if @is_retired {
       "Retired"
     } else if @is_kept {

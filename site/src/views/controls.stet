@@ -4,21 +4,38 @@ import ../state/clock { Speed }
 import ../state/colony
 import ../state/music
 import ../state/rooms
+import ../state/tending
 
 pub view Controls() {
   <div class="controls">
     <div class="row" role="group" aria-label="Clock">
-      <button class="play" class.primary={not clock.is_running} on.click={clock.toggle()}>
+      <button
+        class="play"
+        class.primary={not clock.is_running}
+        disabled={not tending.is_here}
+        on.click={clock.toggle()}
+      >
         if clock.is_running {
           <Icon name={icons.pause}/>"Pause"
         } else {
           <Icon name={icons.play}/>"Play"
         }
       </button>
-      <button class="icon" aria-label="One tick" data-tip="One tick" on.click={clock.tick_once()}>
+      <button
+        class="icon"
+        aria-label="One tick"
+        data-tip="One tick"
+        aria-disabled={not tending.is_here}
+        on.click={clock.tick_once()}
+      >
         <Icon name={icons.step_forward}/>
       </button>
-      <select aria-label="Speed" value={clock.speed} on.change={clock.set_speed(value)}>
+      <select
+        aria-label="Speed"
+        value={clock.speed}
+        disabled={not tending.is_here}
+        on.change={clock.set_speed(value)}
+      >
         for speed in Speed.all { <option value={speed.name}>{speed.title}</option> }
       </select>
       <button
@@ -32,10 +49,12 @@ pub view Controls() {
       </button>
     </div>
     <div class="row" role="group" aria-label="Care">
-      <button on.click={colony.wind(colony.everyone)}>
+      <button disabled={not tending.is_here} on.click={colony.wind(colony.everyone)}>
         <Icon name={icons.key_round}/>"Wind all"
       </button>
-      <button on.click={colony.oil(colony.everyone)}><Icon name={icons.droplet}/>"Oil all"</button>
+      <button disabled={not tending.is_here} on.click={colony.oil(colony.everyone)}>
+        <Icon name={icons.droplet}/>"Oil all"
+      </button>
       <button
         class="icon"
         aria-label="How it works"

@@ -5,6 +5,7 @@ import ../rules/mixture { Parent }
 import ../rules/nest { Refusal, pairing_oil, pairing_spring }
 import ../state/colony
 import ../state/pairing
+import ../state/tending
 import ./clutch { ClutchShelf }
 import ./glass { GlassBack }
 import ./paper { Paper }
@@ -24,7 +25,11 @@ pub view Hatchery() {
       </div>
       <PartsPicker/>
       <footer>
-        <button class="primary" disabled={pairing.refusal is not none} on.click={hatch()}>
+        <button
+          class="primary"
+          disabled={pairing.refusal is not none or not tending.is_here}
+          on.click={hatch()}
+        >
           <Icon name={icons.egg}/>"Hatch a clutch"
         </button>
         <p class="verdict" class.refused={pairing.refusal is not none} role="status">
@@ -32,6 +37,7 @@ pub view Hatchery() {
         </p>
         if pairing.refusal is some(:unwound | :dry) {
           <button
+            disabled={not tending.is_here}
             on.click={
               colony.wind(@couple)
               colony.oil(@couple)

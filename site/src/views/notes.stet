@@ -8,9 +8,12 @@ import ../state/clock
 import ../state/colony
 import ../state/pairing
 import ../state/rooms
+import ../state/tending
 import ./care { Care, condition }
 
 pub view Notes(beetle: Beetle, figure: Figure, rhythm: Rhythm?) {
+  live can_retire = tending.is_here and colony.nest.can_retire()
+
   <section class="panel notes" aria-label="Notes">
     <header>
       <h2>{beetle.name}</h2>
@@ -26,8 +29,8 @@ pub view Notes(beetle: Beetle, figure: Figure, rhythm: Rhythm?) {
         class="ghost icon small"
         aria-label="Retire {beetle.name}"
         data-tip={if colony.nest.can_retire() { "Retire" } else { "The last pair has to stay" }}
-        aria-disabled={not colony.nest.can_retire()}
-        on.click={if colony.nest.can_retire() { await retire(beetle.id, beetle.name) }}
+        aria-disabled={not @can_retire}
+        on.click={if @can_retire { await retire(beetle.id, beetle.name) }}
       >
         <Icon name={icons.door_open}/>
       </button>
@@ -58,14 +61,19 @@ fn breed_from(id: Int) {
 
 fn retire(id: Int, take name: Text) {
   detail = "It leaves the nest for good, and takes its gears with it."
-  if await dialog.confirm(
-    "Retire {name}?",
-    detail: detail,
-    accept: "Retire",
-    is_destructive: true,
-  ) {
-    colony.retire(id)
-  }
+
+  // The question goes away if another window takes over.
+  await race(
+    () => if await dialog.confirm(
+      "Retire {name}?",
+      detail: detail,
+      accept: "Retire",
+      is_destructive: true,
+    ) {
+      colony.retire(id)
+    },
+    () => await until not tending.is_here,
+  )
 }
 
 view PathNote(beetle: Beetle, figure: Figure) {
@@ -86,7 +94,7 @@ view PathNote(beetle: Beetle, figure: Figure) {
     if figure.shape != :ribbon {
       <button
         class="small"
-        disabled={@to_go <= 0 or @range == 0}
+        disabled={@to_go <= 0 or @range == 0 or not tending.is_here}
         on.click={colony.run_to(beetle.id, min(figure.ticks, beetle.motor.ticks + @range))}
       >
         if @to_go <= 0 {
@@ -112,7 +120,7 @@ view FlourishNote(beetle: Beetle, rhythm: Rhythm?) {
       <div class="row">
         <button
           class="small"
-          disabled={next - @tick > beetle.motor.range()}
+          disabled={next - @tick > beetle.motor.range() or not tending.is_here}
           on.click={pause_on(beetle.id, next)}
         >
           <Icon name={icons.sparkles}/>"Skip to it"

@@ -7,6 +7,7 @@ import ../state/clock
 import ../state/colony
 import ../state/pairing
 import ../state/rooms
+import ../state/tending
 import ./paper { Paper, Walker }
 
 pub view Tray() {
@@ -15,7 +16,11 @@ pub view Tray() {
     for at in colony.nest.beetles.size..compartments {
       if at == colony.nest.beetles.size {
         <li class="vacant">
-          <button class="plain stray" on.click={if colony.take_in_stray() is some(id) { pick(id) }}>
+          <button
+            class="plain stray"
+            disabled={not tending.is_here}
+            on.click={if colony.take_in_stray() is some(id) { pick(id) }}
+          >
             <Icon name={icons.plus}/>"Take in a stray"
           </button>
         </li>
