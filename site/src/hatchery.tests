@@ -1,5 +1,5 @@
 import json
-import test_tabs { BrowserTab, css, role }
+import test_tabs { BrowserTab, css, role, wait }
 import ./rules/helpers { wheel_of }
 import ./rules/train { Train }
 import ./tab_helpers { click_all, open_paused, text_of, tick_of }
@@ -181,4 +181,17 @@ test "Breed takes the beetle on the bench to the hatchery, where the next pick i
   tab = open_paused()
   click_all(tab, ["Rover", "Breed from Rover", css(".compartment[aria-label=Bramble]")])
   expect couple(tab) == ["Bramble Father", "Rover Mother"]
+}
+
+test "a double click hatches one clutch, and a press a second later hatches another" {
+  tab = open_hatchery()
+  tab.double_click("Hatch a clutch")
+  first = young_names(tab)
+  tab.click("Bench")
+  expect text_of(tab, ".condition") == "Good for 4,700 more ticks."
+  wait(1s)
+  click_all(tab, ["Hatchery", "Hatch a clutch"])
+  expect young_names(tab) != first
+  tab.click("Bench")
+  expect text_of(tab, ".condition") == "Good for 3,700 more ticks."
 }
