@@ -2,7 +2,7 @@ import json
 import test_tabs { BrowserTab, css, role, wait }
 import ./rules/helpers { wheel_of }
 import ./rules/train { Train }
-import ./tab_helpers { click_all, open_paused, text_of, tick_of }
+import ./tab_helpers { click_all, open_paused, saved_nest, text_of, tick_of }
 
 with test_tabs
 
@@ -194,4 +194,43 @@ test "a double click hatches one clutch, and a press a second later hatches anot
   expect young_names(tab) != first
   tab.click("Bench")
   expect text_of(tab, ".condition") == "Good for 3,700 more ticks."
+}
+
+type Press = mouse | touch | enter | space | after_leaving
+
+fn press_hatch(tab: BrowserTab, press: Press) {
+  match press {
+    :mouse => tab.click("Hatch a clutch")
+    :touch => tab.tap("Hatch a clutch")
+    :enter | :space => tab.press_in("Hatch a clutch", press.name)
+    :after_leaving => click_all(tab, ["Bench", "Hatchery", "Hatch a clutch"])
+  }
+}
+
+test "however it's pressed, the hatchery does nothing for half a second after it has hatched" {
+  set_time_limit(120s)
+  (tab, presses) = (open_hatchery(), [Press.all[each(0..5)], Press.all[each(0..5)]])
+  var since_hatching = 1s
+  for at, gap in [0ms, 0ms, 250ms, 240ms, 20ms, 490ms, 600ms] {
+    wait(gap)
+    since_hatching += gap
+    before = tab.stored(:local, "nest")
+    press_hatch(tab, presses[at % 2])
+    expect (tab.stored(:local, "nest") != before) == (since_hatching > 500ms)
+    if since_hatching > 500ms { since_hatching = 0ms }
+  }
+}
+
+test "a double click on a phone, where hatching scrolls the page, presses nothing else" {
+  tab = open_hatchery()
+  tab.resize(360, each(600, 740))
+  tab.double_click("Hatch a clutch")
+  nest = saved_nest(tab)
+  expect nest.beetles.size == 5 and nest.beetles[0].motor.spring == 4700
+}
+
+test "a double click takes in one stray" {
+  tab = open_paused()
+  tab.double_click("Take in a stray")
+  expect saved_nest(tab).beetles.size == 6
 }
