@@ -38,8 +38,6 @@ The brief doesn't settle these. Each says what the page does now, and then the a
 4. **Should tick 0 count?** Nothing happens on it, but the last tooth starts at the lever. So about
    one stray in 200 arrives with its rubies lined up, while the notes say that they haven't met yet.
    The wheels could start half a tooth on.
-5. **Should hatching ask before it replaces young that weren't kept?** It only warns, under the
-   clutch, and a double click hatches twice.
 
 ## The rules that it keeps
 
@@ -159,8 +157,10 @@ The tests check which notes the music box picks, but nobody has listened to it.
 - A flourish takes the ruby on the first wheel and the ruby on the last. It doesn't bend the path.
   It opens the wings wider and for longer, but they're folded before their next peg comes.
 - There are no mutations, but an inherited wheel may take another job. Only strays bring new wheels.
-- Pairing takes spring and oil from both parents, and any beetle can be mother or father. A new
-  clutch replaces the young that weren't kept. The last two beetles can't be retired.
+- Pairing takes spring and oil from both parents, and any beetle can be mother or father. The last
+  two beetles can't be retired.
+- A new clutch replaces the young that weren't kept. The hatchery warns of that, and doesn't ask. A
+  press of *Hatch a clutch* within half a second of a hatching does nothing.
 - Only beetles that were bred in the nest fill the cabinet, once they've shown the habit.
 - A beetle that never comes home gets a fresh sheet of paper when it reaches the edge.
 - A save that fails is tried again each second. A saved nest that's damaged gives way to a new one,

@@ -49,6 +49,7 @@ test "a specimen outlasts its beetle, and isn't displaced by a later one" {
   click_all(tab, ["Retire {first}", role(:button, "Retire"), "Hatchery"])
   expect tab.is_disabled("Retired") and tab.count(css(".news")) == 0
 
+  wait(1s)
   tab.click("Hatch a clutch")
   second = text_of(tab, ".clutch li h2")
   click_all(tab, ["Keep {second}", "Watch {second}", "Finish the figure"])

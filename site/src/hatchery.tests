@@ -139,7 +139,11 @@ test "a parent that's retired gives way to another" {
 
 test "tired parents have to be wound and oiled" {
   tab = open_hatchery()
-  for _ in 0..4 { tab.click("Hatch a clutch") }
+  for _ in 0..4 {
+    tab.click("Hatch a clutch")
+    wait(1s)
+  }
+
   expect text_of(tab, ".verdict") == "Each parent needs 1,000 ticks of spring."
   tab.click("Wind all")
   expect text_of(tab, ".verdict") == "Each parent needs 2,000 ticks of oil."

@@ -84,7 +84,16 @@ pub fn wish_wheel(job: Job, source: Source?) {
 
 // Returns whether there's a new clutch.
 pub fn hatch() -> Bool {
+  if settle.running { return false }
   refused = colony.pair(@mother.id, @father.id, @wishes) else return false
   @latest_order = Order { ..@order, had_no_room: refused == :no_room }
+  if refused is none { settle() }
   refused is none
+}
+
+// A press this soon after a hatching is the rest of a double click, and would replace the clutch.
+action settle() {
+  skip if running
+
+  await sleep(500ms)
 }
