@@ -165,3 +165,19 @@ test "the keyboard can find out why the last pair can't be retired" {
   tab.press("enter")
   expect tab.count(role(:button, "Retire")) == 0
 }
+
+test "at Whirring the glass names Filigree's latest flourish, and none for Rover" {
+  tab = open_paused()
+  tab.set_frame_rate(20)
+  tab.type("Speed", "Whirring")
+  tab.click("Play")
+  while tick_of(tab) < 940 {
+    tick = tick_of(tab)
+    latest = [132, 362, 592, 822].last_where(flourish => flourish <= tick) else panic("132 is past")
+    expect text_of(tab, ".fanfare") == "Flourish on tick {latest}"
+    wait(50ms)
+  }
+
+  tab.click("Rover")
+  expect tab.count(css(".fanfare")) == 0
+}
