@@ -1,5 +1,7 @@
 import json
 import test_tabs { becomes_true, css, role, wait }
+import ./rules/beetle { Design }
+import ./rules/helpers { many_pegged }
 import ./rules/nest { Nest }
 import ./rules/stray { stray_design }
 import ./svg_helpers { Dot, attribute_of, corners_in }
@@ -180,4 +182,39 @@ test "at Whirring the glass names Filigree's latest flourish, and none for Rover
 
   tab.click("Rover")
   expect tab.count(css(".fanfare")) == 0
+}
+
+// It looks back a tick at a time, and so doesn't lean on the rhythm that the page uses.
+fn last_flourish(design: Design, tick: Int) -> Int? {
+  for earlier in reverse 0..=tick {
+    if design.flourishes_at(earlier) { return earlier }
+  }
+
+  none
+}
+
+test "any beetle's latest flourish is named: steadily at Whirring, and otherwise while it glows" {
+  set_time_limit(120s)
+  (tab, speed) = (open_paused(), each("Slow", "Steady", "Brisk", "Whirring"))
+  tab.set_frame_rate(8)
+  tab.type("Speed", speed)
+  for design in [many_pegged()] + List.filled_by(6, seed => stray_design(seed)) {
+    put_on_bench(tab, design, max((design.next_flourish(0) else 0) - 4, 0))
+    for is_running in [true, false] {
+      tab.click(if is_running { "Play" } else { "Pause" })
+      for _ in 0..if is_running { 24 } else { 1 } {
+        (tick, said) = (tick_of(tab), text_of(tab, ".fanfare"))
+        is_glowing = tab.count(css(".under-glass .halo")) > 0
+        is_whirring = is_running and speed == "Whirring"
+        expect not (is_whirring and is_glowing)
+        if last_flourish(design, tick) is some(last) and (is_whirring or is_glowing) {
+          expect said == "Flourish on tick {last.with_commas()}"
+        } else {
+          expect said == ""
+        }
+
+        wait(125ms)
+      }
+    }
+  }
 }
