@@ -32,10 +32,7 @@ The brief doesn't settle these. Each says what the page does now, and then the a
 2. **Should the nest outlast a browser that's killed?** That can lose the last minute, with any
    beetle that was kept in it. Stet's `:unsent` storage wouldn't, but saved nests would have to be
    moved there, and it would write to disk every second.
-3. **Should a flourish always be shown?** At the fastest speed it's counted and leaves its star, but
-   isn't drawn or played, since it would strobe. The music box also skips a tick that shares a frame
-   with the next. A steady "Flourish on tick T" could stay up instead.
-4. **Should tick 0 count?** Nothing happens on it, but the last tooth starts at the lever. So about
+3. **Should tick 0 count?** Nothing happens on it, but the last tooth starts at the lever. So about
    one stray in 200 arrives with its rubies lined up, while the notes say that they haven't met yet.
    The wheels could start half a tooth on.
 
@@ -165,8 +162,9 @@ The tests check which notes the music box picks, but nobody has listened to it.
 - A beetle that never comes home gets a fresh sheet of paper when it reaches the edge.
 - A save that fails is tried again each second. A saved nest that's damaged gives way to a new one,
   with a warning, and its text is kept in the browser under "nest.unread".
-- At the fastest speed, wings, eyes and flourishes are drawn at rest so that they don't strobe. For
-  someone who has asked for less motion, the page opens paused.
+- At the fastest speed, wings, eyes and flourishes are drawn at rest so that they don't strobe, and
+  a steady line on the glass names the beetle's latest flourish, if it has had one.
+- For someone who has asked for less motion, the page opens paused.
 
 ## The code
 

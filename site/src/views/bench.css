@@ -36,6 +36,7 @@
   background: #a80f31;
   color: #fff;
   font: italic 1.05rem var(--font-heading);
+  font-variant-numeric: lining-nums tabular-nums;
   white-space: nowrap;
 }
 

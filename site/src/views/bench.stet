@@ -29,7 +29,8 @@ pub view Bench(beetle: Beetle) {
         wound={F64(beetle.motor.spring / 100 * 100) / F64(full_spring)}
       />
       <p class="counter">"Tick " <b>{@now.tick.with_commas()}</b></p>
-      if @stance.flourish > 0.0 and @last_flourish is some(tick) {
+      // At full speed a flourish is over in a blink, so its line stays up until the next.
+      if (clock.is_blurred or @stance.flourish > 0.0) and @last_flourish is some(tick) {
         <p class="fanfare">"Flourish on tick {tick.with_commas()}"</p>
       }
     </section>
