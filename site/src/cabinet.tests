@@ -1,5 +1,5 @@
 import test_tabs { BrowserTab, css, role, wait }
-import ./tab_helpers { click_all, open_paused, text_of, tick_times }
+import ./tab_helpers { click_all, open_paused, stated_flourish, text_of, tick_of, tick_times }
 
 with test_tabs
 
@@ -61,4 +61,64 @@ test "a specimen outlasts its beetle, and isn't displaced by a later one" {
 
   // The star has twelve strokes of six paces.
   expect tab.attribute(css(".cabinet li:nth-child(5) .ink"), "pathLength") == "72"
+}
+
+// Hatches young with these wheels for Step, Turn, Blink and Wings, and returns the first's name.
+fn hatch_from(tab: BrowserTab, mother: Str, father: Str, wheels: [Str; 4]) -> Text {
+  click_all(tab, ["Wind all", "Oil all", mother, "Breed from {mother}"])
+  tab.click(css(".compartment[aria-label={father}]"))
+  for at, job in ["Step", "Turn", "Blink", "Wings"] { tab.click("{job}: {wheels[at]} wheel") }
+  tab.click("Hatch a clutch")
+  text_of(tab, ".clutch li:first-child h2")
+}
+
+fn hatch_comet(tab: BrowserTab) -> Text {
+  hatch_from(tab, "Tock", "Dozy", ["Tock's wings", "Tock's step", "Tock's turn", "Dozy's wings"])
+}
+
+// Keeps this hatchling and runs it to its first flourish. Returns the drawers for rhythm that fill.
+fn rhythms_earned(tab: BrowserTab, name: Str, period: Int) -> List<Text> {
+  expect text_of(tab, ".clutch li:first-child .habits").ends_with("every {period} ticks")
+  click_all(tab, ["Keep {name}", "Watch {name}", "Skip to it", "Cabinet"])
+  tab.texts(css(".filled h3")).filter(habit => habit == "Show-off" or habit == "Comet")
+}
+
+test "a beetle that flourishes every 24 ticks is a Show-off" {
+  tab = open_paused()
+  wheels = ["Tock's step", "Filigree's step", "Filigree's turn", "Tock's wings"]
+  expect rhythms_earned(tab, hatch_from(tab, "Tock", "Filigree", wheels), 24) == ["Show-off"]
+}
+
+test "a beetle that flourishes every 27 ticks isn't a Show-off" {
+  tab = open_paused()
+  wheels = ["Bramble's wings", "Bramble's step", "Bramble's turn", "Dozy's turn"]
+  expect rhythms_earned(tab, hatch_from(tab, "Bramble", "Dozy", wheels), 27) == []
+}
+
+test "a beetle that flourishes every 391 ticks isn't a Comet" {
+  tab = open_paused()
+  wheels = ["Filigree's wings", "Filigree's step", "Filigree's turn", "Dozy's wings"]
+  expect rhythms_earned(tab, hatch_from(tab, "Filigree", "Dozy", wheels), 391) == []
+}
+
+test "a beetle that flourishes every 408 ticks is a Comet" {
+  tab = open_paused()
+  expect rhythms_earned(tab, hatch_comet(tab), 408) == ["Comet"]
+}
+
+test "the Comet's drawer fills on its first flourish, and not a tick sooner" {
+  set_time_limit(120s)
+  tab = open_paused()
+  name = hatch_comet(tab)
+  click_all(tab, ["Keep {name}", "Watch {name}"])
+  expect stated_flourish(tab) == 397
+  for (ticks, comets) in [(396, 0), (1, 1)] {
+    tab.click("Cabinet")
+    tick_times(tab, ticks)
+    wait(1s)
+    expect tab.count(css(".filled h3", text: "Comet")) == comets
+  }
+
+  tab.click("Bench")
+  expect tick_of(tab) == 397
 }

@@ -21,7 +21,7 @@ pub fn Design.gait(self) -> Gait {
 }
 
 // A flourish comes when the rubies line up on the two wheels that are furthest apart in the train.
-spec fn is_flourish(design: Design, tick: Int) -> Bool {
+pub spec fn is_flourish(design: Design, tick: Int) -> Bool {
   meeting.are_lined_up(design.train.wheels[0], design.train.wheels[3], tick)
 }
 

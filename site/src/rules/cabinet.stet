@@ -1,5 +1,5 @@
 // The cabinet has a drawer for each habit that a tinkerer can breed for.
-import ./beetle { Design }
+import ./beetle { Design, is_flourish }
 import ./figure { Shape, figure_of }
 import ./route { Route }
 import ./wheel { Tick }
@@ -27,7 +27,32 @@ pub data Feat { habit: Habit, tick: Tick }
 // The first beetle that showed a habit. It stays in the cabinet after the beetle is retired.
 pub data Specimen { habit: Habit, name: Text, design: Design }
 
+spec fn is_first_flourish(design: Design, tick: Tick) -> Bool {
+  is_flourish(design, tick) and every sooner in 0..tick { not is_flourish(design, sooner) }
+}
+
+spec fn flourishes_again(design: Design, tick: Tick, within: Int) -> Bool {
+  any later in tick + 1..=tick + within { is_flourish(design, later) }
+}
+
+// Whether a beetle really has this habit, and first shows it on this tick. The periods are written
+// out, so that a slip in a constant above can't change the rule too.
+pub spec fn is_true_feat(design: Design, feat: Feat) -> Bool {
+  match feat.habit {
+    :walks(shape) => {
+      figure = figure_of(Route(design.gait()))
+      shape == figure.shape and feat.tick == figure.ticks
+    }
+    :show_off => is_first_flourish(design, feat.tick) and flourishes_again(design, feat.tick, 24)
+    :comet => is_first_flourish(design, feat.tick) and not flourishes_again(design, feat.tick, 399)
+    :wallflower => feat.tick == design.train.wheels[0].teeth * design.train.wheels[3].teeth
+      and every tick: Tick { not is_flourish(design, tick) }
+  }
+}
+
 pub fn feats_of(design: Design) -> List<Feat> {
+  claim every feat: Feat { result.has(feat) == is_true_feat(design, feat) }
+
   figure = figure_of(Route(design.gait()))
   var feats: List<Feat> = [Feat { habit: :walks(figure.shape), tick: figure.ticks }]
   if design.rhythm() is some(rhythm) {
