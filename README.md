@@ -138,12 +138,26 @@ still has no room for. The window that held it then says so, and stops showing i
 - Closing or reloading a window drops a change that the device has no room for. The only warning
   is the earlier one, that it couldn't be saved.
 
+### A drawer is filled only by a beetle that you bred, that has the habit, and has shown it
+
+A Show-off flourishes every 24 ticks or sooner, and a Comet every 400 or more. Each shows its habit
+by its first flourish. A figure is shown once it's drawn, and a ribbon after one repeat. A
+Wallflower never flourishes, and has shown that on the tick that's its two ruby wheels' tooth counts
+multiplied. The drawer fills at the next save, which is within a second.
+
+**Proved,** for a new nest and any run of changes to it, including kinds that are added later
+- Each beetle that's bred has just those habits recorded, on just those ticks. Founders and strays
+  have none, and a beetle counts as bred only if it came from a clutch.
+- Whatever goes in the cabinet is a bred beetle that has the habit, and has reached its tick.
+- Collecting fills a drawer at most once, and misses no habit that has been shown.
+
+**Only tested:** which name a figure gets, that the page collects as it saves, and what the drawers
+show. The habits and specimens in a saved nest are taken on trust, so editing one by hand can cheat.
+
 ### The rest
 
-It's proved that collecting for the cabinet fills a drawer at most once, from a beetle that has
-reached the tick recorded for that habit, and misses no such habit. Which habits and ticks are
-recorded for a beetle is only tested. So are saving and the controls.
-The tests check which notes the music box picks, but nobody has listened to it.
+Saving and the controls are only tested. The tests check which notes the music box picks, but nobody
+has listened to it.
 
 ## What the brief left open
 
@@ -158,7 +172,6 @@ The tests check which notes the music box picks, but nobody has listened to it.
   two beetles can't be retired.
 - A new clutch replaces the young that weren't kept. The hatchery warns of that, and doesn't ask. A
   press of *Hatch a clutch* within half a second of a hatching does nothing.
-- Only beetles that were bred in the nest fill the cabinet, once they've shown the habit.
 - A beetle that never comes home gets a fresh sheet of paper when it reaches the edge.
 - A save that fails is tried again each second. A saved nest that's damaged gives way to a new one,
   with a warning, and its text is kept in the browser under "nest.unread".

@@ -122,3 +122,15 @@ test "the Comet's drawer fills on its first flourish, and not a tick sooner" {
   tab.click("Bench")
   expect tick_of(tab) == 397
 }
+
+test "a stray fills no drawers, though it runs until its spring gives out" {
+  set_time_limit(120s)
+  tab = open_paused()
+  tab.set_frame_rate(4)
+  tab.type("Speed", "Whirring")
+  click_all(tab, ["Take in a stray", "Play"])
+  wait(40s)
+  expect tick_of(tab) == 6000 and text_of(tab, ".condition").starts_with("Run down")
+  tab.click("Cabinet")
+  expect text_of(tab, ".cabinet h2") == "0 of 15 habits bred"
+}

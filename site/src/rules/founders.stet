@@ -8,6 +8,7 @@ import ./wheel { Wheel }
 
 pub fn founders() -> List<Beetle> {
   claim result.size == 5 and every at, founder in result { founder.id == at + 1 }
+  claim every founder in result { founder.origin == :founder and founder.feats.is_empty() }
 
   [
     founder(1, "Filigree", filigree(), Motor { ticks: 300, spring: 5700, oil: 11_000 }),

@@ -3,7 +3,7 @@ import json { Json }
 import random
 import ./beetle { Beetle, Design, Origin }
 import ./breeding { Young, breed }
-import ./cabinet { Feat, Habit, Specimen, feats_of }
+import ./cabinet { Feat, Habit, Specimen, feats_of, is_true_feat }
 import ./founders { founders }
 import ./mixture { Couple, Wishes, follows, gives_none_twice, is_child }
 import ./motor { Motor, full_oil, full_spring }
@@ -44,10 +44,57 @@ pub type Nest {
   claim every later in 0..@beetles.size {
     every earlier in 0..later { @beetles[earlier].id != @beetles[later].id }
   }
+  // These hold for any change, and are proved without being asked of a saved nest as it's read.
+  claim every pub method { only_young_are_bred(old self, self) }
+  claim every pub method {
+    if have_true_feats(old @beetles) {
+      have_true_feats(@beetles) and fills_drawers_fairly(old self, self)
+    }
+  }
 
 pub Nest is Json
 
-pub fn Nest.new() -> Nest { Nest { beetles: founders(), next_id: 6 } }
+// Whether each beetle that's marked as bred was so already, or has come from the clutch.
+spec fn only_young_are_bred(before: Nest, after: Nest) -> Bool {
+  every beetle in after.beetles {
+    if beetle.origin is :bred(_, _) {
+      before.beetles.any(was => was.id == beetle.id and was.origin == beetle.origin)
+        or (before.clutch is some(clutch)
+          and clutch.hatchlings.any(it => it.young.design == beetle.design))
+    }
+  }
+}
+
+// Whether each bred beetle has all of its own feats and no others, and the rest have none.
+spec fn have_true_feats(beetles: [Beetle]) -> Bool {
+  every beetle in beetles {
+    every feat: Feat {
+      beetle.feats.has(feat) == (beetle.origin is :bred(_, _) and is_true_feat(beetle.design, feat))
+    }
+  }
+}
+
+// Whether each new specimen is of a beetle that was bred here, has that habit, and has shown it.
+spec fn fills_drawers_fairly(before: Nest, after: Nest) -> Bool {
+  every specimen in after.specimens {
+    before.specimens.has(specimen) or any beetle in after.beetles {
+      beetle.origin is :bred(_, _)
+        and (specimen.name, specimen.design) == (beetle.name, beetle.design)
+        and any feat in beetle.feats {
+          feat.habit == specimen.habit
+            and is_true_feat(beetle.design, feat)
+            and feat.tick <= beetle.motor.ticks
+        }
+    }
+  }
+}
+
+pub fn Nest.new() -> Nest {
+  claim result.clutch is none and result.specimens.is_empty() and have_true_feats(result.beetles)
+  claim every beetle in result.beetles { beetle.origin == :founder }
+
+  Nest { beetles: founders(), next_id: 6 }
+}
 
 // It would take 200,000 years at full speed to count this many ticks.
 const highest_saved_count = 1_000_000_000_000_000
@@ -302,6 +349,7 @@ pub fn Nest.keep(edit self, name: Str) -> Int? {
   }
 
   claim if result is some(id) { has_joined(old @beetles, @beetles, id) }
+  claim if result is not none { @beetles.last()?.origin is some(:bred(_, _)) }
 
   // Those that are still waiting keep their parts too.
   claim @specimens == old @specimens
@@ -325,6 +373,7 @@ pub fn Nest.take_in_stray(edit self, seed: Int) -> Int? {
   claim (result is none) == (old @beetles.size == compartments)
   claim if result is none { identical(self, old self) }
   claim if result is some(id) { has_joined(old @beetles, @beetles, id) }
+  claim if result is not none { @beetles.last()?.origin == :stray }
 
   @add(unused_name(seed, @names_in_use()), stray_design(seed), :stray, 1)
 }
@@ -338,6 +387,9 @@ fn Nest.add(edit self, name: Str, design: Design, origin: Origin, generation: In
 }
 
 pub fn Nest.specimen_of(self, habit: Habit) -> Specimen? {
+  claim if result is some(found) { found.habit == habit and @specimens.has(found) }
+  claim (result is none) == every specimen in @specimens { specimen.habit != habit }
+
   @specimens.first_where(specimen => specimen.habit == habit)
 }
 
