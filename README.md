@@ -22,23 +22,9 @@ It's written in Stet, whose pages are experimental. This one has been tried only
     stet test --thorough --scripts      # runs the tests, some of them in Chromium
     stet release                        # writes the site to site/dist
 
-## Questions for the owner
-
-The brief doesn't settle these. Each says what the page does now, and then the alternative.
-
-1. **Should the hatchery find every fit?** It tries twelve directions from each axle, and turns down
-   about a third of the founders' mixtures. Over half of those would fit at another angle, such as
-   wheels of 10, 19, 18 and 24 teeth in a scarab. A finer search would make the shell matter less.
-2. **Should the nest outlast a browser that's killed?** That can lose the last minute, with any
-   beetle that was kept in it. Stet's `:unsent` storage wouldn't, but saved nests would have to be
-   moved there, and it would write to disk every second.
-3. **Should tick 0 count?** Nothing happens on it, but the last tooth starts at the lever. So about
-   one stray in 200 arrives with its rubies lined up, while the notes say that they haven't met yet.
-   The wheels could start half a tooth on.
-
 ## The rules that it keeps
 
-The proofs are about the code in site/src/rules. They cover calls that return, which leaves out a
+All but one of the proofs are about site/src/rules. They cover calls that return, which leaves out a
 count of ticks or paces that's too large for 64 bits. A save that counts past 10^15 is refused as
 damaged, which is only tested. The proofs stop where the page takes over: nothing that's drawn is
 proved, and nor is which rule a button calls. Tests press the buttons, and read the drawings and the
@@ -92,8 +78,8 @@ again when a saved nest is read.
 
 **Only tested**
 - That picks which are called unfair are so, and that room is found whenever there is any along the
-  twelve directions that the search tries from each axle. It often turns down a fit that another
-  angle would allow (question 1).
+  twelve directions that the search tries from each axle. Axles go only along those, so it turns down
+  about a third of the founders' mixtures, many of which would fit at another angle.
 - That the glass back shows the fit. Tests measure the drawn outlines, for the founders, a clutch
   and many strays: each gear has its count of teeth, they reach into its neighbors' gaps without
   crossing, and they clear the other gears and the drawn shell.
@@ -110,7 +96,8 @@ again when a saved nest is read.
   lasts, and otherwise moves nothing.
 
 **Only tested:** that the page states those ticks, that the rubies are seen at their levers on them
-and on no others after tick 0, that the flourish is drawn on them, and the stars on the paper.
+and on no others after tick 0, that the flourish is drawn on them, the line that names it, and the stars on the
+paper.
 
 ### One window tends the nest
 
@@ -163,6 +150,7 @@ has listened to it.
 
 - Each beetle counts its own ticks. One that runs down waits, and its predictions still hold once
   it's wound. Dry gears use the spring twice as fast, but never change the timing.
+- Tick 0 is never a meeting, even if the rubies start at their levers.
 - A steering peg turns the beetle left or right by its *swivel*, which is 1 to 5 hours of the clock
   and is inherited. If a turn and a step come on one tick, the turn is first.
 - A flourish takes the ruby on the first wheel and the ruby on the last. It doesn't bend the path.
@@ -175,6 +163,9 @@ has listened to it.
 - A beetle that never comes home gets a fresh sheet of paper when it reaches the edge.
 - A save that fails is tried again each second. A saved nest that's damaged gives way to a new one,
   with a warning, and its text is kept in the browser under "nest.unread".
+- A browser that's killed may lose the last minute.
+- The music box may skip a tick that shares a frame with the next, and is silent at the fastest
+  speed.
 - At the fastest speed, wings, eyes and flourishes are drawn at rest so that they don't strobe, and
   a steady line on the glass names the beetle's latest flourish, if it has had one.
 - For someone who has asked for less motion, the page opens paused.
