@@ -132,7 +132,7 @@ by its first flourish. A figure is shown once it's drawn, and a ribbon after one
 Wallflower never flourishes, and has shown that on the tick that's its two ruby wheels' tooth counts
 multiplied. The drawer fills at the next save, which is within a second.
 
-**Proved,** for a new nest and any run of changes to it, including kinds that are added later
+**Proved,** for a new nest and any run of changes to it, even by methods of `Nest` added later
 - Each beetle that's bred has just those habits recorded, on just those ticks. Founders and strays
   have none, and a beetle counts as bred only if it came from a clutch.
 - Whatever goes in the cabinet is a bred beetle that has the habit, and has reached its tick.

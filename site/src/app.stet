@@ -14,7 +14,8 @@ import ./views/guide { Guide }
 import ./views/hatchery { Hatchery }
 import ./views/tray { Tray }
 
-// Only the window that tends the nest ever saves it.
+// Only the window that tends the nest ever saves it, as `write` requires. A lock counts as a use of
+// storage, though it stores nothing.
 claim never uses Storage.set except [colony.write, tending.hold_lock]
 
 view Page() {

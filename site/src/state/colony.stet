@@ -139,6 +139,7 @@ pub fn run_to(id: Int, tick: Int) { _ = change(it => it.run_to(id, tick)) }
 
 pub fn retire(id: Int) { _ = change(it => it.retire(id)) }
 
+// Returns none if this window doesn't tend the nest, and otherwise the refusal, if there's one.
 pub fn pair(mother_id: Int, father_id: Int, wishes: Wishes) -> (Refusal?)? {
   seed = new_seed()
   change(it => it.pair(mother_id, father_id, wishes, seed))

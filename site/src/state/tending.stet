@@ -15,6 +15,7 @@ pub live is_here = @duty == :tending
 pub live is_elsewhere = @duty == :watching
 pub live is_held_up = @duty == :held_up
 
+// Only this allows a save. A window that tends the nest has it, except while it rests out of sight.
 pub var has_pen = false
 
 pub fn take_over() {
