@@ -78,8 +78,8 @@ again when a saved nest is read.
 
 **Only tested**
 - That picks which are called unfair are so, and that room is found whenever there is any along the
-  twelve directions that the search tries from each axle. Axles go only along those, so it turns down
-  about a third of the founders' mixtures, many of which would fit at another angle.
+  twelve directions that the search tries from each axle. Axles go only along those, so it turns
+  down about a third of the founders' mixtures, many of which would fit at another angle.
 - That the glass back shows the fit. Tests measure the drawn outlines, for the founders, a clutch
   and many strays: each gear has its count of teeth, they reach into its neighbors' gaps without
   crossing, and they clear the other gears and the drawn shell.
@@ -96,8 +96,8 @@ again when a saved nest is read.
   lasts, and otherwise moves nothing.
 
 **Only tested:** that the page states those ticks, that the rubies are seen at their levers on them
-and on no others after tick 0, that the flourish is drawn on them, the line that names it, and the stars on the
-paper.
+and on no others after tick 0, that the flourish is drawn on them, the line that names it, and the
+stars on the paper.
 
 ### One window tends the nest
 
