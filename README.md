@@ -7,8 +7,8 @@ or a rose window, and when two ruby pegs will line up for a flourish.
 - **The tray** holds up to ten beetles. Pick one to study it, or take in a stray for new wheels.
 - **The bench** shows its gears through a glass back, traces its path, rolls a score of its coming
   actions, and names the tick of its next flourish. *Skip to it* goes there.
-- **The hatchery** pairs two beetles. Leave each part to chance or pick it, and keep the young that
-  you like.
+- **The hatchery** pairs two beetles. Aim for a habit, leave each part to chance or pick it, read
+  the forecast before you pay, and keep the young that you like.
 - **The cabinet** has fifteen habits to breed for.
 
 The book button opens a handbook with the keys, and the speaker turns the pegs into a music box. The
@@ -83,6 +83,31 @@ again when a saved nest is read.
 - That the glass back shows the fit. Tests measure the drawn outlines, for the founders, a clutch
   and many strays: each gear has its count of teeth, they reach into its neighbors' gaps without
   crossing, and they clear the other gears and the drawn shell.
+
+### The forecast is exact, and planning changes nothing
+
+You can aim for a figure, for one of Show-off, Comet and Wallflower, or for one of each. The aim
+stays when the parents change, and *Reset* clears it with the picks. It isn't saved.
+
+A *mixture* says which of the couple's eight wheels takes each job, and whose swivel and shell the
+young get. Mixtures count separately even where parts are alike. One is *open* if it's fair, fits
+its shell, follows the picks and has the whole aim. Only open mixtures hatch.
+
+- The forecast counts the open mixtures, and those with each habit. They aren't odds, since wheels
+  tend to keep their jobs. It gives the path once Step, Turn and Swivel are picked, and the flourish
+  once Step and Wings are, even if nothing is open.
+- An unpicked part is a dead end if pressing it would leave nothing open. Pressing a wheel takes it
+  from any other job that it was picked for, and that's allowed for. The dice are never marked.
+- With nothing open, the reason is the first of: unfair picks, nothing that fits, and nothing that
+  fits has the aim. These come before any want of spring or oil.
+- An aim doesn't change a clutch's variety. Each of the young walks in its own way unless Step and
+  Turn were both picked by hand, so an aim that leaves just one walk gives a clutch of one.
+- An aim lists every pair in the nest that can breed it, whatever their picks, spring and oil. The
+  most open mixtures come first, and ties are in tray order. Pressing a pair, or a drawer's *Breed
+  for this*, makes the earlier beetle the mother and clears the picks.
+- The question about retiring names each drawer that's empty as it's asked, that some pair can
+  breed, and that none could without this beetle. Hatchlings count only once they're kept.
+- Planning is free, and works in a window that only watches.
 
 ### A predicted meeting of two pegs always happens on the stated tick
 
