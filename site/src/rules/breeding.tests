@@ -1,13 +1,6 @@
-import ./founders { founders }
+import ./helpers { couple_of, from_father, from_mother }
 import ./mixture { Source }
 import ./wheel
-
-fn couple_of(mother: Int, father: Int) -> Couple {
-  Couple { mother: founders()[mother].design, father: founders()[father].design }
-}
-
-fn from_mother(job: Job) -> Source? { Source { parent: :mother, job } }
-fn from_father(job: Job) -> Source? { Source { parent: :father, job } }
 
 test "there are 1,632 fair ways to share out the wheels" {
   // That's 8·7·6·5 orders, less the 2·24 that take all four from one parent.

@@ -50,8 +50,21 @@ pub spec fn is_true_feat(design: Design, feat: Feat) -> Bool {
   }
 }
 
+// Whether a beetle has this habit, whenever it may show it.
+pub spec fn has_habit(design: Design, habit: Habit) -> Bool {
+  match habit {
+    :walks(shape) => shape == figure_of(Route(design.gait())).shape
+    :show_off => design.rhythm() is some(rhythm) and rhythm.period <= 24
+    :comet => design.rhythm() is some(rhythm) and rhythm.period >= 400
+    :wallflower => design.rhythm() is none
+  }
+}
+
 pub fn feats_of(design: Design) -> List<Feat> {
   claim every feat: Feat { result.has(feat) == is_true_feat(design, feat) }
+  claim every habit: Habit {
+    result.any(feat => feat.habit == habit) == has_habit(design, habit)
+  }
 
   figure = figure_of(Route(design.gait()))
   var feats: List<Feat> = [Feat { habit: :walks(figure.shape), tick: figure.ticks }]

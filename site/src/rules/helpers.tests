@@ -1,6 +1,8 @@
 import ./beetle { Design }
+import ./founders { founders }
+import ./mixture { Couple, Source }
 import ./route { Gait, Swivel }
-import ./train
+import ./train { Job }
 import ./wheel { Wheel }
 
 pub fn wheel_of(teeth: Int, pegged: [Int]) -> Wheel {
@@ -22,3 +24,11 @@ pub fn many_pegged() -> Design {
   ]
   Design { train: train.fit(:scarab, wheels) else panic("these fit"), swivel: 2, hue: 0 }
 }
+
+// The founders are Filigree, Tock, Bramble, Rover and Dozy, from 0.
+pub fn couple_of(mother: Int, father: Int) -> Couple {
+  Couple { mother: founders()[mother].design, father: founders()[father].design }
+}
+
+pub fn from_mother(job: Job) -> Source? { Source { parent: :mother, job } }
+pub fn from_father(job: Job) -> Source? { Source { parent: :father, job } }

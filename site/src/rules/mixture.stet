@@ -1,6 +1,8 @@
 // The ways in which two parents' parts can be shared out to one of their young.
 import json { Json }
 import ./beetle { Design, Hue }
+import ./meeting { Rhythm }
+import ./route { Gait }
 import ./train { Job }
 import ./wheel { Wheel }
 
@@ -20,6 +22,16 @@ pub const all_sources: List<Source> =
 
 pub fn Couple.wheel(self, source: Source) -> read Wheel {
   @of(source.parent).train.wheel(source.job)
+}
+
+// How any young with these parts will walk.
+pub fn Couple.gait(self, step: Source, turn: Source, swivel: Parent) -> Gait {
+  Gait { legs: @wheel(step), steering: @wheel(turn), swivel: @of(swivel).swivel }
+}
+
+// When any young with these wheels will flourish.
+pub fn Couple.rhythm(self, step: Source, wings: Source) -> Rhythm? {
+  meeting.rhythm(@wheel(step), @wheel(wings))
 }
 
 // Where each part comes from. The wheels are in the order of their new jobs.
@@ -108,26 +120,51 @@ pub fn Wishes.can_be_fair(self) -> Bool {
 
 // Every fair mixture that the wishes allow.
 pub fn Wishes.mixtures(self) -> List<Mixture> {
-  claim every mixture in result { @allow(mixture) }
+  claim every mixture: Mixture {
+    result.has(mixture) == (is_fair(mixture.wheels) and @allow(mixture))
+  }
 
   all_mixtures().filter(mixture => @allow(mixture))
 }
 
-fn all_mixtures() -> List<Mixture> {
-  var found = List<Mixture>()
+// A source's place in `all_sources`.
+pub fn Source.digit(self) -> Int { 4 * Int(@parent) + Int(@job) }
 
-  // Each of a code's four octal digits picks one of the eight wheels.
+pub fn code_of(wheels: [Source; 4]) -> Int {
+  claim 0 <= result < 4096 and wheels_at(result) == wheels
+
+  512 * wheels[0].digit() + 64 * wheels[1].digit() + 8 * wheels[2].digit() + wheels[3].digit()
+}
+
+// Each of a code's four octal digits picks one of the eight wheels.
+pub fn wheels_at(code: Int) -> [Source; 4] {
+  [
+    all_sources[code / 512],
+    all_sources[code / 64 % 8],
+    all_sources[code / 8 % 8],
+    all_sources[code % 8],
+  ]
+}
+
+// Each fair mixture, once.
+pub fn all_mixtures() -> List<Mixture> {
+  claim every mixture: Mixture { result.has(mixture) == is_fair(mixture.wheels) }
+  claim every mixture: Mixture { result.count(other => other == mixture) <= 1 }
+
+  var found = List<Mixture>()
   for code in 0..8 * 8 * 8 * 8 {
-    wheels = [
-      all_sources[code / 512],
-      all_sources[code / 64 % 8],
-      all_sources[code / 8 % 8],
-      all_sources[code % 8],
-    ]
-    if not is_fair(wheels) { continue }
-    for swivel in Parent.all {
-      for shell in Parent.all { found.push(Mixture { wheels, swivel, shell }) }
+    invariant every mixture: Mixture {
+      is_due = is_fair(mixture.wheels) and code_of(mixture.wheels) < code
+      found.has(mixture) == is_due and found.count(other => other == mixture) == Int(is_due)
     }
+
+    wheels = wheels_at(code)
+    prove code_of(wheels) == code
+    if not is_fair(wheels) { continue }
+    found.push(Mixture { wheels, swivel: :mother, shell: :mother })
+    found.push(Mixture { wheels, swivel: :mother, shell: :father })
+    found.push(Mixture { wheels, swivel: :father, shell: :mother })
+    found.push(Mixture { wheels, swivel: :father, shell: :father })
   }
 
   found

@@ -1,0 +1,52 @@
+import ./aim { aim_for }
+import ./cabinet { Habit, all_habits, feats_of }
+import ./helpers { couple_of, from_father, from_mother }
+import ./meeting { Rhythm }
+import ./stray { stray_design }
+
+test "Filigree and Tock have 4,832 open mixtures, whichever is the mother" {
+  tally = Chart(each(couple_of(0, 1), couple_of(1, 0))).tally(Wishes {}, Aim {})
+  figures = [Shape.star, Shape.square, Shape.hexagon, Shape.ring]
+  expect tally.count(Aim {}) == 4832
+  expect figures.map(shape => tally.count(Aim { shape })) == [185, 232, 34, 0]
+  expect Tempo.all.map(tempo => tally.count(Aim { tempo })) == [148, 378, 1706]
+  expect tally.count(Aim { shape: :hexagon, tempo: :comet }) == 8
+}
+
+test "a tempo changes at just the periods that the cabinet gives" {
+  tempos = [24, 25, 399, 400].map(period => tempo_of(Rhythm { first: 1, period }))
+  expect tempos == [some(Tempo.show_off), none, none, some(Tempo.comet)]
+}
+
+// The slow way: builds every young that follows the picks, and asks the cabinet for its habits.
+fn habits_of_all_young(couple: Couple, wishes: Wishes) -> List<List<Habit>> {
+  wishes.mixtures().filter_map(mixture => {
+    feats_of(try couple.assemble(mixture, 0)).map(feat => feat.habit)
+  })
+}
+
+test "the counts are those of building each young and looking at it" {
+  set_time_limit(120s)
+  seed = each(0..6)
+  couple = Couple { mother: stray_design(seed), father: stray_design(seed / 2 + 3) }
+  wishes = Wishes {
+    wheels: [none, none, [from_mother(:wings), from_father(:step)][seed % 2], none],
+  }
+
+  (chart, young) = (Chart(couple), habits_of_all_young(couple, wishes))
+  expect chart.open(wishes, Aim {}).size == young.size > 0
+  for aimed in all_habits {
+    tally = chart.tally(wishes, aim_for(aimed))
+    for habit in all_habits {
+      expect tally.count(aim_for(habit)) == young.count(it => it.has(aimed) and it.has(habit))
+    }
+  }
+}
+
+test "mixtures count separately, even if the parents are just alike" {
+  wheels = [from_mother(:step), from_father(:turn), from_mother(:blink), none]
+
+  // The ruby on Tock's step wheel meets that on either wings wheel, and on the other step wheel.
+  // Each of those three can have either swivel and either shell.
+  expect Chart(couple_of(1, 1)).open(Wishes { wheels }, Aim { tempo: :show_off }).size == 12
+}
