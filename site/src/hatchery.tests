@@ -71,10 +71,10 @@ test "wheels that don't fit are refused at no cost, until one is changed" {
     "Turn: Tock's wings wheel",
     "Blink: Filigree's blink wheel",
     "Wings: Tock's turn wheel",
-    "Hatch a clutch",
   ])
 
-  expect text_of(tab, ".verdict").starts_with("The hatchery couldn't find a way to mesh")
+  expect text_of(tab, ".verdict")
+    .starts_with("Nothing fits. The hatchery couldn't find a way to mesh")
   expect young_names(tab).is_empty() and tab.is_disabled("Hatch a clutch")
   tab.click("Step: by chance")
   expect tab.is_enabled("Hatch a clutch")
@@ -89,7 +89,6 @@ test "the hatchery doesn't say that there's no room for wheels that its search c
     "Turn: Filigree's blink wheel",
     "Blink: Tock's turn wheel",
     "Wings: Tock's wings wheel",
-    "Hatch a clutch",
   ])
 
   // These seats pass the check that every train has to, at angles that the search doesn't try.
@@ -98,7 +97,8 @@ test "the hatchery doesn't say that there's no room for wheels that its search c
     + `{"x":-113,"y":-82,"teeth":19},{"x":72,"y":-82,"teeth":18},{"x":72,"y":128,"teeth":24}]`
   by_hand = `{"shell":"scarab","wheels":` + wheels + `,"seats":` + seats + "}"
   expect json.try_decode<Train>(by_hand) is not none
-  expect text_of(tab, ".verdict").starts_with("The hatchery couldn't find a way to mesh")
+  expect text_of(tab, ".verdict")
+    .starts_with("Nothing fits. The hatchery couldn't find a way to mesh")
 }
 
 test "one parent can't give all four wheels" {

@@ -1,6 +1,8 @@
 // Draws a clutch of young from a couple.
 import random { Rng }
+import ./aim { Aim, has_aim }
 import ./beetle { Design, Hue }
+import ./forecast { Chart, is_open }
 import ./mixture { Couple, Mixture, Wishes, follows, gives_none_twice, is_child }
 import ./train { Job }
 
@@ -11,21 +13,27 @@ pub data Young { design: Design, mixture: Mixture }
 // `misfits` counts the mixtures that were tried first, and that `fit` found no room for.
 pub data Brood { young: List<Young> = [], misfits: Int = 0 }
 
-// Tries the mixtures in a random order. There are fewer than three young only if no more fit that
-// are different.
-pub fn breed(couple: Couple, wishes: Wishes, seed: Int) -> Brood {
+// Tries the mixtures that have the aim, in a random order. There are fewer than three young only if
+// no more fit that are different.
+pub fn breed(chart: Chart, wishes: Wishes, aim: Aim, seed: Int) -> Brood {
+  spec couple = chart.couple
   claim result.young.size <= clutch_size
   claim every young in result.young {
     is_child(young.design, couple.mother, couple.father)
       and follows(young.design, couple, young.mixture)
       and gives_none_twice(young.mixture)
       and wishes.allow(young.mixture)
+      and has_aim(young.design, aim)
+      and is_open(couple, wishes, aim, young.mixture)
   }
 
+  claim result.young.is_empty() == chart.open(wishes, aim).is_empty()
+
+  aimed = wishes.mixtures().filter(mixture => aim.is_met_by(chart.traits_of(mixture)))
   var rng = random.new(seed), brood = Brood {}
-  for mixture in shuffled(wishes.mixtures(), edit rng) {
+  for mixture in shuffled(aimed, edit rng) {
     if brood.young.size == clutch_size { break }
-    design = couple.assemble(mixture, blend(couple, rng.between(10, 90))) else {
+    design = chart.couple.assemble(mixture, blend(chart.couple, rng.between(10, 90))) else {
       brood.misfits += 1
       continue
     }
@@ -51,7 +59,7 @@ const habit = 5.0
 
 // Each mixture waits a random time that's shorter the likelier it is, and they leave in that order.
 fn shuffled(mixtures: [Mixture], edit rng: Rng) -> List<Mixture> {
-  claim every mixture in result { mixtures.has(mixture) }
+  claim every mixture: Mixture { result.has(mixture) == mixtures.has(mixture) }
 
   var waits = List<(F64, Mixture)>()
   for mixture in mixtures {

@@ -1,6 +1,12 @@
+import ./aim { aim_for }
+import ./cabinet { all_habits, feats_of }
 import ./helpers { couple_of, from_father, from_mother }
 import ./mixture { Source }
 import ./wheel
+
+fn aimless(couple: Couple, wishes: Wishes, seed: Int) -> Brood {
+  breed(Chart(couple), wishes, Aim {}, seed)
+}
 
 test "there are 1,632 fair ways to share out the wheels" {
   // That's 8·7·6·5 orders, less the 2·24 that take all four from one parent.
@@ -9,7 +15,7 @@ test "there are 1,632 fair ways to share out the wheels" {
 
 test "any two founders have three young, each with its own gait" {
   (mother, father) = (each(0..5), each(0..5))
-  young = breed(couple_of(mother, father), Wishes {}, mother * 5 + father).young
+  young = aimless(couple_of(mother, father), Wishes {}, mother * 5 + father).young
   expect young.size == 3
   expect Set.of(young.map(it => it.design.gait())).size == 3
 }
@@ -17,7 +23,7 @@ test "any two founders have three young, each with its own gait" {
 test "most wheels keep their jobs, and some don't" {
   var kept = 0
   for seed in 0..25 {
-    for young in breed(couple_of(0, 1), Wishes {}, seed).young {
+    for young in aimless(couple_of(0, 1), Wishes {}, seed).young {
       kept += Job.all.count(job => young.mixture.wheels[Int(job)].job == job)
     }
   }
@@ -27,13 +33,13 @@ test "most wheels keep their jobs, and some don't" {
 
 test "young whose walk was picked can still differ in their other wheels" {
   wishes = Wishes { wheels: [from_father(:step), from_mother(:turn), none, none], swivel: :father }
-  young = breed(couple_of(0, 1), wishes, 1).young
+  young = aimless(couple_of(0, 1), wishes, 1).young
   expect Set.of(young.map(it => it.design.train.wheels)).size == 3
 }
 
 test "picking every part gives just that beetle" {
   wheels = [from_father(:step), from_mother(:turn), from_mother(:step), from_father(:blink)]
-  brood = breed(couple_of(0, 1), Wishes { wheels, swivel: :father, shell: :mother }, 1)
+  brood = aimless(couple_of(0, 1), Wishes { wheels, swivel: :father, shell: :mother }, 1)
   [only] = brood.young else panic("there's one way to do it")
   expect only.design.train.wheels.map(wheel => Int(wheel.teeth)) == [6, 14, 10, 12]
   expect only.design.swivel == 3 and only.design.train.shell == :scarab
@@ -41,7 +47,7 @@ test "picking every part gives just that beetle" {
 
 test "wheels that are too large for either shell give no young" {
   wheels = [from_mother(:wings), from_father(:wings), from_mother(:blink), from_father(:turn)]
-  expect breed(couple_of(0, 1), Wishes { wheels }, 1) == Brood { misfits: 4 }
+  expect aimless(couple_of(0, 1), Wishes { wheels }, 1) == Brood { misfits: 4 }
 }
 
 test "a wheel can't be given twice, and one parent can't give all four" {
@@ -58,7 +64,11 @@ test "enamel blends the short way round the color wheel" {
 }
 
 test "wishes are called fair just when some mixture grants them" (wishes: Wishes) {
-  expect wishes.can_be_fair() == not wishes.mixtures().is_empty()
+  picked = wishes.wheels.filter_map(source => source)
+  can_be_fair = Set.of(picked).size == picked.size
+    and mixture.Parent.all.all(parent => picked.count(source => source.parent == parent) < 4)
+  expect can_be_fair == not wishes.mixtures().is_empty()
+  expect can_be_fair == (Chart(couple_of(0, 1)).obstacle(wishes, Aim {}) != :unfair)
 }
 
 test "no young hatch only if no mixture has room" (sources: [Source; 3]) {
@@ -74,5 +84,20 @@ test "no young hatch only if no mixture has room" (sources: [Source; 3]) {
     train.fit(couple.of(mixture.shell).train.shell, wheels) is not none
   })
 
-  expect breed(couple, wishes, 1).young.is_empty() == not has_room
+  expect aimless(couple, wishes, 1).young.is_empty() == not has_room
+}
+
+test "young that were aimed for have the habit, and there are some whenever any is open" {
+  chart = Chart(couple_of(each(0, 3), each(1, 2, 4)))
+  for seed, aimed in all_habits {
+    open = chart.open(Wishes {}, aim_for(aimed))
+    young = breed(chart, Wishes {}, aim_for(aimed), seed).young
+    expect young.all(
+      it => open.has(it.mixture) and feats_of(it.design).any(feat => feat.habit == aimed)
+    )
+
+    // As without an aim, there's one for each way of walking, up to three.
+    gaits = Set.of(open.map(it => chart.couple.gait(it.wheels[0], it.wheels[1], it.swivel)))
+    expect young.size == min(gaits.size, 3)
+  }
 }

@@ -1,9 +1,11 @@
 // Works out what a couple's young could be, before any are hatched.
 import ./aim { Aim, Tally, Tempo, Traits, has_aim, tempo_of }
+import ./beetle { Hue }
 import ./figure { Shape, figure_of }
-import ./mixture { Couple, Mixture, Parent, Wishes, all_mixtures, all_sources, code_of, wheels_at }
+import ./mixture {
+  Couple, Mixture, Parent, Wishes, all_mixtures, all_sources, code_of, is_fair, wheels_at,
+}
 import ./route { Route }
-import ./beetle
 
 // This is the model: build the very beetle, and look at it. Its color makes no difference.
 pub spec fn is_open(couple: Couple, wishes: Wishes, aim: Aim, mixture: Mixture) -> Bool {
@@ -56,7 +58,7 @@ pub fn Chart.fits(self, mixture: Mixture) -> Bool {
 }
 
 pub fn Chart.traits_of(self, mixture: Mixture) -> Traits {
-  claim every hue: beetle.Hue {
+  claim every hue: Hue {
     if @couple.assemble(mixture, hue) is some(young) {
       every aim: Aim { aim.is_met_by(result) == has_aim(young, aim) }
     }
@@ -69,13 +71,19 @@ pub fn Chart.traits_of(self, mixture: Mixture) -> Traits {
   }
 }
 
+fn Chart.fits_aim(self, mixture: Mixture, aim: Aim) -> Bool {
+  claim result == is_open(@couple, Wishes {}, aim, mixture)
+
+  @fits(mixture) and aim.is_met_by(@traits_of(mixture))
+}
+
 // The open mixtures.
 pub fn Chart.open(self, wishes: Wishes, aim: Aim) -> List<Mixture> {
   claim every mixture: Mixture {
     result.has(mixture) == is_open(@couple, wishes, aim, mixture)
   }
 
-  wishes.mixtures().filter(mixture => @fits(mixture) and aim.is_met_by(@traits_of(mixture)))
+  wishes.mixtures().filter(mixture => @fits_aim(mixture, aim))
 }
 
 // Counts the open mixtures, by the habits that they have.
@@ -87,4 +95,29 @@ pub fn Chart.tally(self, wishes: Wishes, aim: Aim) -> Tally {
   }
 
   Tally(@open(wishes, aim).map(mixture => @traits_of(mixture)))
+}
+
+pub type Obstacle = unfair | no_room | off_aim
+
+// Whether this is the first reason why nothing is open, or none if something is.
+pub spec fn is_reason(couple: Couple, wishes: Wishes, aim: Aim, obstacle: Obstacle?) -> Bool {
+  has_fair = any mixture: Mixture { is_fair(mixture.wheels) and wishes.allow(mixture) }
+  has_room = any mixture: Mixture { is_open(couple, wishes, Aim {}, mixture) }
+  has_open = any mixture: Mixture { is_open(couple, wishes, aim, mixture) }
+  match obstacle {
+    some(:unfair) => not has_fair
+    some(:no_room) => has_fair and not has_room
+    some(:off_aim) => has_room and not has_open
+    none => has_open
+  }
+}
+
+pub fn Chart.obstacle(self, wishes: Wishes, aim: Aim) -> Obstacle? {
+  claim is_reason(@couple, wishes, aim, result)
+
+  wished = wishes.mixtures()
+  if wished.is_empty() { return :unfair }
+  if not wished.any(mixture => @fits(mixture)) { return :no_room }
+  if not wished.any(mixture => @fits_aim(mixture, aim)) { return :off_aim }
+  none
 }

@@ -111,13 +111,6 @@ pub fn Wishes.allow(self, mixture: Mixture) -> Bool {
     and (@shell is none or @shell == mixture.shell)
 }
 
-// Whether any fair mixture could grant these wishes.
-pub fn Wishes.can_be_fair(self) -> Bool {
-  picked = @wheels.filter_map(source => source)
-  picked.all(source => picked.count(other => other == source) == 1)
-    and Parent.all.all(parent => picked.count(source => source.parent == parent) < 4)
-}
-
 // Every fair mixture that the wishes allow.
 pub fn Wishes.mixtures(self) -> List<Mixture> {
   claim every mixture: Mixture {

@@ -1,9 +1,11 @@
 // The colony, and the things that a tinkerer can do to it.
 import json { Json }
 import random
+import ./aim { Aim, has_aim }
 import ./beetle { Beetle, Design, Origin }
 import ./breeding { Young, breed }
 import ./cabinet { Feat, Habit, Specimen, feats_of, is_true_feat }
+import ./forecast { Chart, Obstacle, is_open, is_reason }
 import ./founders { founders }
 import ./mixture { Couple, Wishes, follows, gives_none_twice, is_child }
 import ./motor { Motor, full_oil, full_spring }
@@ -30,7 +32,7 @@ pub data Clutch {
   misfits: Int,
 }
 
-pub type Refusal = no_couple | unwound | dry | unfair | no_room
+pub type Refusal = no_couple | nothing_open(Obstacle) | unwound | dry
 
 pub type Nest {
   pub readonly beetles: List<Beetle>,
@@ -207,19 +209,20 @@ pub fn Nest.retire(edit self, id: Int) {
   _ = @beetles.remove(at)
 }
 
-// Why these two can't be paired just now, if they can't.
-pub fn Nest.refusal(self, mother_id: Int, father_id: Int, wishes: Wishes) -> Refusal? {
+// Why these two can't be paired just now, if they can't. The obstacle is the one in their chart,
+// which takes too long to work out afresh on every tick.
+pub fn Nest.refusal(self, mother_id: Int, father_id: Int, obstacle: Obstacle?) -> Refusal? {
   claim if mother_id != father_id
       and @find(mother_id) is some(mother)
       and @find(father_id) is some(father) {
     has_spring = min(mother.motor.spring, father.motor.spring) >= pairing_spring
     has_oil = min(mother.motor.oil, father.motor.oil) >= pairing_oil
     match result {
-      none => has_spring and has_oil and wishes.can_be_fair()
-      some(:unwound) => not has_spring
-      some(:dry) => not has_oil
-      some(:unfair) => not wishes.can_be_fair()
-      else => false
+      none => obstacle is none and has_spring and has_oil
+      some(:nothing_open(reason)) => obstacle == reason
+      some(:unwound) => obstacle is none and not has_spring
+      some(:dry) => obstacle is none and not has_oil
+      some(:no_couple) => false
     }
   } else {
     result == :no_couple
@@ -227,9 +230,9 @@ pub fn Nest.refusal(self, mother_id: Int, father_id: Int, wishes: Wishes) -> Ref
 
   parents = @beetles.filter(beetle => beetle.id == mother_id or beetle.id == father_id)
   if parents.size != 2 { return :no_couple }
+  if obstacle is some(reason) { return :nothing_open(reason) }
   if parents.any(parent => parent.motor.spring < pairing_spring) { return :unwound }
   if parents.any(parent => parent.motor.oil < pairing_oil) { return :dry }
-  if not wishes.can_be_fair() { return :unfair }
   none
 }
 
@@ -240,7 +243,14 @@ spec fn has_paid(before: Beetle, after: Beetle) -> Bool {
 }
 
 // Replaces the clutch with a new one. A pairing that's refused costs nothing.
-pub fn Nest.pair(edit self, mother_id: Int, father_id: Int, wishes: Wishes, seed: Int) -> Refusal? {
+pub fn Nest.pair(
+  edit self,
+  mother_id: Int,
+  father_id: Int,
+  wishes: Wishes,
+  aim: Aim,
+  seed: Int,
+) -> Refusal? {
   claim if result is not none { identical(self, old self) }
   claim keep_time(old @beetles, @beetles)
   claim if result is none {
@@ -250,32 +260,42 @@ pub fn Nest.pair(edit self, mother_id: Int, father_id: Int, wishes: Wishes, seed
       and clutch.hatchlings.size > 0
       and every hatchling in clutch.hatchlings {
         (design, mixture) = (hatchling.young.design, hatchling.young.mixture)
+        couple = Couple { mother: mother.design, father: father.design }
         is_child(design, mother.design, father.design)
-          and follows(design, Couple { mother: mother.design, father: father.design }, mixture)
+          and follows(design, couple, mixture)
           and gives_none_twice(mixture)
           and wishes.allow(mixture)
+          and has_aim(design, aim)
+          and is_open(couple, wishes, aim, mixture)
       }
   }
 
-  // Only the parents pay, and a couple that's ready is turned down only with `no_room`.
+  // Only the parents pay.
   claim every at, was in old @beetles {
     is_paying = result is none and (was.id == mother_id or was.id == father_id)
     if is_paying { has_paid(was, @beetles[at]) } else { @beetles[at] == was }
   }
 
   claim @specimens == old @specimens
-  claim if (old self).refusal(mother_id, father_id, wishes) is some(refusal) {
-    result == refusal
+
+  // It's turned down only for a reason that's true, so a couple that's ready hatches if any mixture
+  // is open.
+  claim if (old self).find(mother_id) is some(mother)
+      and (old self).find(father_id) is some(father) {
+    any obstacle: Obstacle? {
+      is_reason(Couple { mother: mother.design, father: father.design }, wishes, aim, obstacle)
+        and result == (old self).refusal(mother_id, father_id, obstacle)
+    }
   } else {
-    result is none or result == :no_room
+    result == :no_couple
   }
 
-  if @refusal(mother_id, father_id, wishes) is some(refusal) { return refusal }
   mother = @find(mother_id) else return :no_couple
   father = @find(father_id) else return :no_couple
-  brood = breed(Couple { mother: mother.design, father: father.design }, wishes, seed)
-  if brood.young.is_empty() { return :no_room }
+  chart = Chart(Couple { mother: mother.design, father: father.design })
+  if @refusal(mother_id, father_id, chart.obstacle(wishes, aim)) is some(refusal) { return refusal }
 
+  brood = breed(chart, wishes, aim, seed)
   @clutch = Clutch {
     mother: mother.name,
     father: father.name,

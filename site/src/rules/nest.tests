@@ -1,5 +1,6 @@
 import json
 import ./figure { figure_of }
+import ./helpers { from_father, from_mother }
 import ./meeting { Rhythm }
 import ./mixture { Source }
 import ./route { Route }
@@ -53,7 +54,7 @@ test "a nest reads back as it was saved" { expect read_saved(json.encode(Nest())
 
 test "a save is refused for a count that no tinkerer could reach, and not for one less" {
   var nest = Nest()
-  _ = nest.pair(1, 2, Wishes {}, 7)
+  _ = nest.pair(1, 2, Wishes {}, Aim {}, 7)
   (field, count) = each(("ticks", 300), ("next_id", 6), ("generation", 1), ("generation", 2))
   is_read = ["1000000000000000", "1000000000000001"].map(high => {
     named = `"` + field + `":`
@@ -69,7 +70,7 @@ fn hatchlings_of(nest: Nest) -> List<Hatchling> {
 
 test "pairing takes spring and oil from the parents alone" {
   var nest = Nest()
-  expect nest.pair(1, 3, Wishes {}, 7) is none
+  expect nest.pair(1, 3, Wishes {}, Aim {}, 7) is none
   levels = nest.beetles.map(beetle => (Int(beetle.motor.spring), Int(beetle.motor.oil)))
   expect levels == [(4700, 9000), (4800, 9000), (4200, 5000), (4200, 10_000), (0, 0)]
   expect hatchlings_of(nest).size == 3
@@ -77,25 +78,40 @@ test "pairing takes spring and oil from the parents alone" {
 
 test "a pairing is refused with its reason" {
   var nest = Nest()
-  expect nest.pair(1, 1, Wishes {}, 0) == :no_couple
-  expect nest.pair(1, 99, Wishes {}, 0) == :no_couple
-  expect nest.pair(1, 5, Wishes {}, 0) == :unwound
+  expect nest.pair(1, 1, Wishes {}, Aim {}, 0) == :no_couple
+  expect nest.pair(1, 99, Wishes {}, Aim {}, 0) == :no_couple
+  expect nest.pair(1, 5, Wishes {}, Aim {}, 0) == :unwound
   nest.wind([5])
-  expect nest.pair(5, 1, Wishes {}, 0) == :dry
+  expect nest.pair(5, 1, Wishes {}, Aim {}, 0) == :dry
   twice: Source? = Source { parent: :mother, job: :turn }
-  expect nest.pair(1, 2, Wishes { wheels: [twice, twice, none, none] }, 0) == :unfair
+  expect nest.pair(1, 2, Wishes { wheels: [twice, twice, none, none] }, Aim {}, 0)
+    == :nothing_open(:unfair)
+}
+
+test "the picks, the fit and the aim are asked about in that order, before spring and oil" {
+  var nest = Nest()
+  _ = nest.pair(1, 2, Wishes {}, Aim {}, 7)
+  (before, star) = (copy nest, Aim { shape: :star })
+  (step, turn, wings) = (from_mother(:step), from_mother(:turn), from_mother(:wings))
+  refusals = [from_mother(:blink), from_father(:blink), from_father(:step)].map(blink => {
+    nest.pair(2, 5, Wishes { wheels: [step, turn, blink, wings] }, star, 0)
+  })
+
+  expect refusals == Obstacle.all.map(obstacle => some(Refusal.nothing_open(obstacle)))
+  expect nest.pair(2, 5, Wishes {}, Aim { shape: :triangle }, 0) == :unwound
+  expect nest == before
 }
 
 test "a hatchling can be kept once, and is a generation on from its parents" {
   var nest = Nest()
-  _ = nest.pair(1, 2, Wishes {}, 7)
+  _ = nest.pair(1, 2, Wishes {}, Aim {}, 7)
   hatchling = copy hatchlings_of(nest)[1]
   expect nest.keep(hatchling.name) == 6
   expect nest.keep(hatchling.name) is none
   kept = nest.find(6) else panic("it was kept")
   expect kept.design == hatchling.young.design and kept.motor == motor.Motor {}
   expect kept.origin == Origin.bred(mother: "Filigree", father: "Tock") and kept.generation == 2
-  _ = nest.pair(3, 6, Wishes {}, 7)
+  _ = nest.pair(3, 6, Wishes {}, Aim {}, 7)
   expect nest.clutch?.generation == 3
 }
 
@@ -103,7 +119,7 @@ test "a full nest takes in nobody" {
   var nest = Nest()
   for seed in 0..5 { expect nest.take_in_stray(seed) == 6 + seed }
   expect nest.take_in_stray(5) is none
-  _ = nest.pair(1, 2, Wishes {}, 7)
+  _ = nest.pair(1, 2, Wishes {}, Aim {}, 7)
   expect nest.keep(hatchlings_of(nest)[0].name) is none
 }
 
@@ -117,8 +133,8 @@ test "whatever the tinkerer does, no name is shared and the nest can be saved" (
   for chore in chores {
     ids = nest.beetles.map(beetle => beetle.id)
     match chore {
-      :pair(mother, father) =>
-        _ = nest.pair(ids[Int(mother) % ids.size], ids[Int(father) % ids.size], Wishes {}, seed)
+      :pair(mother, father) => _ =
+        nest.pair(ids[Int(mother) % ids.size], ids[Int(father) % ids.size], Wishes {}, Aim {}, seed)
       :keep(at) => if nest.clutch is not none {
         waiting = hatchlings_of(nest)
         _ = nest.keep(waiting[Int(at) % waiting.size].name)

@@ -1,6 +1,7 @@
 // The nest as it is now, and every change that the page makes to it.
 import storage
 import widgets/toasts
+import ../rules/aim { Aim }
 import ../rules/cabinet { Specimen }
 import ../rules/mixture { Wishes }
 import ../rules/nest { Nest, Refusal, read_saved }
@@ -140,9 +141,9 @@ pub fn run_to(id: Int, tick: Int) { _ = change(it => it.run_to(id, tick)) }
 pub fn retire(id: Int) { _ = change(it => it.retire(id)) }
 
 // Returns none if this window doesn't tend the nest, and otherwise the refusal, if there's one.
-pub fn pair(mother_id: Int, father_id: Int, wishes: Wishes) -> (Refusal?)? {
+pub fn pair(mother_id: Int, father_id: Int, wishes: Wishes, aim: Aim) -> (Refusal?)? {
   seed = new_seed()
-  change(it => it.pair(mother_id, father_id, wishes, seed))
+  change(it => it.pair(mother_id, father_id, wishes, aim, seed))
 }
 
 pub fn keep(name: Str) -> Int? { try change(it => it.keep(name)) }

@@ -1,7 +1,8 @@
 // The pairing that's being set up in the hatchery.
+import ../rules/aim { Aim }
 import ../rules/beetle { Beetle }
-import ../rules/mixture { Parent, Source, Wishes }
-import ../rules/nest { Refusal }
+import ../rules/forecast { Chart }
+import ../rules/mixture { Couple, Parent, Source, Wishes }
 import ../rules/train { Job }
 import ./colony
 
@@ -26,7 +27,7 @@ pub fn beetle_as(parent: Parent) -> Beetle {
 }
 
 // The wishes name parts of one couple, and lapse when either parent changes.
-data Order { couple: (Int, Int) = (0, 0), wishes: Wishes = Wishes {}, had_no_room: Bool = false }
+data Order { couple: (Int, Int) = (0, 0), wishes: Wishes = Wishes {} }
 
 var latest_order = Order {}
 
@@ -35,11 +36,15 @@ live order = if @latest_order.couple == @couple { @latest_order } else { Order {
 
 pub live wishes = @order.wishes
 
-pub live refusal: Refusal? = if @order.had_no_room {
-  :no_room
-} else {
-  colony.nest.refusal(@mother.id, @father.id, @wishes)
-}
+// Unlike the wishes, this outlasts a change of parents.
+pub var aim = Aim {}
+
+// The parents change on every tick and their designs don't, so nothing that's slow reads a parent.
+live designs = Couple { mother: @mother.design, father: @father.design }
+pub live chart = Chart(@designs)
+live obstacle = @chart.obstacle(@wishes, @aim)
+
+pub live refusal = colony.nest.refusal(@mother.id, @father.id, @obstacle)
 
 // Picking the other parent makes the two swap places.
 pub fn pick_parent(parent: Parent, id: Int) {
@@ -85,8 +90,7 @@ pub fn wish_wheel(job: Job, source: Source?) {
 // Returns whether there's a new clutch.
 pub fn hatch() -> Bool {
   if settle.running { return false }
-  refused = colony.pair(@mother.id, @father.id, @wishes) else return false
-  @latest_order = Order { ..@order, had_no_room: refused == :no_room }
+  refused = colony.pair(@mother.id, @father.id, @wishes, @aim) else return false
   if refused is none { settle() }
   refused is none
 }

@@ -59,8 +59,11 @@ fn verdict(refusal: Refusal?) -> Text {
     some(:no_couple) => "It takes two beetles."
     some(:unwound) => "Each parent needs {spring} ticks of spring."
     some(:dry) => "Each parent needs {oil} ticks of oil."
-    some(:unfair) => "The young need at least one wheel from each parent."
-    some(:no_room) => "The hatchery couldn't find a way to mesh those wheels. Try a smaller one."
+    some(:nothing_open(:unfair)) => "The young need at least one wheel from each parent."
+    some(:nothing_open(:no_room)) =>
+      "Nothing fits. The hatchery couldn't find a way to mesh those wheels, so try a smaller one."
+    some(:nothing_open(:off_aim)) =>
+      "Nothing that fits has your aim. Try other picks or another pair."
   }
 }
 
