@@ -1,22 +1,11 @@
 import json
 import test_tabs { BrowserTab, css, role, wait }
+import ./hatchery_helpers { couple, open_hatchery, picked, young_names }
 import ./rules/helpers { wheel_of }
 import ./rules/train { Train }
 import ./tab_helpers { click_all, open_paused, saved_nest, text_of, tick_of }
 
 with test_tabs
-
-fn open_hatchery() -> BrowserTab {
-  tab = open_paused()
-  tab.click("Hatchery")
-  tab
-}
-
-fn young_names(tab: BrowserTab) -> List<Text> { tab.texts(css(".clutch li h2")) }
-
-fn couple(tab: BrowserTab) -> List<Text> { tab.texts(css(".compartment[aria-pressed=true]")) }
-
-fn picked(tab: BrowserTab) -> Int { tab.count(css(".offer [aria-pressed=true]")) }
 
 test "the hatchery shows each parent's own gears, path and parts" {
   tab = open_hatchery()

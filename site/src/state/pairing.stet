@@ -76,6 +76,13 @@ pub fn set_wishes(take changed: Wishes) {
   @latest_order = Order { couple: @couple, wishes: changed }
 }
 
+pub fn set_aim(aim: Aim) { @aim = aim }
+
+pub fn reset() {
+  set_wishes(Wishes {})
+  @aim = Aim {}
+}
+
 // A wheel can only do one job, so wishing it here takes it from wherever else it was wished.
 pub fn wish_wheel(job: Job, source: Source?) {
   var changed = copy @wishes

@@ -1,5 +1,6 @@
-.hatchery { display: grid; grid-template-columns: minmax(0, 530px) minmax(0, 1fr); gap: var(--gutter); min-height: calc(var(--stage) + 152px) }
-.pairing { display: flex; flex-direction: column; gap: 12px }
+.hatchery { display: grid; grid-template: auto 1fr / minmax(0, 530px) minmax(0, 2fr) minmax(0, 3fr); gap: var(--gutter); min-height: calc(var(--stage) + 152px) }
+.hatchery > :global(.clutch) { grid-column: 2 / -1 }
+.pairing { display: flex; flex-direction: column; grid-row: span 2; align-self: start; gap: 12px; min-height: calc(var(--stage) + 152px) }
 
 .couple { display: grid; grid-template-columns: repeat(2, minmax(0, 1fr)); gap: 20px }
 .parent { display: grid; grid-template-columns: repeat(2, minmax(0, 1fr)); align-items: center; gap: 6px }
@@ -14,7 +15,9 @@ footer button { flex: none }
 .verdict.refused { color: #ffb59e }
 
 @media (width < 1100px) {
-  .hatchery { grid-template-columns: minmax(0, 1fr) }
+  .hatchery { display: flex; flex-direction: column }
+  .hatchery > :global(.aim) { order: -1 }
+  .pairing { align-self: stretch; min-height: 0 }
 }
 
 @media (width < 560px) {

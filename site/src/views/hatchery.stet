@@ -6,7 +6,9 @@ import ../rules/nest { Refusal, pairing_oil, pairing_spring }
 import ../state/colony
 import ../state/pairing
 import ../state/tending
+import ./aim { AimPanel }
 import ./clutch { ClutchShelf }
+import ./forecast { Forecast }
 import ./glass { GlassBack }
 import ./paper { Paper }
 import ./parts { PartsPicker }
@@ -48,6 +50,8 @@ pub view Hatchery() {
         }
       </footer>
     </section>
+    <AimPanel/>
+    <Forecast/>
     <ClutchShelf/>
   </div>
 }

@@ -1,6 +1,7 @@
 // Lets the tinkerer pick the young's parts by hand, or leave any of them to chance.
 import icons { Icon }
 import ../drawing/gears { Gear }
+import ../rules/aim { Aim }
 import ../rules/beetle { Design }
 import ../rules/mixture { Parent, Source, Wishes }
 import ../rules/shell { Seat }
@@ -14,8 +15,8 @@ pub view PartsPicker() {
       <p>"Leave each part to chance, or pick it. Any wheel can take any job."</p>
       <button
         class="link small"
-        disabled={pairing.wishes == Wishes {}}
-        on.click={pairing.set_wishes(Wishes {})}
+        disabled={pairing.wishes == Wishes {} and pairing.aim == Aim {}}
+        on.click={pairing.reset()}
       >
         "Reset"
       </button>

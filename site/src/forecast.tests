@@ -1,0 +1,84 @@
+// The hatchery says what a clutch could be before it's paid for.
+import test_tabs { BrowserTab, css, wait }
+import ./hatchery_helpers { aim_at, aim_in, open_hatchery, pair_up, picked, young_names }
+import ./tab_helpers { click_all, stated_flourish, text_of }
+
+with test_tabs
+
+fn counts(tab: BrowserTab) -> List<Text> { tab.texts(css(".forecast li")) }
+
+test "Filigree and Tock's open mixtures are counted by habit, whichever is the mother" {
+  tab = open_hatchery()
+  before = counts(tab)
+  expect text_of(tab, ".open") == "4,832 mixtures are open"
+  for count in [
+    "Star 185", "Square 232", "Hexagon 34", "Show-off 148", "Comet 378", "Wallflower 1,706",
+  ] {
+    expect before.has(count)
+  }
+
+  expect not before.any(count => count.starts_with("Ring"))
+  pair_up(tab, "Tock", "Filigree")
+  expect text_of(tab, ".open") == "4,832 mixtures are open" and counts(tab) == before
+}
+
+test "the young walk and flourish as the forecast said, and it needs no spring to say so" {
+  tab = open_hatchery()
+  pair_up(tab, "Tock", "Dozy")
+  click_all(tab, ["Step: Tock's wings wheel", "Turn: Tock's step wheel"])
+  expect text_of(tab, ".promise p")
+    == "Pick Step, Turn and Swivel to see the path. | Pick Step and Wings to see the flourish."
+  click_all(tab, ["Wings: Dozy's wings wheel", "Swivel: Dozy's 30° turns"])
+  expect text_of(tab, ".open") == "8 mixtures are open" and counts(tab) == ["Triangle 8", "Comet 8"]
+  expect text_of(tab, ".walk") == "The young will walk a Triangle."
+  expect text_of(tab, ".beat") == "The first flourish is on tick 397, and then every 408 ticks."
+  path = tab.attribute(css(".forecast .ink"), "d")
+  expect tab.attribute(css(".forecast .ink"), "pathLength") == "3"
+
+  click_all(tab, ["Wind and oil both", "Hatch a clutch"])
+  name = copy young_names(tab)[0]
+  click_all(tab, ["Keep {name}", "Watch {name}"])
+  expect stated_flourish(tab) == 397 and tab.attribute(css(".tracing .ink"), "d") == path
+}
+
+test "the forecast says when there'll be no flourish, and marks only the drawers that are empty" {
+  tab = open_hatchery()
+  click_all(tab, ["Step: Tock's step wheel", "Wings: Filigree's step wheel"])
+  expect text_of(tab, ".beat") == "They'll never flourish."
+    and tab.count(css(".forecast .ink")) == 0
+  click_all(tab, ["Turn: Tock's turn wheel", "Swivel: Filigree's 150° turns", "Hatch a clutch"])
+  expect tab.count(css(".forecast [aria-label='Empty drawer']")) == 2
+
+  // It shows that it's a Wallflower on tick 60, long before its star is drawn.
+  click_all(tab, ["Keep {young_names(tab)[0]}", "Play"])
+  tab.set_frame_rate(4)
+  wait(10s)
+  expect counts(tab) == ["Star 10", "Wallflower 10"]
+  expect tab.texts(css(".forecast li:has([aria-label='Empty drawer'])")) == ["Star 10"]
+}
+
+test "the aim stays when the parents change, and with nothing open the clutch waits" {
+  tab = open_hatchery()
+  aim_at(tab, "Hexagon", "Comet")
+  expect counts(tab) == ["Hexagon 8", "Comet 8"]
+  tab.click("Hatch a clutch")
+  names = young_names(tab)
+  expect tab.texts(css(".habits b")).all(figure => figure == "Hexagon") and names.size > 0
+
+  for father in ["Rover", "Dozy"] {
+    pair_up(tab, "Filigree", father)
+    expect aim_in(tab) == ["hexagon", "comet"] and counts(tab) == []
+    expect text_of(tab, ".open") == "No mixture is open" and tab.is_disabled("Hatch a clutch")
+    expect text_of(tab, ".verdict").starts_with("Nothing that fits has your aim.")
+    expect young_names(tab) == names
+  }
+}
+
+test "Reset clears the aim, with or without picks" {
+  tab = open_hatchery()
+  aim_at(tab, "Star", "Wallflower")
+  if each(false, true) { tab.click("Step: Tock's step wheel") }
+  tab.click("Reset")
+  expect aim_in(tab) == ["", ""] and picked(tab) == 0 and tab.is_disabled("Reset")
+  expect text_of(tab, ".open") == "4,832 mixtures are open"
+}
