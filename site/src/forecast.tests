@@ -1,6 +1,8 @@
 // The hatchery says what a clutch could be before it's paid for.
 import test_tabs { BrowserTab, css, wait }
-import ./hatchery_helpers { aim_at, aim_in, open_hatchery, pair_up, picked, young_names }
+import ./hatchery_helpers {
+  aim_at, aim_in, dead_ends, open_hatchery, pair_up, picked, ways_on, young_names,
+}
 import ./tab_helpers { click_all, stated_flourish, text_of }
 
 with test_tabs
@@ -81,4 +83,43 @@ test "Reset clears the aim, with or without picks" {
   tab.click("Reset")
   expect aim_in(tab) == ["", ""] and picked(tab) == 0 and tab.is_disabled("Reset")
   expect text_of(tab, ".open") == "4,832 mixtures are open"
+}
+
+test "before any hatching, the page says that nothing fits, and which parts are no help" {
+  tab = open_hatchery()
+  pair_up(tab, "Tock", "Dozy")
+  click_all(tab, [
+    "Step: Tock's step wheel",
+    "Turn: Tock's turn wheel",
+    "Blink: Dozy's blink wheel",
+    "Wings: Tock's wings wheel",
+  ])
+  expect text_of(tab, ".verdict").starts_with("Nothing fits.") and tab.is_disabled("Hatch a clutch")
+  for (row, unpicked) in [("Step", 7), ("Turn", 7), ("Swivel", 2), ("Shell", 2)] {
+    expect ways_on(tab, row) == [] and dead_ends(tab, row).size == unpicked
+  }
+
+  expect dead_ends(tab, "Blink") == ["Tock's blink wheel"] and dead_ends(tab, "Wings") == []
+  tab.click("Blink: Dozy's step wheel")
+  expect text_of(tab, ".open") == "4 mixtures are open"
+}
+
+test "each mark is true of what pressing the part does, and a dead end can still be pressed" {
+  set_time_limit(120s)
+  tab = open_hatchery()
+  aim_at(tab, "Square", "Comet")
+  picks = ["Step: Filigree's blink wheel", "Wings: Tock's wings wheel"]
+  for row in ["Step", "Turn", "Blink", "Wings", "Swivel", "Shell"] {
+    click_all(tab, picks)
+    (dead, alive) = (dead_ends(tab, row), ways_on(tab, row))
+    for part in dead + alive {
+      tab.click("{row}: {part}")
+      expect tab.attribute("{row}: {part}", "aria-pressed") == "true"
+      expect (text_of(tab, ".open") == "No mixture is open") == dead.has(part)
+      click_all(tab, ["{row}: by chance", "Step: by chance", "Wings: by chance"])
+      click_all(tab, picks)
+    }
+
+    click_all(tab, picks)
+  }
 }

@@ -24,3 +24,24 @@ pub fn aim_at(tab: BrowserTab, figure: Str, flourish: Str) {
 }
 
 pub fn aim_in(tab: BrowserTab) -> List<Text> { [tab.value("Figure"), tab.value("Flourish")] }
+
+// The labels of the parts in this row that are neither picked nor marked as dead ends.
+pub fn ways_on(tab: BrowserTab, row: Str) -> List<Text> {
+  parts_in(tab, row, "[aria-pressed=false]:not([aria-description])")
+}
+
+pub fn dead_ends(tab: BrowserTab, row: Str) -> List<Text> {
+  parts_in(tab, row, "[aria-description='Dead end']:has(.cross)")
+}
+
+fn parts_in(tab: BrowserTab, row: Str, condition: Str) -> List<Text> {
+  var labels = List<Text>()
+  for at in 0..8 {
+    chip = css(
+      ".part[aria-label^={row}] > :nth-child({3 + at / 4}) > :nth-child({1 + at % 4}){condition}"
+    )
+    if tab.count(chip) == 1 { labels.push(tab.name_of(chip).replace("{row}: ", "")) }
+  }
+
+  labels
+}

@@ -3,7 +3,8 @@ import ./aim { Aim, Tally, Tempo, Traits, has_aim, tempo_of }
 import ./beetle { Hue }
 import ./figure { Shape, figure_of }
 import ./mixture {
-  Couple, Mixture, Parent, Wishes, all_mixtures, all_sources, code_of, is_fair, wheels_at,
+  Couple, Mixture, Parent, Part, Wishes, all_mixtures, all_parts, all_sources, code_of, is_fair,
+  wheels_at,
 }
 import ./route { Route }
 
@@ -120,4 +121,20 @@ pub fn Chart.obstacle(self, wishes: Wishes, aim: Aim) -> Obstacle? {
   if not wished.any(mixture => @fits(mixture)) { return :no_room }
   if not wished.any(mixture => @fits_aim(mixture, aim)) { return :off_aim }
   none
+}
+
+// The parts that aren't picked, and would leave nothing open if they were pressed.
+pub fn Chart.dead_ends(self, wishes: Wishes, aim: Aim) -> List<Part> {
+  claim every part: Part {
+    result.has(part)
+      == (not wishes.has(part) and every mixture: Mixture {
+        not is_open(@couple, wishes.after_pressing(part), aim, mixture)
+      })
+  }
+
+  aimed = @open(Wishes {}, aim)
+  all_parts.filter(part => {
+    pressed = wishes.after_pressing(part)
+    not wishes.has(part) and not aimed.any(mixture => pressed.allow(mixture))
+  })
 }

@@ -111,6 +111,43 @@ pub fn Wishes.allow(self, mixture: Mixture) -> Bool {
     and (@shell is none or @shell == mixture.shell)
 }
 
+// One of the things that can be picked.
+pub type Part = wheel(job: Job, source: Source) | swivel(Parent) | shell(Parent)
+
+pub const all_parts: List<Part> = Job.all.flat_map(
+  job => all_sources.map(source => Part.wheel(job, source))
+) + Parent.all.flat_map(parent => [Part.swivel(parent), Part.shell(parent)])
+
+pub fn Wishes.has(self, part: Part) -> Bool {
+  match part {
+    :wheel(job, source) => @wheels[Int(job)] == source
+    :swivel(parent) => @swivel == parent
+    :shell(parent) => @shell == parent
+  }
+}
+
+// What the wishes become when this part is pressed, which picks it or puts it back. A wheel can
+// only do one job, so picking it for one takes it from any other.
+pub fn Wishes.after_pressing(self, part: Part) -> Wishes {
+  claim result.has(part) != @has(part)
+
+  var changed = self
+  is_picked = @has(part)
+  match part {
+    :wheel(job, source) => {
+      for edit wished in changed.wheels {
+        if wished == source { wished = none }
+      }
+
+      if not is_picked { changed.wheels[Int(job)] = source }
+    }
+    :swivel(parent) => changed.swivel = if is_picked { none } else { parent }
+    :shell(parent) => changed.shell = if is_picked { none } else { parent }
+  }
+
+  changed
+}
+
 // Every fair mixture that the wishes allow.
 pub fn Wishes.mixtures(self) -> List<Mixture> {
   claim every mixture: Mixture {

@@ -2,7 +2,7 @@
 import ../rules/aim { Aim }
 import ../rules/beetle { Beetle }
 import ../rules/forecast { Chart }
-import ../rules/mixture { Couple, Parent, Source, Wishes }
+import ../rules/mixture { Couple, Parent, Part, Wishes }
 import ../rules/train { Job }
 import ./colony
 
@@ -43,6 +43,7 @@ pub var aim = Aim {}
 live designs = Couple { mother: @mother.design, father: @father.design }
 pub live chart = Chart(@designs)
 live obstacle = @chart.obstacle(@wishes, @aim)
+pub live dead_ends = @chart.dead_ends(@wishes, @aim)
 
 pub live refusal = colony.nest.refusal(@mother.id, @father.id, @obstacle)
 
@@ -83,14 +84,11 @@ pub fn reset() {
   @aim = Aim {}
 }
 
-// A wheel can only do one job, so wishing it here takes it from wherever else it was wished.
-pub fn wish_wheel(job: Job, source: Source?) {
-  var changed = copy @wishes
-  for edit wished in changed.wheels {
-    if wished == source { wished = none }
-  }
+pub fn press(part: Part) { set_wishes(@wishes.after_pressing(part)) }
 
-  changed.wheels[Int(job)] = source
+pub fn leave_to_chance(job: Job) {
+  var changed = copy @wishes
+  changed.wheels[Int(job)] = none
   set_wishes(changed)
 }
 

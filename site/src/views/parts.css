@@ -6,11 +6,16 @@ header p { margin: 0; font-size: 0.82rem; line-height: 1.3; color: var(--faint) 
 .title { align-self: center; font-size: 0.875rem; font-weight: 600; color: var(--job, var(--brass-light)) }
 .offer { display: flex; border-radius: 8px; background: oklch(0.31 0.05 var(--hue)) }
 
-.chip { display: grid; flex: 1; place-items: center; min-width: 0; min-height: 32px; padding: 3px; border-radius: 8px; font-size: 0.85rem; text-align: center }
+.chip { position: relative; display: grid; flex: 1; place-items: center; min-width: 0; min-height: 32px; padding: 3px; border-radius: 8px; font-size: 0.85rem; text-align: center }
 .chip:hover { background: #ffffff1c }
 .chip[aria-pressed="true"] { background: #ffffff26; box-shadow: inset 0 0 0 2px var(--job, var(--brass-light)) }
 .chance { color: var(--faint) }
 .chance[aria-pressed="true"] { color: var(--job, var(--brass-light)); background: none; box-shadow: inset 0 0 0 1px currentColor }
+
+.chip:has(.cross) { color: var(--faint); text-decoration: line-through }
+.chip:has(.cross) > svg { opacity: 0.6 }
+.cross { position: absolute; top: 1px; right: 1px; display: flex; padding: 1px; border-radius: 50%; background: #ffb59e; color: #2a0d05 }
+.cross :global(svg) { width: 11px; height: 11px; stroke-width: 4 }
 
 svg { width: 100%; max-width: 38px; height: auto; aspect-ratio: 1 }
 path { fill: #d6ac55 }

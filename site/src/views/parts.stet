@@ -3,7 +3,7 @@ import icons { Icon }
 import ../drawing/gears { Gear }
 import ../rules/aim { Aim }
 import ../rules/beetle { Design }
-import ../rules/mixture { Parent, Source, Wishes }
+import ../rules/mixture { Parent, Part, Source, Wishes }
 import ../rules/shell { Seat }
 import ../rules/train { Job }
 import ../rules/wheel { Wheel }
@@ -12,7 +12,9 @@ import ../state/pairing
 pub view PartsPicker() {
   <div class="parts">
     <header>
-      <p>"Leave each part to chance, or pick it. Any wheel can take any job."</p>
+      <p>
+        "Leave each part to chance, or pick it. Any wheel can take any job. A cross marks a dead end."
+      </p>
       <button
         class="link small"
         disabled={pairing.wishes == Wishes {} and pairing.aim == Aim {}}
@@ -24,17 +26,17 @@ pub view PartsPicker() {
     for job in Job.all { <WheelRow job={job}/> }
     <ParentRow
       title="Swivel"
-      wished={pairing.wishes.swivel}
+      parts={[:swivel(:mother), :swivel(:father)]}
       hers={swivel_of(pairing.mother.design)}
       his={swivel_of(pairing.father.design)}
-      on.wish={pairing.set_wishes(Wishes { ..pairing.wishes, swivel: value })}
+      on.chance={pairing.set_wishes(Wishes { ..pairing.wishes, swivel: none })}
     />
     <ParentRow
       title="Shell"
-      wished={pairing.wishes.shell}
+      parts={[:shell(:mother), :shell(:father)]}
       hers={pairing.mother.design.train.shell.title}
       his={pairing.father.design.train.shell.title}
-      on.wish={pairing.set_wishes(Wishes { ..pairing.wishes, shell: value })}
+      on.chance={pairing.set_wishes(Wishes { ..pairing.wishes, shell: none })}
     />
   </div>
 }
@@ -45,26 +47,20 @@ view WheelRow(job: Job) {
   live wished = pairing.wishes.wheels[Int(job)]
 
   <div class="part job-{job.name}" role="group" aria-label="{job.title} wheel">
-    <Chance
-      title={job.title}
-      is_chosen={@wished is none}
-      on.choose={pairing.wish_wheel(job, none)}
-    />
+    <Chance title={job.title} is_chosen={@wished is none} on.choose={pairing.leave_to_chance(job)}/>
     for parent in Parent.all {
       beetle = pairing.beetle_as(parent)
       <div class="offer" style.--hue={beetle.design.hue}>
         for old_job in Job.all {
           source = Source { parent, job: old_job }
           wheel = beetle.design.train.wheel(old_job)
-          <button
-            class="plain chip"
+          <Chip
+            part={:wheel(job, source)}
             aria-label="{job.title}: {beetle.name}'s {old_job.name} wheel"
-            aria-pressed={@wished == source}
             data-tip="{beetle.name}'s {old_job.name} wheel: {wheel.teeth} teeth, {pegs_of(wheel)}"
-            on.click={pairing.wish_wheel(job, if @wished == source { none } else { source })}
           >
             <LooseWheel wheel={wheel}/>
-          </button>
+          </Chip>
         }
       </div>
     }
@@ -76,24 +72,38 @@ fn pegs_of(wheel: Wheel) -> Text {
   "pegged at {pegs.join(", ")}"
 }
 
-view ParentRow(title: Str, wished: Parent?, hers: Str, his: Str, on.wish: Parent?) {
+view ParentRow(title: Str, parts: [Part; 2], hers: Str, his: Str, on.chance) {
   <div class="part" role="group" aria-label={title}>
-    <Chance title={title} is_chosen={wished is none} on.choose={on.wish(none)}/>
+    <Chance
+      title={title}
+      is_chosen={not parts.any(part => pairing.wishes.has(part))}
+      on.choose={on.chance()}
+    />
     for parent in Parent.all {
       beetle = pairing.beetle_as(parent)
-      part = if parent == :mother { hers } else { his }
+      name = if parent == :mother { hers } else { his }
       <div class="offer" style.--hue={beetle.design.hue}>
-        <button
-          class="plain chip"
-          aria-label="{title}: {beetle.name}'s {part}"
-          aria-pressed={wished == parent}
-          on.click={on.wish(if wished == parent { none } else { parent })}
-        >
-          {part}
-        </button>
+        <Chip part={parts[Int(parent)]} aria-label="{title}: {beetle.name}'s {name}">{name}</Chip>
       </div>
     }
   </div>
+}
+
+view Chip(part: Part, children: view(), ...button) {
+  live is_dead_end = pairing.dead_ends.has(part)
+
+  <button
+    class="plain chip"
+    aria-pressed={pairing.wishes.has(part)}
+    aria-description={if @is_dead_end { "Dead end" } else { none }}
+    on.click={pairing.press(part)}
+    ...
+  >
+    children()
+    if @is_dead_end {
+      <span class="cross" aria-hidden="true"><Icon name={icons.x}/></span>
+    }
+  </button>
 }
 
 view Chance(title: Str, is_chosen: Bool, on.choose) {
