@@ -1,0 +1,55 @@
+import ./founders { founders }
+import ./stray { stray_design }
+
+fn census_with(designs: [Design]) -> Census {
+  breeders =
+    List.filled_by(designs.size, at => Breeder { id: at + 1, name: "", design: designs[at] })
+  census_of(breeders, couples_among(breeders).map(couple => Survey(couple)))
+    else panic("every couple was surveyed")
+}
+
+fn founders_designs() -> List<Design> { founders().map(founder => founder.design) }
+
+fn listed(census: Census, aim: Aim) -> List<(Int, Int, Int)> {
+  census.matches(aim).map(found => (found.pair.mother, found.pair.father, found.open))
+}
+
+test "the founders' pairs are listed with the most first, and ties in tray order" {
+  census = census_with(founders_designs())
+  expect listed(census, Aim { shape: :star }) == [(0, 1, 185), (0, 3, 154), (0, 2, 21)]
+  expect listed(census, Aim { shape: :hexagon, tempo: :comet })
+    == [(0, 1, 8), (1, 4, 8), (2, 3, 3), (2, 4, 3)]
+  expect listed(census, Aim { shape: :ring, tempo: :comet }) == []
+}
+
+test "a tie goes by the earlier beetle before the later, and twins are listed apart" {
+  tock = copy founders_designs()[1]
+  pairs = listed(census_with([tock, tock, tock, tock]), Aim {}).map(it => (it.0, it.1))
+  expect pairs == [(0, 1), (0, 2), (0, 3), (1, 2), (1, 3), (2, 3)]
+}
+
+test "there's no census while a couple is still to be surveyed" {
+  breeders = copy census_with(founders_designs()[..3]).breeders
+  var surveys = couples_among(breeders).map(couple => Survey(couple))
+  _ = surveys.remove(each(0..3))
+  expect census_of(breeders, surveys) is none
+}
+
+test "only Filigree's and Dozy's leaving would put a habit out of reach" {
+  census = census_with(founders_designs())
+  expect census.habits_needing(1) == [Habit.walks(:star)]
+  expect census.habits_needing(5) == [Habit.walks(:ring)]
+  expect [2, 3, 4].all(id => census.habits_needing(id).is_empty())
+}
+
+test "the habits that need a beetle are those that a census without it has lost" {
+  seed = each(0..4)
+  designs = List.filled_by(3 + seed % 2, at => stray_design(10 * seed + at))
+  now = census_with(designs)
+  for at in 0..designs.size {
+    without = census_with(designs[..at] + designs[at + 1..])
+    expect now.habits_needing(at + 1) == all_habits.filter(habit => {
+      not now.matches(aim_for(habit)).is_empty() and without.matches(aim_for(habit)).is_empty()
+    })
+  }
+}
