@@ -1,4 +1,4 @@
-import test_tabs { BrowserTab, css }
+import test_tabs { BrowserTab, css, wait }
 import ./tab_helpers { open_paused }
 
 pub fn open_hatchery() -> BrowserTab {
@@ -44,4 +44,11 @@ fn parts_in(tab: BrowserTab, row: Str, condition: Str) -> List<Text> {
   }
 
   labels
+}
+
+// The pairs are surveyed by workers, which a test has to give a moment.
+pub fn pairs(tab: BrowserTab) -> List<Text> {
+  wait(50ms)
+  expect not tab.is_visible("Looking for pairs…")
+  tab.texts(css(".aim li"))
 }

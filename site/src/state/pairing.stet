@@ -31,7 +31,7 @@ data Order { couple: (Int, Int) = (0, 0), wishes: Wishes = Wishes {} }
 
 var latest_order = Order {}
 
-live couple = (@mother.id, @father.id)
+pub live couple = (@mother.id, @father.id)
 live order = if @latest_order.couple == @couple { @latest_order } else { Order { couple: @couple } }
 
 pub live wishes = @order.wishes
@@ -71,6 +71,12 @@ pub fn pick_from_tray(id: Int) {
 pub fn start_with(id: Int) {
   @next_place = :mother
   pick_from_tray(id)
+}
+
+// Makes these two the couple, with no picks.
+pub fn start_afresh(mother_id: Int, father_id: Int) {
+  (@mother_id, @father_id, @next_place) = (mother_id, father_id, :mother)
+  set_wishes(Wishes {})
 }
 
 pub fn set_wishes(take changed: Wishes) {

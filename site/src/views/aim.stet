@@ -1,7 +1,9 @@
 // What the tinkerer is aiming to breed.
 import ../rules/aim { Aim, Tempo }
+import ../rules/census { Census }
 import ../rules/figure { Shape }
 import ../state/pairing
+import ../state/planning
 
 pub view AimPanel() {
   <section class="panel aim" aria-label="Aim">
@@ -31,5 +33,45 @@ pub view AimPanel() {
         </select>
       </label>
     </div>
+    if pairing.aim == Aim {} {
+      <p>
+        "Aim for a habit, to see which pairs can breed it and to hatch only young that have it."
+      </p>
+    } else if planning.census is some(census) {
+      <Pairs census={census}/>
+    } else {
+      <p>"Looking for pairs…"</p>
+    }
   </section>
+}
+
+view Pairs(census: Census) {
+  live matches = census.matches(pairing.aim)
+
+  <p class="found" class.none={@matches.is_empty()} role="status">
+    if @matches.is_empty() {
+      <b>"No pair in the nest can breed this"</b>
+      " Take in a stray for new wheels, or breed a go-between that has the parts that you need."
+    } else {
+      "{@matches.size.with_noun("pair", "pairs")} can breed this (open mixtures in brackets):"
+    }
+  </p>
+  if not @matches.is_empty() {
+    <ul aria-label="Pairs">
+      for found in @matches key found.pair {
+        (mother, father) = (census.breeders[found.pair.mother], census.breeders[found.pair.father])
+        <li>
+          <button
+            class="plain"
+            aria-current={
+              pairing.couple == (mother.id, father.id) or pairing.couple == (father.id, mother.id)
+            }
+            on.click={pairing.start_afresh(mother.id, father.id)}
+          >
+            "{mother.name} and {father.name} " <span>"({found.open.with_commas()})"</span>
+          </button>
+        </li>
+      }
+    </ul>
+  }
 }
