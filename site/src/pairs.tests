@@ -1,9 +1,11 @@
 // Given an aim, the hatchery lists the pairs that can breed it.
-import test_tabs { css, role }
+import test_tabs { BrowserTab, css, role, wait }
 import ./hatchery_helpers {
-  aim_at, aim_in, couple, open_hatchery, pair_up, pairs, picked, young_names,
+  aim_at, aim_in, couple, open_hatchery, pair_up, pairs, picked, ways_on, young_names,
 }
-import ./tab_helpers { click_all, text_of }
+import ./rules/aim { aim_for }
+import ./rules/cabinet { all_habits }
+import ./tab_helpers { click_all, open_paused, saved_nest, text_of }
 
 with test_tabs
 
@@ -75,4 +77,77 @@ test "in a full nest, each pair's count is the one that its forecast gives" {
     tab.click(pair)
     expect pair.ends_with("({text_of(tab, ".open").replace(" mixtures are open", "")})")
   }
+}
+
+fn breed_for(tab: BrowserTab, drawer: Str) {
+  click_all(tab, ["Cabinet", "Breed for this: {drawer}"])
+  wait(50ms)
+}
+
+fn plan_a_star(tab: BrowserTab) {
+  breed_for(tab, "Star")
+  expect pairs(tab)
+    == ["Filigree and Tock (185)", "Filigree and Rover (154)", "Filigree and Bramble (21)"]
+  expect couple(tab) == ["Filigree Mother", "Tock Father"]
+  tab.click("Filigree and Bramble (21)")
+  expect ways_on(tab, "Step") == ["Bramble's turn wheel"]
+  expect ways_on(tab, "Turn") == ["Bramble's wings wheel"]
+  expect ways_on(tab, "Swivel") == ["Filigree's 150° turns"]
+}
+
+test "the Star's drawer leads to a Star, which costs the usual and fills no drawer by hatching" {
+  tab = open_paused()
+  plan_a_star(tab)
+  tab.click("Hatch a clutch")
+
+  // Only one walk is open and it wasn't picked by hand, so there's one of the young.
+  expect tab.texts(css(".habits b")) == ["Star"]
+  parts = tab.texts(css(".clutch dd"))
+  expect [parts[0], parts[1], parts[4]]
+    == ["Bramble's turn wheel", "Bramble's wings wheel", "Filigree's"]
+  wait(2s)
+  tab.click("Bench")
+  expect text_of(tab, ".condition") == "Good for 4,700 more ticks."
+  tab.click("Cabinet")
+  expect text_of(tab, ".cabinet h2") == "0 of 15 habits bred"
+}
+
+test "every drawer opens the hatchery with just its own aim, no picks and its first pair" {
+  set_time_limit(120s)
+  tab = open_hatchery()
+  for habit in all_habits {
+    aim_at(tab, "Knot", "Show-off")
+    tab.click(css(".part.job-step .offer:last-child > :first-child"))
+    breed_for(tab, habit.title())
+    aim = aim_for(habit)
+    expect aim_in(tab) == [aim.shape?.name else "", aim.tempo?.name else ""] and picked(tab) == 0
+    parents = tab.texts(css(".compartment:has(.role) .name")).join(" and ")
+    expect pairs(tab)[0].starts_with("{parents} (") and couple(tab)[0].contains("Mother")
+  }
+}
+
+test "a window that watches can plan, and the saved nest stays as it was" {
+  (tab, tender) = (open_paused(), open_paused())
+  tender.click("Wind Filigree")
+  before = saved_nest(tender)
+  plan_a_star(tab)
+  expect tab.is_disabled("Hatch a clutch")
+  wait(2s)
+  expect saved_nest(tender) == before
+}
+
+test "planning saves nothing, and can all be done by keyboard" {
+  tab = open_paused()
+  tab.click("Cabinet")
+  tab.press_in("Breed for this: Star", "enter")
+  wait(50ms)
+  expect tab.is_focused("Figure")
+  for key in ["tab", "tab", "tab", "enter"] { tab.press(key) }
+  expect couple(tab) == ["Filigree Mother", "Rover Father"]
+    and tab.is_focused("Filigree and Rover (154)")
+  tab.press_in("Swivel: Rover's 120° turns", "space")
+  expect text_of(tab, ".open") == "No mixture is open"
+  tab.press_in("Reset", "enter")
+  wait(2s)
+  expect aim_in(tab) == ["", ""] and tab.stored(:local, "nest") is none
 }

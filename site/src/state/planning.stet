@@ -1,7 +1,10 @@
 // What the nest's pairs can breed. Nothing here changes the nest.
 import worker
-import ../rules/census { Breeder, Survey, census_of, couples_among }
+import ../rules/aim { aim_for }
+import ../rules/cabinet { Habit }
+import ../rules/census { Breeder, Census, Survey, census_of, couples_among }
 import ./colony
+import ./pairing
 
 live breeders = colony.nest.beetles.map(beetle => Breeder {
   id: beetle.id,
@@ -26,4 +29,19 @@ task survey_new_couples {
   found =
     await all_of(missing, couple => await worker.run(() => Survey(couple)) else Survey(couple))
   @surveys.append(found)
+}
+
+fn finished_census() -> Census {
+  await until @census is not none
+  @census else panic("it has been waited for")
+}
+
+// Aims for just this habit, with no picks and the best pair if there is one.
+pub fn plan_for(habit: Habit) {
+  known = await finished_census()
+  pairing.reset()
+  pairing.set_aim(aim_for(habit))
+  if known.matches(aim_for(habit)).first() is some(best) {
+    pairing.start_afresh(known.breeders[best.pair.mother].id, known.breeders[best.pair.father].id)
+  }
 }

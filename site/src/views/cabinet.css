@@ -7,9 +7,11 @@ header p { font-size: 0.9rem }
 ul { display: grid; grid-template-columns: repeat(5, minmax(0, 1fr)); gap: var(--gutter); margin: 0; padding: 0; list-style: none }
 li.panel { display: flex; flex-direction: column; gap: 4px; margin: 0; padding: 8px 8px 10px; text-align: center }
 
-.mount { --nib: 11; display: grid; grid-template-rows: minmax(0, 1fr); place-items: center; height: calc(var(--stage) / 3 - 36px); min-height: 110px; border-radius: 7px; background: #0003; color: #6f8a80 }
+.mount { --nib: 11; display: grid; grid-template-rows: minmax(0, 1fr); place-items: center; height: calc(var(--stage) / 3 - 68px); min-height: 100px; border-radius: 7px; background: #0003; color: #6f8a80 }
 .mount :global(.pencil) { stroke: #6f8a80; opacity: 0.8 }
 .mount > :global(svg:not(.paper)) { width: 52px; height: 52px; stroke-width: 0.7 }
+
+li > button { align-self: center; margin-top: auto }
 
 li.filled { border-color: var(--brass) }
 .filled .mount { background: var(--paper) }

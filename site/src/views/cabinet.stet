@@ -6,6 +6,8 @@ import ../rules/cabinet { Habit, Specimen, all_habits, comet_period, show_off_pe
 import ../rules/figure { Shape }
 import ../rules/train { Job }
 import ../state/colony
+import ../state/planning
+import ../state/rooms
 import ./paper { Paper }
 
 pub view Cabinet() {
@@ -37,7 +39,20 @@ view Drawer(habit: Habit, specimen: Specimen?) {
     } else {
       <Unfilled habit={habit}/>
     }
+    <button
+      class="small"
+      aria-label="Breed for this: {habit.title()}"
+      on.click={await breed_for(habit)}
+    >
+      <Icon name={icons.egg}/>"Breed for this"
+    </button>
   </li>
+}
+
+fn breed_for(habit: Habit) {
+  await planning.plan_for(habit)
+  rooms.enter(:hatchery)
+  Window.focus("aim-figure")
 }
 
 view Filled(specimen: Specimen) {
