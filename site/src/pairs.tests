@@ -151,3 +151,47 @@ test "planning saves nothing, and can all be done by keyboard" {
   wait(2s)
   expect aim_in(tab) == ["", ""] and tab.stored(:local, "nest") is none
 }
+
+// What the question about retiring this beetle says about drawers. It's left open.
+fn warning_about(tab: BrowserTab, name: Str) -> Text {
+  click_all(tab, ["Bench", name, "Retire {name}"])
+  wait(50ms)
+  text_of(tab, "dialog p")
+    .replace("It leaves the nest for good, and takes its gears with it.", "")
+    .trim()
+}
+
+test "the question about retiring names the drawers that need the beetle, and can be overruled" {
+  tab = open_paused()
+  for (name, warning) in [
+    ("Filigree", "Without it, no pair could breed for this empty drawer: Star."),
+    ("Tock", ""),
+    ("Dozy", "Without it, no pair could breed for this empty drawer: Ring."),
+  ] {
+    expect warning_about(tab, name) == warning
+    tab.click(role(:button, if name == "Dozy" { "Retire" } else { "Cancel" }))
+  }
+
+  breed_for(tab, "Ring")
+  expect pairs(tab) == [] and tab.is_visible(no_pair) and aim_in(tab) == ["ring", ""]
+}
+
+test "the question leaves out a drawer once it's filled, and names every one that isn't" {
+  tab = open_paused()
+  breed_for(tab, "Star")
+  tab.click("Hatch a clutch")
+  name = copy young_names(tab)[0]
+  click_all(tab, ["Keep {name}", "Watch {name}", "Finish the figure"])
+  expect warning_about(tab, name) == ""
+  tab.click(role(:button, "Retire"))
+  expect warning_about(tab, "Filigree") == ""
+  tab.click(role(:button, "Retire"))
+  _ = warning_about(tab, "Rover")
+  tab.click(role(:button, "Retire"))
+  expect warning_about(tab, "Dozy").ends_with("these empty drawers: Ring, Rose window.")
+  tab.click(role(:button, "Retire"))
+  for drawer in ["Ring", "Rose window"] {
+    breed_for(tab, drawer)
+    expect tab.is_visible(no_pair)
+  }
+}

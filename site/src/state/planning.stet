@@ -45,3 +45,9 @@ pub fn plan_for(habit: Habit) {
     pairing.start_afresh(known.breeders[best.pair.mother].id, known.breeders[best.pair.father].id)
   }
 }
+
+// The empty drawers that no pair could fill without this beetle, though one can now.
+pub fn drawers_needing(id: Int) -> List<Habit> {
+  known = await finished_census()
+  known.habits_needing(id).filter(habit => colony.nest.specimen_of(habit) is none)
+}

@@ -2,11 +2,13 @@
 import icons { Icon }
 import widgets/dialog
 import ../rules/beetle { Beetle, Design }
+import ../rules/cabinet { Habit }
 import ../rules/figure { Figure }
 import ../rules/meeting { Rhythm }
 import ../state/clock
 import ../state/colony
 import ../state/pairing
+import ../state/planning
 import ../state/rooms
 import ../state/tending
 import ./care { Care, condition }
@@ -60,13 +62,11 @@ fn breed_from(id: Int) {
 }
 
 fn retire(id: Int, take name: Text) {
-  detail = "It leaves the nest for good, and takes its gears with it."
-
   // The question goes away if another window takes over.
   await race(
     () => if await dialog.confirm(
       "Retire {name}?",
-      detail: detail,
+      detail: farewell(await planning.drawers_needing(id)),
       accept: "Retire",
       is_destructive: true,
     ) {
@@ -74,6 +74,13 @@ fn retire(id: Int, take name: Text) {
     },
     () => await until not tending.is_here,
   )
+}
+
+fn farewell(needed_for: [Habit]) -> Text {
+  leaving = "It leaves the nest for good, and takes its gears with it."
+  if needed_for.is_empty() { return leaving }
+  drawers = if needed_for.size == 1 { "this empty drawer" } else { "these empty drawers" }
+  "{leaving} Without it, no pair could breed for {drawers}: {needed_for.map(habit => habit.title()).join(", ")}."
 }
 
 view PathNote(beetle: Beetle, figure: Figure) {
