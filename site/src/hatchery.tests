@@ -17,6 +17,17 @@ test "the hatchery shows each parent's own gears, path and parts" {
     == "Filigree's step wheel: 10 teeth, pegged at 2, 8"
 }
 
+test "the picker shows each wheel's ruby, in the rows where it counts" {
+  tab = open_hatchery()
+  rubies = ["step", "turn", "blink", "wings"].map(job => tab.count(css(".part.job-{job} .ruby")))
+  expect rubies == [8, 0, 0, 8]
+
+  // Tooth 5 of 14 is 128° round.
+  chip = "Wings: Filigree's turn wheel"
+  expect tab.attribute(chip, "data-tip").map(tip => tip.ends_with("pegged at 5 (ruby), 14")) == true
+  expect tab.attribute(css(`[aria-label="` + chip + `"] .ruby`), "transform") == "rotate(-128)"
+}
+
 test "a hatchling that's kept joins the nest, and can be watched" {
   tab = open_hatchery()
   expect tab.is_visible("No eggs have hatched yet")

@@ -21,6 +21,7 @@ svg { width: 100%; max-width: 38px; height: auto; aspect-ratio: 1 }
 path { fill: #d6ac55 }
 circle { fill: #fbf7ec; stroke: #2a1d0a; stroke-width: 2.5 }
 circle.left { fill: #1c2430; stroke: #fbf7ec }
+circle.ruby { fill: var(--ruby); stroke: #fff }
 text { fill: #1a1408; font-size: 38px; font-weight: 700; text-anchor: middle; dominant-baseline: central }
 
 @media (width < 560px) {

@@ -6,7 +6,7 @@ import ../rules/beetle { Design }
 import ../rules/mixture { Parent, Part, Source, Wishes }
 import ../rules/shell { Seat }
 import ../rules/train { Job }
-import ../rules/wheel { Wheel }
+import ../rules/wheel { Peg, Wheel }
 import ../state/pairing
 
 pub view PartsPicker() {
@@ -57,9 +57,9 @@ view WheelRow(job: Job) {
           <Chip
             part={:wheel(job, source)}
             aria-label="{job.title}: {beetle.name}'s {old_job.name} wheel"
-            data-tip="{beetle.name}'s {old_job.name} wheel: {wheel.teeth} teeth, {pegs_of(wheel)}"
+            data-tip="{beetle.name}'s {old_job.name} wheel: {wheel.teeth} teeth, {pegs_of(wheel, job)}"
           >
-            <LooseWheel wheel={wheel}/>
+            <LooseWheel wheel={wheel} job={job}/>
           </Chip>
         }
       </div>
@@ -67,8 +67,15 @@ view WheelRow(job: Job) {
   </div>
 }
 
-fn pegs_of(wheel: Wheel) -> Text {
-  pegs = wheel.pegs.map(peg => if peg.side == :left { "{peg.tooth} (left)" } else { "{peg.tooth}" })
+// As on the glass, a ruby shows only in the two jobs where it can make a flourish.
+fn is_ruby(peg: Peg, wheel: Wheel, job: Job) -> Bool { job.shows_ruby() and peg.tooth == wheel.ruby() }
+
+fn pegs_of(wheel: Wheel, job: Job) -> Text {
+  pegs = wheel.pegs.map(peg => {
+    note = if is_ruby(peg, wheel, job) { " (ruby)" } else if peg.side == :left { " (left)" } else { "" }
+    "{peg.tooth}{note}"
+  })
+
   "pegged at {pegs.join(", ")}"
 }
 
@@ -119,7 +126,7 @@ view Chance(title: Str, is_chosen: Bool, on.choose) {
   </button>
 }
 
-view LooseWheel(wheel: Wheel) {
+view LooseWheel(wheel: Wheel, job: Job) {
   live gear = Gear { seat: Seat { x: 0, y: 0, teeth: wheel.teeth }, lever: 0.0, spin: 1.0 }
   live tip = @gear.seat.tip_radius()
 
@@ -128,9 +135,10 @@ view LooseWheel(wheel: Wheel) {
     for peg in wheel.pegs key peg.tooth {
       <circle
         class.left={peg.side == :left}
+        class.ruby={is_ruby(peg, wheel, job)}
         transform="rotate({-360 * peg.tooth / wheel.teeth})"
         cy="-36"
-        r="6"
+        r={if is_ruby(peg, wheel, job) { 10 } else { 6 }}
       />
     }
     <text>"{wheel.teeth}"</text>
