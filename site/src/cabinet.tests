@@ -80,7 +80,11 @@ fn hatch_comet(tab: BrowserTab) -> Text {
 fn rhythms_earned(tab: BrowserTab, name: Str, period: Int) -> List<Text> {
   expect text_of(tab, ".clutch li:first-child .habits").ends_with("every {period} ticks")
   click_all(tab, ["Keep {name}", "Watch {name}", "Skip to it", "Cabinet"])
-  tab.texts(css(".filled h3")).filter(habit => habit == "Show-off" or habit == "Comet")
+  earned = tab.texts(css(".filled h3")).filter(habit => habit == "Show-off" or habit == "Comet")
+
+  // Those drawers give the rhythm, and no others do.
+  expect tab.texts(css(".filled p + p")) == earned.map(_ => "Flourishes every {period} ticks")
+  earned
 }
 
 test "a beetle that flourishes every 24 ticks is a Show-off" {

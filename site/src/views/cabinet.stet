@@ -58,6 +58,7 @@ fn breed_for(habit: Habit) {
 view Filled(specimen: Specimen) {
   live design = specimen.design
   live sheet = Sheet(@design.gait())
+  live rhythm = @design.rhythm()
   live teeth = Job.all.map(job => "{@design.train.wheel(job).teeth}").join(" · ")
 
   <div class="mount">
@@ -71,6 +72,9 @@ view Filled(specimen: Specimen) {
   <div>
     <h3>{specimen.habit.title()}</h3>
     <p>"{specimen.name}: {@teeth}"</p>
+    if specimen.habit is :show_off | :comet and @rhythm is some(rhythm) {
+      <p>"Flourishes every {rhythm.period} ticks"</p>
+    }
   </div>
 }
 
