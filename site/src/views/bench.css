@@ -1,13 +1,13 @@
 .bench {
   display: grid;
-  grid-template-columns: minmax(0, 9fr) minmax(0, 10fr) minmax(280px, 7fr);
+  grid-template-columns: minmax(0, 11fr) minmax(0, 9fr) minmax(280px, 7fr);
   gap: var(--gutter);
 }
 
 .under-glass {
   position: relative;
   height: var(--stage);
-  padding: 8px;
+  padding: 8px 2px;
   overflow: hidden;
   background: radial-gradient(circle at 50% 45%, #23443c, #10221e 75%);
 }

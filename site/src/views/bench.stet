@@ -27,6 +27,7 @@ pub view Bench(beetle: Beetle) {
         now={@now}
         stance={@stance}
         wound={F64(beetle.motor.spring / 100 * 100) / F64(full_spring)}
+        can_flourish={true}
       />
       <p class="counter">"Tick " <b>{@now.tick.with_commas()}</b></p>
       // At full speed a flourish is over in a blink, so its line stays up until the next.

@@ -36,9 +36,13 @@ pub view Paints() {
   </svg>
 }
 
+// How far from its middle a beetle's wings reach in a flourish.
+const wing_reach = 610
+
 // The part of the drawing that a beetle takes up, as a viewBox.
-pub fn frame_of(shell: Shell) -> Text {
-  (across, along) = (shell.radius + 160, shell.radius + shell.half_spine)
+pub fn frame_of(shell: Shell, can_flourish: Bool) -> Text {
+  across = if can_flourish { wing_reach } else { shell.radius + 160 }
+  along = shell.radius + shell.half_spine
   "{-across} {-along - 290} {2 * across} {2 * along + 370}"
 }
 

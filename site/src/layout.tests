@@ -1,0 +1,25 @@
+// What has to be in sight is, on the screens that the tinkerer uses. These all run in Chromium.
+import test_tabs { BoundingBox, css }
+import ./rules/founders { founders }
+import ./tab_helpers { open_paused, put_on_bench }
+
+with test_tabs
+
+fn is_within(inner: BoundingBox, outer: BoundingBox) -> Bool {
+  outer.x <= inner.x
+    and outer.y <= inner.y
+    and inner.x + inner.width <= outer.x + outer.width
+    and inner.y + inner.height <= outer.y + outer.height
+}
+
+test "a flourish's wings are all inside the glass's panel, whatever the shell" {
+  set_time_limit(120s)
+  (tab, design) = (open_paused(), founders()[each(0..3)].design)
+  put_on_bench(tab, design, design.next_flourish(0) else panic("these three flourish"))
+  for (width, height) in [(1440, 900), (1280, 640), (1920, 1080), (390, 800)] {
+    tab.resize(width, height)
+    panel = tab.bounding_box(css(".under-glass"))
+    wings = tab.bounding_boxes(css(".under-glass :is(.wing, .wing-case)"))
+    expect wings.size == 4 and wings.all(wing => is_within(wing, panel))
+  }
+}
