@@ -23,3 +23,18 @@ test "a flourish's wings are all inside the glass's panel, whatever the shell" {
     expect wings.size == 4 and wings.all(wing => is_within(wing, panel))
   }
 }
+
+test "on a short screen, Hatch is in sight, and doesn't hide the part that the keyboard is on" {
+  set_time_limit(120s)
+  tab = open_paused()
+  tab.resize(1280, 640)
+  if each(false, true) { _ = open_paused() }
+  tab.click("Hatchery")
+  window = BoundingBox { x: 0.0, y: 0.0, width: 1280.0, height: 640.0 }
+  expect is_within(tab.bounding_box("Hatch a clutch"), window)
+  for row in ["Step", "Turn", "Blink", "Wings", "Swivel", "Shell"] {
+    tab.press_in("{row}: by chance", "tab")
+    expect not tab.bounding_box(css(":focus")).overlaps(tab.bounding_box(css(".pairing footer")))
+    expect is_within(tab.bounding_box("Hatch a clutch"), window)
+  }
+}

@@ -9,7 +9,9 @@
 .portrait { height: 140px }
 .sample { --nib: 11; aspect-ratio: 1; border-radius: 8px; background: var(--paper) }
 
-footer { display: flex; align-items: center; gap: 8px 12px; min-height: 40px; margin-top: auto }
+/* It stays in sight on a short screen, and the parts scroll under it. */
+footer { position: sticky; bottom: 0; display: flex; align-items: center; gap: 8px 12px; min-height: 52px; margin: auto 0 -6px; padding-block: 6px; background: var(--felt); box-shadow: 0 -6px 6px var(--felt) }
+.pairing :global(.chip) { scroll-margin-bottom: 7rem }
 footer button { flex: none }
 .verdict { flex: 1; margin: 0; font-size: 0.82rem; line-height: 1.3; color: var(--faint) }
 .verdict.refused { color: #ffb59e }
@@ -18,6 +20,11 @@ footer button { flex: none }
   .hatchery { display: flex; flex-direction: column }
   .hatchery > :global(.aim) { order: -1 }
   .pairing { align-self: stretch; min-height: 0 }
+}
+
+@media (height < 760px) {
+  .portrait { height: 80px }
+  .sample { justify-self: center; max-width: 80px }
 }
 
 @media (width < 560px) {
