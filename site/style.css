@@ -42,6 +42,9 @@ body { background: var(--baize) radial-gradient(ellipse at 50% 0, #1a312b, trans
 .watching { position: sticky; top: 6px; z-index: 5; display: flex; flex-wrap: wrap; align-items: center; justify-content: center; gap: 6px 16px; padding-block: 8px; border-color: var(--brass) }
 .watching p { margin: 0; font: 1.1rem var(--font-heading); color: var(--brass-light) }
 
+/* Stet's notice of a failed save is at the foot of the window too, so the toasts go above it. */
+:root:has(#notices p) .toasts { --toasts-inset: auto 1rem 7.5rem auto }
+
 h2, h3 { margin: 0; font-family: var(--font-heading); font-weight: 500; color: var(--brass-light) }
 
 .masthead [role="tablist"] { margin: 0; border: 0; box-shadow: none }

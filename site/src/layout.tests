@@ -38,3 +38,19 @@ test "on a short screen, Hatch is in sight, and doesn't hide the part that the k
     expect is_within(tab.bounding_box("Hatch a clutch"), window)
   }
 }
+
+test "the warning of a failed save doesn't cover the one that a change was lost" {
+  set_time_limit(120s)
+  tab = open_paused()
+  tab.set_storage_full(true)
+  tab.click("Take in a stray")
+  _ = open_paused()
+  expect tab.has_text(css("#notices"), "couldn't be saved")
+    and tab.has_text(css(".toast"), "A change was lost")
+  for width in [320, 390, 800, 1280] {
+    tab.resize(width, 800)
+    (lost, unsaved) = (tab.bounding_box(css(".toast")), tab.bounding_box(css("#notices p")))
+    expect not lost.overlaps(unsaved)
+    expect is_within(lost, BoundingBox { x: 0.0, y: 0.0, width: F64(width), height: 800.0 })
+  }
+}
