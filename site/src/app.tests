@@ -134,7 +134,7 @@ test "the keys do what the handbook says" {
   tab.press("o")
   expect tab.count(css(".need")) == 0
   tab.press("?")
-  expect tab.is_visible("Teeth keep time")
+  expect ["Teeth keep time", "Plan a clutch", "Find a pair"].all(title => tab.is_visible(title))
   tab.press("escape")
   expect not tab.is_visible("Teeth keep time")
 }

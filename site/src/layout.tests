@@ -1,5 +1,6 @@
 // What has to be in sight is, on the screens that the tinkerer uses. These all run in Chromium.
 import test_tabs { BoundingBox, css }
+import ./hatchery_helpers { aim_at, open_hatchery, pairs }
 import ./rules/founders { founders }
 import ./tab_helpers { open_paused, put_on_bench }
 
@@ -52,5 +53,17 @@ test "the warning of a failed save doesn't cover the one that a change was lost"
     (lost, unsaved) = (tab.bounding_box(css(".toast")), tab.bounding_box(css("#notices p")))
     expect not lost.overlaps(unsaved)
     expect is_within(lost, BoundingBox { x: 0.0, y: 0.0, width: F64(width), height: 800.0 })
+  }
+}
+
+test "a full nest's pairs and forecast fit a phone" {
+  set_time_limit(120s)
+  tab = open_hatchery()
+  tab.resize(390, 800)
+  for _ in 0..5 { tab.click("Take in a stray") }
+  aim_at(tab, "Any", "Wallflower")
+  tab.click(pairs(tab)[44])
+  for part in ["html", ".aim", ".aim ul", ".pairing", ".forecast"] {
+    expect not tab.overflows_horizontally(css(part))
   }
 }

@@ -32,6 +32,19 @@ pub view Guide(on.close) {
         "swivel that sets how sharply it turns. The step wheel, the turn wheel and the swivel "
         "decide its path. Strays bring new wheels. Can you fill the cabinet?"
       </Chapter>
+      <Chapter title="Plan a clutch">
+        "A mixture is one way to share out the parents' parts. It's open if it fits its shell, "
+        "follows your picks and has your aim, and only open ones hatch. The forecast counts them by "
+        "habit, but some are likelier than others, so the counts aren't odds. A cross marks a dead "
+        "end: a part that would leave nothing open. Pick Step, Turn and Swivel to see the path, "
+        "and Step and Wings to see the flourish. Planning is free, and Reset starts it over."
+      </Chapter>
+      <Chapter title="Find a pair">
+        "Aim for a figure, a kind of flourish or both, and the hatchery lists every pair that can "
+        "breed it. “Breed for this” on a drawer does that for you. If no pair can, take in a stray, "
+        "or breed and keep a go-between with the parts that you need. Before a beetle retires, "
+        "you're told which empty drawers can't be filled without it."
+      </Chapter>
     </div>
     <shortcuts.Sheet commands={keys.commands}/>
   </dialog.Dialog>
