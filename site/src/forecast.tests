@@ -32,7 +32,7 @@ test "the young walk and flourish as the forecast said, and it needs no spring t
     == "Pick Step, Turn and Swivel to see the path. | Pick Step and Wings to see the flourish."
   click_all(tab, ["Wings: Dozy's wings wheel", "Swivel: Dozy's 30° turns"])
   expect text_of(tab, ".open") == "8 mixtures are open" and counts(tab) == ["Triangle 8", "Comet 8"]
-  expect text_of(tab, ".walk") == "The young will walk a Triangle."
+  expect text_of(tab, ".walk") == "These parts walk a Triangle."
   expect text_of(tab, ".beat") == "The first flourish is on tick 397, and then every 408 ticks."
   path = tab.attribute(css(".forecast .ink"), "d")
   expect tab.attribute(css(".forecast .ink"), "pathLength") == "3"
@@ -46,7 +46,7 @@ test "the young walk and flourish as the forecast said, and it needs no spring t
 test "the forecast says when there'll be no flourish, and marks only the drawers that are empty" {
   tab = open_hatchery()
   click_all(tab, ["Step: Tock's step wheel", "Wings: Filigree's step wheel"])
-  expect text_of(tab, ".beat") == "They'll never flourish."
+  expect text_of(tab, ".beat") == "These wheels never make a flourish."
     and tab.count(css(".forecast .ink")) == 0
   click_all(tab, ["Turn: Tock's turn wheel", "Swivel: Filigree's 150° turns", "Hatch a clutch"])
   expect tab.count(css(".forecast [aria-label='Empty drawer']")) == 2

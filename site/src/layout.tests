@@ -1,5 +1,5 @@
 // What has to be in sight is, on the screens that the tinkerer uses. These all run in Chromium.
-import test_tabs { BoundingBox, css }
+import test_tabs { BoundingBox, css, wait }
 import ./hatchery_helpers { aim_at, open_hatchery, pairs }
 import ./rules/founders { founders }
 import ./tab_helpers { open_paused, put_on_bench }
@@ -66,4 +66,14 @@ test "a full nest's pairs and forecast fit a phone" {
   for part in ["html", ".aim", ".aim ul", ".pairing", ".forecast"] {
     expect not tab.overflows_horizontally(css(part))
   }
+}
+
+test "a new clutch is brought into sight, though the forecast is above it" {
+  (tab, (width, height)) = (open_hatchery(), each((1440, 900), (1280, 640)))
+  tab.resize(width, height)
+  tab.click("Hatch a clutch")
+  wait(2s)
+  window = BoundingBox { x: 0.0, y: 0.0, width: F64(width), height: F64(height) }
+  expect tab.bounding_boxes(css(".clutch li")).all(card => is_within(card, window))
+  expect is_within(tab.bounding_box("Hatch a clutch"), window)
 }

@@ -2,6 +2,7 @@
 h2 { font-size: 1.25rem }
 
 .choices { display: grid; grid-template-columns: repeat(2, minmax(0, 1fr)); gap: 8px }
+select { scroll-margin-block: 7rem 12rem }
 label { gap: 2px; font-size: 0.82rem; font-weight: 400; color: var(--faint) }
 
 p { margin: 0; font-size: 0.82rem; line-height: 1.3; color: var(--faint) }

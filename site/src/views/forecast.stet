@@ -74,10 +74,10 @@ view Walk(gait: Gait) {
   <div class="sample">
     <Paper label="The young's path: {@title}" sheet={@sheet} hue={70} inked={F64(@sheet.paces)}/>
   </div>
-  <p class="walk"><b>"The young will walk a {@title}."</b></p>
+  <p class="walk"><b>"These parts walk a {@title}."</b></p>
 }
 
 fn beat(rhythm: Rhythm?) -> Text {
-  known = rhythm else return "They'll never flourish."
+  known = rhythm else return "These wheels never make a flourish."
   "The first flourish is on tick {known.first}, and then every {known.period} ticks."
 }

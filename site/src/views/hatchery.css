@@ -23,6 +23,7 @@ footer button { flex: none }
 }
 
 @media (height < 760px) {
+  .pairing { min-height: 0 }
   .portrait { height: 80px }
   .sample { justify-self: center; max-width: 80px }
 }

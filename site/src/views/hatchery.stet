@@ -17,7 +17,11 @@ pub view Hatchery() {
   live couple = [pairing.mother.id, pairing.father.id]
 
   fn hatch() {
-    if pairing.hatch() { Window.scroll_into_view("clutch") }
+    if not pairing.hatch() { return }
+
+    // The shelf grows to hold its first clutch.
+    await next_draw()
+    Window.scroll_into_view("clutch")
   }
 
   <div class="hatchery">
@@ -30,7 +34,7 @@ pub view Hatchery() {
         <button
           class="primary"
           disabled={pairing.refusal is not none or not tending.is_here}
-          on.click={hatch()}
+          on.click={await hatch()}
         >
           <Icon name={icons.egg}/>"Hatch a clutch"
         </button>
