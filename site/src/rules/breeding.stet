@@ -13,31 +13,43 @@ pub data Young { design: Design, mixture: Mixture }
 // `misfits` counts the mixtures that were tried first, and that `fit` found no room for.
 pub data Brood { young: List<Young> = [], misfits: Int = 0 }
 
+spec fn is_fit_to_hatch(young: Young, couple: Couple, wishes: Wishes, aim: Aim) -> Bool {
+  is_child(young.design, couple.mother, couple.father)
+    and follows(young.design, couple, young.mixture)
+    and gives_none_twice(young.mixture)
+    and wishes.allow(young.mixture)
+    and has_aim(young.design, aim)
+    and is_open(couple, wishes, aim, young.mixture)
+}
+
 // Tries the mixtures that have the aim, in a random order. There are fewer than three young only if
 // no more fit that are different.
 pub fn breed(chart: Chart, wishes: Wishes, aim: Aim, seed: Int) -> Brood {
   spec couple = chart.couple
   claim result.young.size <= clutch_size
-  claim every young in result.young {
-    is_child(young.design, couple.mother, couple.father)
-      and follows(young.design, couple, young.mixture)
-      and gives_none_twice(young.mixture)
-      and wishes.allow(young.mixture)
-      and has_aim(young.design, aim)
-      and is_open(couple, wishes, aim, young.mixture)
-  }
-
-  claim result.young.is_empty() == chart.open(wishes, aim).is_empty()
+  claim every young in result.young { is_fit_to_hatch(young, couple, wishes, aim) }
+  claim result.young.is_empty()
+    == every mixture: Mixture { not is_open(couple, wishes, aim, mixture) }
 
   aimed = wishes.mixtures().filter(mixture => aim.is_met_by(chart.traits_of(mixture)))
   var rng = random.new(seed), brood = Brood {}
-  for mixture in shuffled(aimed, edit rng) {
+  order = shuffled(aimed, edit rng)
+  prove every mixture: Mixture {
+    (order.has(mixture) and chart.fits(mixture)) == is_open(couple, wishes, aim, mixture)
+  }
+
+  for at, mixture in order {
+    invariant every young in brood.young { is_fit_to_hatch(young, couple, wishes, aim) }
+    invariant brood.young.is_empty() == every tried in order[..at] { not chart.fits(tried) }
+
     if brood.young.size == clutch_size { break }
-    design = chart.couple.assemble(mixture, blend(chart.couple, rng.between(10, 90))) else {
+    design = chart.assemble(mixture, blend(chart.couple, rng.between(10, 90))) else {
       brood.misfits += 1
       continue
     }
 
+    prove is_open(couple, wishes, aim, mixture) and aimed.has(mixture)
+    prove is_fit_to_hatch(Young { design, mixture }, couple, wishes, aim)
     if brood.young.any(elder => are_alike(elder.design, design, wishes)) { continue }
     brood.young.push(Young { design, mixture })
   }
@@ -62,7 +74,9 @@ fn shuffled(mixtures: [Mixture], edit rng: Rng) -> List<Mixture> {
   claim every mixture: Mixture { result.has(mixture) == mixtures.has(mixture) }
 
   var waits = List<(F64, Mixture)>()
-  for mixture in mixtures {
+  for at, mixture in mixtures {
+    invariant waits.map(wait => wait.1) == mixtures[..at]
+
     kept = Job.all.count(job => mixture.wheels[Int(job)].job == job)
     waits.push((-(1.0 - rng.float()).ln() / habit.pow(F64(kept)), mixture))
   }

@@ -1,6 +1,6 @@
 // The cabinet has a drawer for each habit that a tinkerer can breed for.
 import ./beetle { Design, is_flourish }
-import ./figure { Shape, figure_of }
+import ./figure { Shape, draws, figure_of }
 import ./route { Route }
 import ./wheel { Tick }
 
@@ -53,7 +53,7 @@ pub spec fn is_true_feat(design: Design, feat: Feat) -> Bool {
 // Whether a beetle has this habit, whenever it may show it.
 pub spec fn has_habit(design: Design, habit: Habit) -> Bool {
   match habit {
-    :walks(shape) => shape == figure_of(Route(design.gait())).shape
+    :walks(shape) => draws(design.gait(), shape)
     :show_off => design.rhythm() is some(rhythm) and rhythm.period <= 24
     :comet => design.rhythm() is some(rhythm) and rhythm.period >= 400
     :wallflower => design.rhythm() is none

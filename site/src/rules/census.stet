@@ -3,10 +3,14 @@ import ./aim { Aim, Tally, aim_for }
 import ./beetle { Design }
 import ./cabinet { Habit, all_habits }
 import ./forecast { Chart, is_open }
-import ./mixture { Couple, Wishes, all_mixtures }
+import ./mixture { Couple, Mixture, Wishes, all_mixtures }
 
 // How many of a couple's mixtures are open with this aim and no picks.
 pub spec fn open_count(couple: Couple, aim: Aim) -> Int {
+  opaque
+
+  claim (result > 0) == any mixture: Mixture { is_open(couple, Wishes {}, aim, mixture) }
+
   all_mixtures().count(mixture => is_open(couple, Wishes {}, aim, mixture))
 }
 
@@ -17,7 +21,21 @@ pub type Survey { pub readonly couple: Couple, tally: Tally }
 pub fn Survey.new(couple: Couple) -> Survey {
   claim result.couple == couple
 
-  Survey { couple, tally: Chart(couple).tally(Wishes {}, Aim {}) }
+  tally = Chart(couple).tally(Wishes {}, Aim {})
+  prove every aim: Aim { tally.count(aim) == open_count(couple, aim) } by {
+    prove every mixture: Mixture {
+      if is_open(couple, Wishes {}, aim, mixture) { is_open(couple, Wishes {}, Aim {}, mixture) }
+    }
+
+    proof count_same(
+      all_mixtures(),
+      mixture => is_open(couple, Wishes {}, Aim {}, mixture)
+        and is_open(couple, Wishes {}, aim, mixture),
+      mixture => is_open(couple, Wishes {}, aim, mixture),
+    )
+  }
+
+  Survey { couple, tally }
 }
 
 // The parts of a beetle that don't change as it runs.
@@ -32,7 +50,19 @@ fn pairs_among(count: Size) -> List<Pair> {
 
   var pairs = List<Pair>()
   for mother in 0..count {
-    for father in mother + 1..count { pairs.push(Pair { mother, father }) }
+    invariant every pair: Pair {
+      pairs.has(pair) == (0 <= pair.mother < pair.father < count and pair.mother < mother)
+    }
+
+    for father in mother + 1..count {
+      invariant every pair: Pair {
+        pairs.has(pair)
+          == (0 <= pair.mother < pair.father < count
+            and (pair.mother < mother or (pair.mother == mother and pair.father < father)))
+      }
+
+      pairs.push(Pair { mother, father })
+    }
   }
 
   pairs
@@ -51,7 +81,10 @@ data Entry { pair: Pair, survey: Survey }
 
 // It can't be made with a pair left out, so it never overlooks one.
 pub type Census { pub readonly breeders: List<Breeder>, entries: List<Entry> }
-  claim @entries.map(entry => entry.pair) == pairs_among(@breeders.size)
+  claim every pair: Pair {
+    (0 <= pair.mother < pair.father < @breeders.size)
+      == any entry in @entries { entry.pair == pair }
+  }
   claim every entry in @entries { entry.survey.couple == couple_at(@breeders, entry.pair) }
 
 // Returns none if a couple hasn't been surveyed yet.
@@ -59,12 +92,19 @@ pub fn census_of(breeders: [Breeder], surveys: [Survey]) -> Census? {
   claim if result is some(census) { census.breeders == breeders }
 
   var entries = List<Entry>()
-  for pair in pairs_among(breeders.size) {
+  pairs = pairs_among(breeders.size)
+  for at, pair in pairs {
+    invariant entries.map(entry => entry.pair) == pairs[..at]
+
     couple = couple_at(breeders, pair)
     entries.push(Entry { pair, survey: try surveys.first_where(survey => survey.couple == couple) })
   }
 
   Census { breeders, entries }
+}
+
+spec fn can_breed(breeders: [Breeder], pair: Pair, aim: Aim) -> Bool {
+  0 <= pair.mother < pair.father < breeders.size and open_count(couple_at(breeders, pair), aim) > 0
 }
 
 pub data Match { pair: Pair, open: Int }
@@ -78,24 +118,58 @@ pub fn Census.matches(self, aim: Aim) -> List<Match> {
         and found.open > 0)
   }
 
+  claim every pair: Pair {
+    can_breed(@breeders, pair, aim) == any found in result { found.pair == pair }
+  }
+
+  claim result.is_empty() == every pair: Pair { not can_breed(@breeders, pair, aim) }
   claim every at in 1..result.size {
     (first, next) = (result[at - 1], result[at])
     (-first.open, first.pair.mother, first.pair.father)
       <= (-next.open, next.pair.mother, next.pair.father)
   }
 
-  @entries
-    .map(entry => Match { pair: entry.pair, open: entry.survey.tally.count(aim) })
-    .filter(found => found.open > 0)
-    .sorted_by(found => (-found.open, found.pair.mother, found.pair.father))
+  all = @entries.map(entry => Match { pair: entry.pair, open: entry.survey.tally.count(aim) })
+  prove every found in all {
+    found.open == open_count(couple_at(@breeders, found.pair), aim)
+  }
+
+  prove every pair: Pair {
+    (0 <= pair.mother < pair.father < @breeders.size) == any found in all { found.pair == pair }
+  }
+
+  var able = all.filter(found => found.open > 0)
+  prove every pair: Pair {
+    can_breed(@breeders, pair, aim) == any found in able { found.pair == pair }
+  }
+
+  able.sort_by(found => (-found.open, found.pair.mother, found.pair.father))
+  able
 }
 
-// The habits that some pair can breed, and that none could without this beetle.
+// Whether some pair can breed this, and none could without this beetle.
+spec fn is_needed(breeders: [Breeder], id: Int, aim: Aim) -> Bool {
+  (any pair: Pair { can_breed(breeders, pair, aim) }) and every pair: Pair {
+    if can_breed(breeders, pair, aim) {
+      breeders[pair.mother].id == id or breeders[pair.father].id == id
+    }
+  }
+}
+
 pub fn Census.habits_needing(self, id: Int) -> List<Habit> {
-  all_habits.filter(habit => {
-    able = @entries.filter(entry => entry.survey.tally.count(aim_for(habit)) > 0)
-    not able.is_empty() and able.all(entry => {
-      @breeders[entry.pair.mother].id == id or @breeders[entry.pair.father].id == id
-    })
+  claim every habit: Habit {
+    result.has(habit) == is_needed(@breeders, id, aim_for(habit))
+  }
+
+  prove every habit: Habit { all_habits.has(habit) }
+  all_habits.filter(habit => @needs(id, aim_for(habit)))
+}
+
+fn Census.needs(self, id: Int, aim: Aim) -> Bool {
+  claim result == is_needed(@breeders, id, aim)
+
+  able = @matches(aim)
+  not able.is_empty() and able.all(found => {
+    @breeders[found.pair.mother].id == id or @breeders[found.pair.father].id == id
   })
 }

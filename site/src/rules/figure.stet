@@ -1,5 +1,5 @@
 // Names the figure that a route draws.
-import ./route { Route }
+import ./route { Gait, Route }
 import ./spot { Heading }
 import ./trail { are_paces_of, is_home, is_repeated, offset_on, plus }
 import ./wheel { Tick, trips_counted }
@@ -62,6 +62,21 @@ pub fn figure_of(route: Route) -> Figure {
   }
 
   Figure { shape, paces: length, ticks: paces[length - 1].tick }
+}
+
+pub fn shape_of(gait: Gait) -> Shape {
+  claim every shape: Shape { draws(gait, shape) == (shape == result) }
+
+  figure_of(Route(gait)).shape
+}
+
+// A walk isn't proved to end, and a claim that counts walks has to allow for that.
+pub spec fn draws(gait: Gait, shape: Shape) -> Bool {
+  opaque
+
+  Route(gait) returns _
+    and figure_of(Route(gait)) returns _
+    and figure_of(Route(gait)).shape == shape
 }
 
 fn paces_of(route: Route) -> List<Pace> {

@@ -1,16 +1,24 @@
 // Works out what a couple's young could be, before any are hatched.
 import ./aim { Aim, Tally, Tempo, Traits, has_aim, tempo_of }
-import ./beetle { Hue }
-import ./figure { Shape, figure_of }
+import ./beetle { Design, Hue }
+import ./figure { Shape, draws, shape_of }
 import ./mixture {
-  Couple, Mixture, Parent, Part, Wishes, all_mixtures, all_parts, all_sources, code_of, is_fair,
-  wheels_at,
+  Couple, Mixture, Parent, Part, Wishes, all_mixtures, all_parts, all_sources, code_of, follows,
+  is_fair, wheels_at,
 }
-import ./route { Route }
+import ./route { Gait }
 
 // This is the model: build the very beetle, and look at it. Its color makes no difference.
 pub spec fn is_open(couple: Couple, wishes: Wishes, aim: Aim, mixture: Mixture) -> Bool {
-  couple.assemble(mixture, 0) is some(young) and wishes.allow(mixture) and has_aim(young, aim)
+  wishes.allow(mixture) and gives(couple, mixture, aim)
+}
+
+spec fn gives(couple: Couple, mixture: Mixture, aim: Aim) -> Bool {
+  opaque
+
+  couple.assemble(mixture, 0) returns _
+    and couple.assemble(mixture, 0) is some(young)
+    and has_aim(young, aim)
 }
 
 // A path takes only three parts, a rhythm two and a fit five, so each is worked out once for all
@@ -21,7 +29,9 @@ pub type Chart {
   tempos: List<Tempo?>,
   has_room: List<Bool>,
 }
-  claim @shapes.size == 2 * 64 and every code, shape in @shapes { shape == shape_at(@couple, code) }
+  claim @shapes.size == 2 * 64 and every code, shape in @shapes {
+    every other: Shape { draws(gait_at(@couple, code), other) == (other == shape) }
+  }
   claim @tempos.size == 64 and every code, tempo in @tempos { tempo == tempo_at(@couple, code) }
   claim @has_room.size == 2 * 4096
     and every code, has_room in @has_room { has_room == has_room_at(@couple, code) }
@@ -31,15 +41,14 @@ pub fn Chart.new(couple: Couple) -> Chart {
 
   Chart {
     couple,
-    shapes: List.filled_by(2 * 64, code => shape_at(couple, code)),
+    shapes: List.filled_by(2 * 64, code => shape_of(gait_at(couple, code))),
     tempos: List.filled_by(64, code => tempo_at(couple, code)),
     has_room: List.filled_by(2 * 4096, code => has_room_at(couple, code)),
   }
 }
 
-fn shape_at(couple: Couple, code: Int) -> Shape {
-  gait = couple.gait(all_sources[code / 8 % 8], all_sources[code % 8], Parent.all[code / 64])
-  figure_of(Route(gait)).shape
+fn gait_at(couple: Couple, code: Int) -> Gait {
+  couple.gait(all_sources[code / 8 % 8], all_sources[code % 8], Parent.all[code / 64])
 }
 
 fn tempo_at(couple: Couple, code: Int) -> Tempo? {
@@ -66,14 +75,26 @@ pub fn Chart.traits_of(self, mixture: Mixture) -> Traits {
   }
 
   [step, turn, _, wings] = mixture.wheels
+  prove gait_at(@couple, 64 * Int(mixture.swivel) + 8 * step.digit() + turn.digit())
+    == @couple.gait(step, turn, mixture.swivel)
   Traits {
     shape: @shapes[64 * Int(mixture.swivel) + 8 * step.digit() + turn.digit()],
     tempo: @tempos[8 * step.digit() + wings.digit()],
   }
 }
 
+// Builds the young, which turns out just as the chart says.
+pub fn Chart.assemble(self, mixture: Mixture, hue: Hue) -> Design? {
+  claim (result is not none) == @fits(mixture)
+  claim if result is some(young) {
+    every aim: Aim { has_aim(young, aim) == aim.is_met_by(@traits_of(mixture)) }
+  }
+
+  @couple.assemble(mixture, hue)
+}
+
 fn Chart.fits_aim(self, mixture: Mixture, aim: Aim) -> Bool {
-  claim result == is_open(@couple, Wishes {}, aim, mixture)
+  claim result == gives(@couple, mixture, aim)
 
   @fits(mixture) and aim.is_met_by(@traits_of(mixture))
 }
@@ -84,7 +105,9 @@ pub fn Chart.open(self, wishes: Wishes, aim: Aim) -> List<Mixture> {
     result.has(mixture) == is_open(@couple, wishes, aim, mixture)
   }
 
-  wishes.mixtures().filter(mixture => @fits_aim(mixture, aim))
+  claim result == all_mixtures().filter(mixture => is_open(@couple, wishes, aim, mixture))
+
+  all_mixtures().filter(mixture => wishes.allow(mixture) and @fits_aim(mixture, aim))
 }
 
 // Counts the open mixtures, by the habits that they have.
@@ -95,7 +118,18 @@ pub fn Chart.tally(self, wishes: Wishes, aim: Aim) -> Tally {
     })
   }
 
-  Tally(@open(wishes, aim).map(mixture => @traits_of(mixture)))
+  open = @open(wishes, aim)
+  traits = open.map(mixture => @traits_of(mixture))
+  prove every further: Aim {
+    traits.count(it => further.is_met_by(it))
+      == open.count(mixture => is_open(@couple, wishes, further, mixture))
+  } by {
+    prove every mixture in open {
+      further.is_met_by(@traits_of(mixture)) == is_open(@couple, wishes, further, mixture)
+    }
+  }
+
+  Tally(traits)
 }
 
 pub type Obstacle = unfair | no_room | off_aim
@@ -133,8 +167,32 @@ pub fn Chart.dead_ends(self, wishes: Wishes, aim: Aim) -> List<Part> {
   }
 
   aimed = @open(Wishes {}, aim)
-  all_parts.filter(part => {
-    pressed = wishes.after_pressing(part)
-    not wishes.has(part) and not aimed.any(mixture => pressed.allow(mixture))
-  })
+  prove every mixture: Mixture { aimed.has(mixture) == gives(@couple, mixture, aim) }
+  prove every part: Part { all_parts.has(part) }
+  all_parts.filter(
+    part => not wishes.has(part) and not grants_any(wishes.after_pressing(part), aimed)
+  )
+}
+
+fn grants_any(wishes: Wishes, mixtures: [Mixture]) -> Bool {
+  claim result == any mixture: Mixture { mixtures.has(mixture) and wishes.allow(mixture) }
+
+  mixtures.any(mixture => wishes.allow(mixture))
+}
+
+// Any hatchling that follows the picks has the very walk and rhythm that the forecast gave.
+pub proof fn young_are_as_forecast(
+  young: Design,
+  couple: Couple,
+  wishes: Wishes,
+  mixture: Mixture,
+) {
+  require follows(young, couple, mixture) and wishes.allow(mixture)
+  claim if wishes.wheels is [some(step), some(turn), _, _] and wishes.swivel is some(swivel) {
+    young.gait() == couple.gait(step, turn, swivel)
+  }
+
+  claim if wishes.wheels is [some(step), _, _, some(wings)] {
+    young.rhythm() == couple.rhythm(step, wings)
+  }
 }

@@ -50,3 +50,10 @@ test "mixtures count separately, even if the parents are just alike" {
   // Each of those three can have either swivel and either shell.
   expect Chart(couple_of(1, 1)).open(Wishes { wheels }, Aim { tempo: :show_off }).size == 12
 }
+
+test "swapping mother and father changes no count" {
+  seed = each(0..6)
+  (first, second) = (stray_design(seed), stray_design(seed + 50))
+  expect Chart(Couple { mother: first, father: second }).tally(Wishes {}, Aim {})
+    == Chart(Couple { mother: second, father: first }).tally(Wishes {}, Aim {})
+}

@@ -6,8 +6,8 @@ import ../rules/train { Job }
 import ../rules/wheel { Wheel }
 import ./body { Body, frame_of }
 
-// `wound` is the share of its spring that the beetle has left. One that `can_flourish` is given room
-// to spread its wings.
+// `wound` is the share of its spring that the beetle has left. One that `can_flourish` is given
+// room to spread its wings.
 pub view GlassBack(
   label: Str,
   design: Design,
@@ -19,7 +19,12 @@ pub view GlassBack(
   live train = design.train
   live gears = gears_of(@train)
 
-  <svg class="glass-back" viewBox={frame_of(@train.shell, can_flourish)} role="img" aria-label={label}>
+  <svg
+    class="glass-back"
+    viewBox={frame_of(@train.shell, can_flourish)}
+    role="img"
+    aria-label={label}
+  >
     <Body shell={@train.shell} hue={design.hue} stance={stance} is_glass={true}>
       <Barrel gear={@gears[0]} now={now} wound={wound}/>
       for job in Job.all {

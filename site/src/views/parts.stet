@@ -68,11 +68,20 @@ view WheelRow(job: Job) {
 }
 
 // As on the glass, a ruby shows only in the two jobs where it can make a flourish.
-fn is_ruby(peg: Peg, wheel: Wheel, job: Job) -> Bool { job.shows_ruby() and peg.tooth == wheel.ruby() }
+fn is_ruby(peg: Peg, wheel: Wheel, job: Job) -> Bool {
+  job.shows_ruby() and peg.tooth == wheel.ruby()
+}
 
 fn pegs_of(wheel: Wheel, job: Job) -> Text {
   pegs = wheel.pegs.map(peg => {
-    note = if is_ruby(peg, wheel, job) { " (ruby)" } else if peg.side == :left { " (left)" } else { "" }
+    note = if is_ruby(peg, wheel, job) {
+      " (ruby)"
+    } else if peg.side == :left {
+      " (left)"
+    } else {
+      ""
+    }
+
     "{peg.tooth}{note}"
   })
 
