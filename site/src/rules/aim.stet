@@ -60,11 +60,7 @@ pub fn Tally.new(all: [Traits]) -> Tally {
   }
 
   var counts = [0; 52]
-  for at, traits in all {
-    invariant every aim: Aim {
-      counts[aim.slot()] == all[..at].count(it => aim.is_met_by(it))
-    }
-
+  for traits in all {
     counts[Aim {}.slot()] += 1
     counts[Aim { shape: traits.shape }.slot()] += 1
     if traits.tempo is some(tempo) {

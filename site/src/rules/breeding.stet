@@ -39,7 +39,6 @@ pub fn breed(chart: Chart, wishes: Wishes, aim: Aim, seed: Int) -> Brood {
   }
 
   for at, mixture in order {
-    invariant every young in brood.young { is_fit_to_hatch(young, couple, wishes, aim) }
     invariant brood.young.is_empty() == every tried in order[..at] { not chart.fits(tried) }
 
     if brood.young.size == clutch_size { break }

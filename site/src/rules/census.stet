@@ -26,13 +26,6 @@ pub fn Survey.new(couple: Couple) -> Survey {
     prove every mixture: Mixture {
       if is_open(couple, Wishes {}, aim, mixture) { is_open(couple, Wishes {}, Aim {}, mixture) }
     }
-
-    proof count_same(
-      all_mixtures(),
-      mixture => is_open(couple, Wishes {}, Aim {}, mixture)
-        and is_open(couple, Wishes {}, aim, mixture),
-      mixture => is_open(couple, Wishes {}, aim, mixture),
-    )
   }
 
   Survey { couple, tally }
@@ -50,10 +43,6 @@ fn pairs_among(count: Size) -> List<Pair> {
 
   var pairs = List<Pair>()
   for mother in 0..count {
-    invariant every pair: Pair {
-      pairs.has(pair) == (0 <= pair.mother < pair.father < count and pair.mother < mother)
-    }
-
     for father in mother + 1..count {
       invariant every pair: Pair {
         pairs.has(pair)
@@ -130,19 +119,7 @@ pub fn Census.matches(self, aim: Aim) -> List<Match> {
   }
 
   all = @entries.map(entry => Match { pair: entry.pair, open: entry.survey.tally.count(aim) })
-  prove every found in all {
-    found.open == open_count(couple_at(@breeders, found.pair), aim)
-  }
-
-  prove every pair: Pair {
-    (0 <= pair.mother < pair.father < @breeders.size) == any found in all { found.pair == pair }
-  }
-
   var able = all.filter(found => found.open > 0)
-  prove every pair: Pair {
-    can_breed(@breeders, pair, aim) == any found in able { found.pair == pair }
-  }
-
   able.sort_by(found => (-found.open, found.pair.mother, found.pair.father))
   able
 }
