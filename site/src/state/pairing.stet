@@ -90,7 +90,11 @@ pub fn reset() {
   @aim = Aim {}
 }
 
-pub fn press(part: Part) { set_wishes(@wishes.after_pressing(part)) }
+pub fn press(part: Part) {
+  claim never uses Storage
+
+  set_wishes(@wishes.after_pressing(part))
+}
 
 pub fn leave_to_chance(job: Job) {
   var changed = copy @wishes

@@ -38,6 +38,9 @@ fn finished_census() -> Census {
 
 // Aims for just this habit, with no picks and the best pair if there is one.
 pub fn plan_for(habit: Habit) {
+  // This covers setting an aim, choosing a pair and Reset, since it calls all of those.
+  claim never uses Storage
+
   known = await finished_census()
   pairing.reset()
   pairing.set_aim(aim_for(habit))
@@ -48,6 +51,8 @@ pub fn plan_for(habit: Habit) {
 
 // The empty drawers that no pair could fill without this beetle, though one can now.
 pub fn drawers_needing(id: Int) -> List<Habit> {
+  claim never uses Storage
+
   known = await finished_census()
   known.habits_needing(id).filter(habit => colony.nest.specimen_of(habit) is none)
 }

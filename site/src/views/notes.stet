@@ -80,7 +80,8 @@ fn farewell(needed_for: [Habit]) -> Text {
   leaving = "It leaves the nest for good, and takes its gears with it."
   if needed_for.is_empty() { return leaving }
   drawers = if needed_for.size == 1 { "this empty drawer" } else { "these empty drawers" }
-  "{leaving} Without it, no pair could breed for {drawers}: {needed_for.map(habit => habit.title()).join(", ")}."
+  titles = needed_for.map(habit => habit.title()).join(", ")
+  "{leaving} Without it, no pair could breed for {drawers}: {titles}."
 }
 
 view PathNote(beetle: Beetle, figure: Figure) {

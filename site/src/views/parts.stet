@@ -13,7 +13,8 @@ pub view PartsPicker() {
   <div class="parts">
     <header>
       <p>
-        "Leave each part to chance, or pick it. Any wheel can take any job. A cross marks a dead end."
+        "Leave each part to chance, or pick it. Any wheel can take any job. "
+        "A cross marks a dead end."
       </p>
       <button
         class="link small"
