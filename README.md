@@ -24,7 +24,7 @@ It's written in Stet, whose pages are experimental. This one has been tried only
 
 ## The rules that it keeps
 
-All but one of the proofs are about site/src/rules. They cover calls that return, which leaves out a
+All but four of the claims are about site/src/rules. They cover calls that return, which leaves out a
 count of ticks or paces that's too large for 64 bits. A save that counts past 10^15 is refused as
 damaged, which is only tested. The proofs stop where the page takes over: nothing that's drawn is
 proved, and nor is which rule a button calls. Tests press the buttons, and read the drawings and the
@@ -73,11 +73,11 @@ again when a saved nest is read.
 - A hatchling that's waiting can be kept whenever the nest has room. It's then marked as kept, so it
   can't be kept twice, and the rest of the clutch still wait.
 - A pairing that's refused changes nothing, and one that isn't costs only the two parents.
-- A refusal for want of a couple, spring or oil is true. Any other gives unfair picks or want of
-  room as its reason. That a pairing ever succeeds is only tested.
+- Every refusal is true. A couple with enough spring and oil hatches whenever a mixture is open.
+- All of this holds with any aim, and so do the cabinet's rules below.
 
 **Only tested**
-- That picks which are called unfair are so, and that room is found whenever there is any along the
+- That no fair mixture is called unfair, and that room is found whenever there is any along the
   twelve directions that the search tries from each axle. Axles go only along those, so it turns
   down about a third of the founders' mixtures, many of which would fit at another angle.
 - That the glass back shows the fit. Tests measure the drawn outlines, for the founders, a clutch
@@ -108,6 +108,30 @@ its shell, follows the picks and has the whole aim. Only open mixtures hatch.
 - The question about retiring names each drawer that's empty as it's asked, that some pair can
   breed, and that none could without this beetle. Hatchlings count only once they're kept.
 - Planning is free, and works in a window that only watches.
+
+**Proved,** where "fair" and "fits" mean that the hatchery's own check and search accept it
+- The count of open mixtures, and of those with each habit, is what you'd get by building every
+  mixture once and asking which drawers that beetle would earn.
+- Every hatchling comes from an open mixture and has the whole aim. It has the very walk and rhythm
+  that are worked out from the picks.
+- The dead ends are just the unpicked parts whose pressing would leave nothing open. With nothing
+  open, the reason is the first that applies, and comes before spring and oil.
+- The list of pairs has just those with an open mixture, with their true counts and in the order
+  above, so it's empty only if no pair can. No list can be made until every pair has been counted.
+- A habit is said to need a beetle just when some pair can breed it, and every such pair has that
+  beetle in it.
+- Setting an aim, pressing a part or a pair, *Reset*, and working out what to say about retiring
+  never save the nest. The compiler checks that of the functions that do them.
+
+**Only tested:** that the page shows those answers, for the beetles that are in the nest now; which
+drawers it calls empty; what pressing a part does to the other picks; that no pair is listed twice;
+that swapping mother and father changes no count; a clutch's variety; and that the buttons call
+those functions and leave the nest alone.
+
+Workers count each pair once, as the page opens or a beetle joins, and the list says "Looking for
+pairs…" until they're done. With ten beetles on four cores that took 0.7 seconds at most from
+opening the page, and 0.2 for a newcomer, and other answers took under 0.1. On one core the first
+count took up to 2.4 seconds. Those times were measured by hand, and no test checks them.
 
 ### A predicted meeting of two pegs always happens on the stated tick
 
@@ -179,7 +203,8 @@ has listened to it.
 - A steering peg turns the beetle left or right by its *swivel*, which is 1 to 5 hours of the clock
   and is inherited. If a turn and a step come on one tick, the turn is first.
 - A flourish takes the ruby on the first wheel and the ruby on the last. It doesn't bend the path.
-  It opens the wings wider and for longer, but they're folded before their next peg comes.
+  It opens the wings wider and for longer, but they're folded before their next peg comes. The
+  picker shows each wheel's ruby in those two rows, Step and Wings.
 - There are no mutations, but an inherited wheel may take another job. Only strays bring new wheels.
 - Pairing takes spring and oil from both parents, and any beetle can be mother or father. The last
   two beetles can't be retired.
@@ -199,12 +224,12 @@ has listened to it.
 
 | In site/src | What's there |
 |-|-|
-| rules/ | Wheels, meetings, shells, routes, breeding and the nest, with their claims |
+| rules/ | Wheels, meetings, shells, routes, breeding, forecasts and the nest, with their claims |
 | drawing/ | Plain functions from those rules to outlines, angles, sheets of paper and notes |
 | state/ | The saved nest, which window tends it, the clock and the other vars |
 | views/ | The HTML and SVG, each file with its own styles |
 
 It uses Stet's look, icons, tabs, dialog, toasts, tooltips, shortcuts and extra/zoomable. It leaves
-extra/data_table, since the score is a moving picture and the parts picker is a set of buttons, and
-neither has rows to sort or filter. It leaves extra/tree_view, since a beetle records only the names
-of its two parents.
+extra/data_table, since the score is a moving picture, the parts picker and the pairs are buttons in
+a fixed order, and none has rows to sort or filter. It leaves extra/tree_view, since a beetle
+records only the names of its two parents.
