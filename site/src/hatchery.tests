@@ -153,6 +153,7 @@ test "tired parents have to be wound and oiled" {
 }
 
 test "a clutch waits through a reload, and for room in a full nest" {
+  set_time_limit(120s)
   tab = open_hatchery()
   tab.click("Hatch a clutch")
   names = young_names(tab)

@@ -1,7 +1,7 @@
 // One window tends the nest, and the others only watch.
 import json
 import random
-import test_tabs { BrowserTab, css, open_tab, wait }
+import test_tabs { BrowserTab, becomes_true, css, open_tab, wait }
 import ./rules/nest { Nest }
 import ./tab_helpers { click_all, open_paused, saved_nest, text_of, tick_of, tick_times }
 
@@ -83,10 +83,19 @@ test "a window that has to drop a stray says so, and goes on to follow and tend 
 test "a question that was left open can't retire a beetle once another window has taken over" {
   first = open_paused()
   first.click("Retire Filigree")
-  expect first.is_visible("Retire Filigree?")
+  expect becomes_true(1s, () => first.is_visible("Retire Filigree?"))
   second = open_paused()
   expect not first.is_visible("Retire Filigree?")
   expect beetles_in(first) == 5 and beetles_in(second) == 5
+}
+
+test "a question that's still waiting for its pairs isn't asked once another window has taken over" {
+  set_time_limit(120s)
+  first = open_paused()
+  first.click("Retire Filigree")
+  second = open_paused()
+  wait(1s)
+  expect not first.is_visible("Retire Filigree?") and beetles_in(second) == 5
 }
 
 test "a window that takes over keeps its own speed and pause" {

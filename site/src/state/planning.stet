@@ -21,6 +21,8 @@ pub live census = census_of(@breeders, @surveys)
 task survey_new_couples {
   restart on @breeders
 
+  // The page draws the nest first, and a burst of changes is surveyed once.
+  await sleep(20ms)
   couples = couples_among(@breeders)
   @surveys.retain(survey => couples.has(survey.couple))
   missing = couples.filter(couple => not @surveys.any(survey => survey.couple == couple))
