@@ -43,9 +43,11 @@ body { background: var(--baize) radial-gradient(ellipse at 50% 0, #1a312b, trans
 .watching p { margin: 0; font: 1.1rem var(--font-heading); color: var(--brass-light) }
 
 /* Stet's notice of a failed save is at the foot of the window too, so the toasts go above it. */
-:root:has(#notices p) .toasts { --toasts-inset: auto 1rem 7.5rem auto }
+:root:has(#notices p) { --notice-room: 6.5rem }
+.toasts { --toasts-inset: auto 1rem calc(1rem + var(--notice-room, 0px)) auto }
 
 h2, h3 { margin: 0; font-family: var(--font-heading); font-weight: 500; color: var(--brass-light) }
+dialog.confirm h2 { margin-bottom: 1rem }
 
 .masthead [role="tablist"] { margin: 0; border: 0; box-shadow: none }
 .masthead [role="tab"] { font: 1.15rem var(--font-heading) }

@@ -1,4 +1,4 @@
-.hatchery { display: grid; grid-template: auto 1fr / minmax(0, 530px) minmax(0, 2fr) minmax(0, 3fr); gap: var(--gutter); min-height: calc(var(--stage) + 152px) }
+.hatchery { display: grid; grid-template: auto 1fr / minmax(0, 530px) minmax(280px, 2fr) minmax(0, 3fr); gap: var(--gutter); min-height: calc(var(--stage) + 152px) }
 .hatchery > :global(.clutch) { grid-column: 2 / -1 }
 .pairing { display: flex; flex-direction: column; grid-row: span 2; align-self: start; gap: 12px; min-height: calc(var(--stage) + 152px) }
 
