@@ -24,7 +24,7 @@ It's written in Stet, whose pages are experimental. This one has been tried only
 
 ## The rules that it keeps
 
-All but four of the claims are about site/src/rules. They cover calls that return, which leaves out a
+Nearly all of the proofs are about site/src/rules. They cover calls that return, which leaves out a
 count of ticks or paces that's too large for 64 bits. A save that counts past 10^15 is refused as
 damaged, which is only tested. The proofs stop where the page takes over: nothing that's drawn is
 proved, and nor is which rule a button calls. Tests press the buttons, and read the drawings and the
@@ -129,9 +129,9 @@ that swapping mother and father changes no count; a clutch's variety; and that t
 those functions and leave the nest alone.
 
 Workers count each pair once, as the page opens or a beetle joins, and the list says "Looking for
-pairs…" until they're done. With ten beetles on four cores that took 0.7 seconds at most from
+pairs…" until they're done. With ten beetles on four cores that took 0.6 to 0.8 seconds from
 opening the page, and 0.2 for a newcomer, and other answers took under 0.1. On one core the first
-count took up to 2.4 seconds. Those times were measured by hand, and no test checks them.
+count took 1.5 to 3.4 seconds. Those times were measured by hand, and no test checks them.
 
 ### A predicted meeting of two pegs always happens on the stated tick
 
