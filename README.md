@@ -6,7 +6,8 @@ or a rose window, and when two ruby pegs will line up for a flourish.
 
 - **The tray** holds up to ten beetles. Pick one to study it, or take in a stray for new wheels.
 - **The bench** shows its gears through a glass back, traces its path, rolls a score of its coming
-  actions, and names the tick of its next flourish. *Skip to it* goes there.
+  actions, and names the tick of its next flourish. *Skip to it* goes there, and moving a ruby to
+  another peg changes it.
 - **The hatchery** pairs two beetles. Aim for a habit, leave each part to chance or pick it, read
   the forecast before you pay, and keep the young that you like.
 - **The cabinet** has fifteen habits to breed for.
@@ -148,6 +149,21 @@ count took 1.5 to 3.4 seconds. Those times were measured by hand, and no test ch
 and on no others after tick 0, that the flourish is drawn on them, the line that names it, and the
 stars on the paper.
 
+### Moving a ruby changes one beetle's flourishes, and none of its other actions
+
+*Move step ruby* and *Move wings ruby* each move that wheel's ruby to the peg on the next higher
+tooth, or from the highest round to the lowest. It's free, it's saved, and it works on a beetle
+that's running, paused or run down. A button is out of use if its wheel has one peg, and both are in
+a window that only watches.
+
+- The young get a wheel with its ruby where it is as they hatch, whichever job it takes. Those that
+  have hatched already, and the cabinet's specimens, keep their own.
+- A move never makes up a flourish that didn't happen. The note's count, the stars on the paper, the
+  line on the glass and the score give just the flourishes since a ruby was last moved, even if it
+  was moved back to where it began. Like tick 0, the tick of a move is never a meeting.
+- Two wheels that differ only in their rubies walk alike, so they don't count as variety in a
+  clutch's walks.
+
 ### One window tends the nest
 
 It's the one that was last opened, reloaded or shown again, or in which *Tend it here* was last
@@ -180,6 +196,10 @@ A Show-off flourishes every 24 ticks or sooner, and a Comet every 400 or more. E
 by its first flourish. A figure is shown once it's drawn, and a ribbon after one repeat. A
 Wallflower never flourishes, and has shown that on the tick that's its two ruby wheels' tooth counts
 multiplied. The drawer fills at the next save, which is within a second.
+
+Once a ruby is moved, those three habits go by where the rubies are now, and have to be shown
+afresh: by the first flourish after the move, or for a Wallflower, that many ticks after it. A drawer
+that's filled stays filled, and a figure that's half drawn still counts.
 
 **Proved,** for a new nest and any run of changes to it, even by methods of `Nest` added later
 - Each beetle that's bred has just those habits recorded, on just those ticks. Founders and strays
