@@ -19,8 +19,10 @@ pub type Side = left | right
 // Teeth are numbered from 1, in the order that they reach the lever.
 pub data Peg { tooth: Int, side: Side = :right }
 
-pub type Wheel { pub readonly teeth: Teeth, pub readonly pegs: List<Peg> }
+// `ruby_at` is the place in `pegs` of the one that's set with a ruby.
+pub type Wheel { pub readonly teeth: Teeth, pub readonly pegs: List<Peg>, ruby_at: Int = 0 }
   claim 1 <= @pegs.size <= most_pegs
+  claim 0 <= @ruby_at < @pegs.size
   claim every peg in @pegs { 1 <= peg.tooth <= @teeth }
   // allow(slow-guard): there are at most four pegs.
   claim every later in 0..@pegs.size {
@@ -127,11 +129,42 @@ pub fn Wheel.ticks_since_trip(self, tick: Tick) -> Int? {
   none
 }
 
-// A wheel's first peg is set with a ruby. Rubies are the pegs that can line up for a flourish.
-pub fn Wheel.ruby(self) -> Int { @pegs[0].tooth }
+// The tooth that has the ruby. Rubies are the pegs that can line up for a flourish.
+pub fn Wheel.ruby(self) -> Int { @pegs[@ruby_at].tooth }
 
-// Cuts a wheel with a peg on each of these teeth. A negative number is a peg that turns left.
-// Returns none if there can be no such wheel.
+pub fn Wheel.can_move_ruby(self) -> Bool { @pegs.size > 1 }
+
+// Whether the pegs are as they were, and the ruby is on the next higher one, or has gone from the
+// highest round to the lowest.
+pub spec fn has_ruby_moved(before: Wheel, after: Wheel) -> Bool {
+  (from, to) = (before.ruby(), after.ruby())
+  after.teeth == before.teeth
+    and after.pegs == before.pegs
+    and if to > from {
+      every peg in before.pegs { not (from < peg.tooth < to) }
+    } else {
+      every peg in before.pegs { to <= peg.tooth <= from }
+    }
+}
+
+pub fn Wheel.move_ruby(edit self) {
+  claim has_ruby_moved(old self, self)
+  claim (@ruby() != (old self).ruby()) == (old self).can_move_ruby()
+
+  // A stray's pegs are listed in any order.
+  from = @ruby()
+  for at, peg in @pegs {
+    if @teeth_between(from, peg.tooth) < @teeth_between(from, @ruby()) { @ruby_at = at }
+  }
+}
+
+// Counts upward and round, so from a tooth to itself is a whole turn.
+fn Wheel.teeth_between(self, from: Int, to: Int) -> Int {
+  if to > from { to - from } else { to - from + @teeth }
+}
+
+// Cuts a wheel with a peg on each of these teeth, and the ruby on the first. A negative number is a
+// peg that turns left. Returns none if there can be no such wheel.
 pub fn cut(teeth: Int, pegged: [Int]) -> Wheel? {
   pegs =
     pegged.map(tooth => Peg { tooth: tooth.abs(), side: if tooth < 0 { :left } else { :right } })

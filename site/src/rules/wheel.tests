@@ -33,3 +33,27 @@ test "a wheel that can't be made isn't cut" {
   expect cut(8, []) is none and cut(8, [1, 2, 3, 4, 5]) is none
   expect cut(8, [0]) is none and cut(8, [9]) is none and cut(8, [3, -3]) is none
 }
+
+test "a ruby goes up the teeth and round, in whatever order the pegs were cut" {
+  var wheel = cut(12, [7, -12, 1, -9]) else panic("this wheel can be cut")
+  var rubies = List<Int>()
+  for _ in 0..5 {
+    wheel.move_ruby()
+    rubies.push(wheel.ruby())
+  }
+
+  expect rubies == [9, 12, 1, 7, 9]
+}
+
+test "a ruby visits each peg once on its way round, and the levers trip as before" (start: Wheel) {
+  var wheel = copy start, rubies = List<Int>()
+  for _ in start.pegs {
+    wheel.move_ruby()
+    rubies.push(wheel.ruby())
+    for tick in 0..60 { expect wheel.peg_at(tick) == start.peg_at(tick) }
+  }
+
+  teeth = start.pegs.map(peg => peg.tooth).sorted()
+  expect rubies == teeth.filter(it => it > start.ruby()) + teeth.filter(it => it <= start.ruby())
+  expect wheel == start
+}
