@@ -10,7 +10,7 @@ import ./wheel { Tick }
 // The color of a beetle's enamel, in degrees round the color wheel.
 pub type Hue = Int where 0 <= it < 360
 
-// Everything that a beetle inherits. None of it changes after hatching.
+// Everything that a beetle inherits. After hatching, only its rubies can be moved.
 pub data Design { train: Train, swivel: Swivel, hue: Hue }
 
 pub fn Design.gait(self) -> Gait {
@@ -58,9 +58,20 @@ pub fn Design.rhythm(self) -> Rhythm? {
   meeting.rhythm(@train.wheel(:step), @train.wheel(:wings))
 }
 
+// The rhythm of rubies that were put where they are on this tick, and so didn't meet until later.
+pub fn Design.rhythm_after(self, since: Tick) -> Rhythm? {
+  claim every tick: Tick {
+    (tick > since and is_flourish(self, tick))
+      == (result is some(found) and meeting.is_on_beat(found, tick))
+  }
+
+  (try @rhythm()).after(since)
+}
+
 pub type Origin = founder | stray | bred(mother: Text, father: Text)
 
 // Only a beetle that was bred in the nest has `feats`, so only those can fill the cabinet.
+// `rubies_since` is the tick on which a ruby was last moved, or 0 if none has been.
 pub data Beetle {
   key id: Int,
   name: Text,
@@ -69,6 +80,7 @@ pub data Beetle {
   generation: Int = 1,
   motor: Motor = Motor {},
   feats: List<Feat> = [],
+  rubies_since: Tick = 0,
 }
 
 pub Beetle is Json

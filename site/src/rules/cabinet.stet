@@ -27,25 +27,30 @@ pub data Feat { habit: Habit, tick: Tick }
 // The first beetle that showed a habit. It stays in the cabinet after the beetle is retired.
 pub data Specimen { habit: Habit, name: Text, design: Design }
 
-spec fn is_first_flourish(design: Design, tick: Tick) -> Bool {
-  is_flourish(design, tick) and every sooner in 0..tick { not is_flourish(design, sooner) }
+spec fn is_first_flourish(design: Design, since: Tick, tick: Tick) -> Bool {
+  tick > since
+    and is_flourish(design, tick)
+    and every sooner in since + 1..tick { not is_flourish(design, sooner) }
 }
 
 spec fn flourishes_again(design: Design, tick: Tick, within: Int) -> Bool {
   any later in tick + 1..=tick + within { is_flourish(design, later) }
 }
 
-// Whether a beetle really has this habit, and first shows it on this tick. The periods are written
-// out, so that a slip in a constant above can't change the rule too.
-pub spec fn is_true_feat(design: Design, feat: Feat) -> Bool {
+// Whether a beetle really has this habit, and first shows it on this tick, if its rubies have been
+// where they are `since` that one. The periods are written out, so that a slip in a constant above
+// can't change the rule too.
+pub spec fn is_true_feat(design: Design, since: Tick, feat: Feat) -> Bool {
   match feat.habit {
     :walks(shape) => {
       figure = figure_of(Route(design.gait()))
       shape == figure.shape and feat.tick == figure.ticks
     }
-    :show_off => is_first_flourish(design, feat.tick) and flourishes_again(design, feat.tick, 24)
-    :comet => is_first_flourish(design, feat.tick) and not flourishes_again(design, feat.tick, 399)
-    :wallflower => feat.tick == design.train.wheels[0].teeth * design.train.wheels[3].teeth
+    :show_off =>
+      is_first_flourish(design, since, feat.tick) and flourishes_again(design, feat.tick, 24)
+    :comet =>
+      is_first_flourish(design, since, feat.tick) and not flourishes_again(design, feat.tick, 399)
+    :wallflower => feat.tick == since + design.train.wheels[0].teeth * design.train.wheels[3].teeth
       and every tick: Tick { not is_flourish(design, tick) }
   }
 }
@@ -60,24 +65,24 @@ pub spec fn has_habit(design: Design, habit: Habit) -> Bool {
   }
 }
 
-pub fn feats_of(design: Design) -> List<Feat> {
-  claim every feat: Feat { result.has(feat) == is_true_feat(design, feat) }
+pub fn feats_of(design: Design, since: Tick = 0) -> List<Feat> {
+  claim every feat: Feat { result.has(feat) == is_true_feat(design, since, feat) }
   claim every habit: Habit {
     result.any(feat => feat.habit == habit) == has_habit(design, habit)
   }
 
   figure = figure_of(Route(design.gait()))
   var feats: List<Feat> = [Feat { habit: :walks(figure.shape), tick: figure.ticks }]
-  if design.rhythm() is some(rhythm) {
+  if design.rhythm_after(since) is some(rhythm) {
     if rhythm.period <= show_off_period {
       feats.push(Feat { habit: :show_off, tick: rhythm.first })
     }
 
     if rhythm.period >= comet_period { feats.push(Feat { habit: :comet, tick: rhythm.first }) }
   } else {
-    // By this tick the two rubies have stood in every way that they ever will.
+    // In this many ticks the two rubies have stood in every way that they ever will.
     span = design.train.wheel(:step).teeth * design.train.wheel(:wings).teeth
-    feats.push(Feat { habit: :wallflower, tick: span })
+    feats.push(Feat { habit: :wallflower, tick: since + span })
   }
 
   feats

@@ -92,6 +92,17 @@ pub fn Rhythm.latest_by(self, tick: Tick) -> Int? {
   tick - try @ticks_since(tick)
 }
 
+// Just the meetings that come after this tick.
+pub fn Rhythm.after(self, since: Tick) -> Rhythm {
+  claim result.period == @period and result.first > since
+  claim every tick: Tick {
+    is_on_beat(result, tick) == (tick > since and is_on_beat(self, tick))
+  }
+
+  last = @latest_by(since) else return self
+  Rhythm { first: last + @period, period: @period }
+}
+
 proof fn beats_add_up(rhythm: Rhythm, tick: Int) {
   claim beats_counted(rhythm, tick)
     == if tick < rhythm.first { 0 } else { (tick - rhythm.first) / rhythm.period + 1 }

@@ -40,3 +40,8 @@ test "a rhythm's counts match two wheels that are watched" (first: Wheel, second
     expect found.ticks_since(tick) == last.map(then => tick - then)
   }
 }
+
+test "the meetings after a tick leave out one that's on it" {
+  whole = Rhythm { first: 23, period: 63 }
+  expect [0, 22, 23, 85, 86].map(since => Int(whole.after(since).first)) == [23, 23, 86, 86, 149]
+}

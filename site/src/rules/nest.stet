@@ -11,6 +11,8 @@ import ./mixture { Couple, Wishes, follows, gives_none_twice, is_child }
 import ./motor { Motor, full_oil, full_spring }
 import ./names { unused_name }
 import ./stray { stray_design }
+import ./train { Job }
+import ./wheel { has_ruby_moved }
 
 pub const compartments = 10
 
@@ -48,6 +50,7 @@ pub type Nest {
   }
   // These hold for any change, and are proved without being asked of a saved nest as it's read.
   claim every pub method { only_young_are_bred(old self, self) }
+  claim every pub method { dates_new_gears(old @beetles, @beetles) }
   claim every pub method {
     if have_true_feats(old @beetles) {
       have_true_feats(@beetles) and fills_drawers_fairly(old self, self)
@@ -67,11 +70,22 @@ spec fn only_young_are_bred(before: Nest, after: Nest) -> Bool {
   }
 }
 
+// Whether each beetle whose gears have changed has noted the tick, so that nothing that it did
+// before then can be put down to them.
+spec fn dates_new_gears(before: [Beetle], after: [Beetle]) -> Bool {
+  every beetle in after {
+    beetle.rubies_since == beetle.motor.ticks or any was in before {
+      (was.id, was.design, was.rubies_since) == (beetle.id, beetle.design, beetle.rubies_since)
+    }
+  }
+}
+
 // Whether each bred beetle has all of its own feats and no others, and the rest have none.
 spec fn have_true_feats(beetles: [Beetle]) -> Bool {
   every beetle in beetles {
     every feat: Feat {
-      beetle.feats.has(feat) == (beetle.origin is :bred(_, _) and is_true_feat(beetle.design, feat))
+      beetle.feats.has(feat)
+        == (beetle.origin is :bred(_, _) and is_true_feat(beetle.design, beetle.rubies_since, feat))
     }
   }
 }
@@ -84,7 +98,7 @@ spec fn fills_drawers_fairly(before: Nest, after: Nest) -> Bool {
         and (specimen.name, specimen.design) == (beetle.name, beetle.design)
         and any feat in beetle.feats {
           feat.habit == specimen.habit
-            and is_true_feat(beetle.design, feat)
+            and is_true_feat(beetle.design, beetle.rubies_since, feat)
             and feat.tick <= beetle.motor.ticks
         }
     }
@@ -106,7 +120,10 @@ pub fn read_saved(text: Str) -> Nest? {
   nest = try json.try_decode<Nest>(text)
   var counts: List<Int> = [nest.next_id]
   if nest.clutch is some(clutch) { counts.push(clutch.generation) }
-  for beetle in nest.beetles { counts.extend([beetle.generation, beetle.motor.ticks]) }
+  for beetle in nest.beetles {
+    counts.extend([beetle.generation, beetle.motor.ticks, beetle.rubies_since])
+  }
+
   if counts.any(count => count > highest_saved_count) { none } else { nest }
 }
 
@@ -193,6 +210,56 @@ pub fn Nest.run_to(edit self, id: Int, tick: Int) {
       beetle.motor = beetle.motor.after(ahead)
     }
   }
+}
+
+// Whether the ruby on this job's wheel has moved on, and every other part is as it was.
+spec fn has_moved_just(job: Job, before: Design, after: Design) -> Bool {
+  after == Design { ..before, train: after.train }
+    and (after.train.shell, after.train.seats) == (before.train.shell, before.train.seats)
+    and every at, was in before.train.wheels {
+      wheel = after.train.wheels[at]
+      if at == Int(job) { has_ruby_moved(was, wheel) } else { wheel == was }
+    }
+}
+
+// Moves the ruby on one of a beetle's wheels to the next peg, if that wheel has another.
+pub fn Nest.move_ruby(edit self, id: Int, job: Job) {
+  claim keep_shelves(old self, self)
+  claim @beetles.size == old @beetles.size
+  claim every at, was in old @beetles {
+    now = @beetles[at]
+    if was.id == id and was.design.train.wheels[Int(job)].pegs.size > 1 {
+      has_moved_just(job, was.design, now.design)
+        and now
+          == Beetle { ..was, design: now.design, feats: now.feats, rubies_since: was.motor.ticks }
+    } else {
+      now == was
+    }
+  }
+
+  // No beetle steps, turns, blinks or opens its wings on other ticks, or steers another way.
+  claim every at, was in old @beetles {
+    every lever in 0..4 {
+      every tick: Int {
+        wheel.peg_under_lever(@beetles[at].design.train.wheels[lever], tick)
+          == wheel.peg_under_lever(was.design.train.wheels[lever], tick)
+      }
+    }
+  }
+
+  // A move can't earn a drawer for flourishes, or a want of them, that were never seen.
+  claim every at, was in old @beetles {
+    every feat in @beetles[at].feats {
+      was.feats.has(feat) or feat.habit is :walks(_) or feat.tick > was.motor.ticks
+    }
+  }
+
+  at = @beetles.find_where(beetle => beetle.id == id) else return
+  edit beetle = @beetles[at]
+  if not beetle.design.train.wheel(job).can_move_ruby() { return }
+  beetle.design.train.move_ruby(job)
+  beetle.rubies_since = beetle.motor.ticks
+  if beetle.origin is :bred(_, _) { beetle.feats = feats_of(beetle.design, beetle.rubies_since) }
 }
 
 pub fn Nest.retire(edit self, id: Int) {

@@ -52,10 +52,27 @@ test "the last pair can't be retired" {
 
 test "a nest reads back as it was saved" { expect read_saved(json.encode(Nest())) == Nest() }
 
+// This was saved before rubies could be moved. It has a clutch and a specimen too.
+const old_save: Str = embed "nest_with_fixed_rubies.json"
+
+test "an older save opens with each ruby on its wheel's first peg, from tick 0" {
+  nest = read_saved(old_save) else panic("it opens")
+  rubies = nest.beetles.map(beetle => beetle.design.train.wheels.map(wheel => wheel.ruby()))
+  expect rubies == [[2, 3, 9, 5], [1, 18, 6, 2]]
+  expect nest.beetles.all(beetle => beetle.rubies_since == 0)
+  expect nest.specimens.size == 1 and hatchlings_of(nest).size == 1
+}
+
+test "a save is refused for a ruby that's on no peg" {
+  save = json.encode(Nest()).replace(`"ruby_at":0`, `"ruby_at":` + each("-1", "1"))
+  expect read_saved(save) is none
+}
+
 test "a save is refused for a count that no tinkerer could reach, and not for one less" {
   var nest = Nest()
   _ = nest.pair(1, 2, Wishes {}, Aim {}, 7)
-  (field, count) = each(("ticks", 300), ("next_id", 6), ("generation", 1), ("generation", 2))
+  (field, count) =
+    each(("ticks", 300), ("next_id", 6), ("generation", 1), ("generation", 2), ("rubies_since", 0))
   is_read = ["1000000000000000", "1000000000000001"].map(high => {
     named = `"` + field + `":`
     read_saved(json.encode(nest).replace("{named}{count}", "{named}{high}")) is not none
@@ -123,7 +140,75 @@ test "a full nest takes in nobody" {
   expect nest.keep(hatchlings_of(nest)[0].name) is none
 }
 
-type Chore = pair(u8, u8) | keep(u8) | stray | retire(u8) | tend | run(u16)
+test "moving a ruby is free, and changes neither the other beetles nor the young" {
+  var nest = Nest()
+  _ = nest.pair(4, 1, Wishes {}, Aim {}, 7)
+  before = copy nest
+  nest.move_ruby(4, :step)
+  expect nest.beetles[3].design.train.wheels.map(wheel => wheel.ruby()) == [5, 3, 9, 5]
+  expect nest.beetles[3].motor == before.beetles[3].motor and nest.clutch == before.clutch
+  expect nest.beetles[..3] == before.beetles[..3] and nest.beetles[4] == before.beetles[4]
+}
+
+test "a ruby with no other peg stays put, and so does one on a beetle that has gone" {
+  var nest = Nest()
+  nest.move_ruby(3, :wings)
+  nest.move_ruby(99, :step)
+  expect nest == Nest()
+}
+
+// Beetle 6 is bred with Tock's step and wings wheels.
+fn nest_with_show_off() -> Nest {
+  var nest = Nest()
+  wheels = [from_father(:step), none, none, from_father(:wings)]
+  _ = nest.pair(1, 2, Wishes { wheels }, Aim {}, 7)
+  expect nest.keep(hatchlings_of(nest)[0].name) == 6
+  nest
+}
+
+// Runs on to this tick, and returns each drawer for rhythm that fills, with the tick that it does.
+fn tempos_earned(edit nest: Nest, until: Int) -> List<(Habit, Int)> {
+  var earned = List<(Habit, Int)>()
+  for tick in nest.beetles[5].motor.ticks..=until {
+    nest.run_to(6, tick)
+    for specimen in nest.collect_specimens() {
+      if specimen.habit is not :walks(_) { earned.push((specimen.habit, tick)) }
+    }
+  }
+
+  earned
+}
+
+test "a Wallflower whose ruby is moved has to flourish after that to be a Show-off" {
+  // With its step ruby on tooth 4 of 6 it's a Wallflower on tick 144. With it on tooth 1 it
+  // flourishes on 13 and every 24 ticks after that, as it would have on the tick of the move.
+  var nest = nest_with_show_off()
+  nest.move_ruby(6, :step)
+  expect tempos_earned(edit nest, 133) == []
+  nest.move_ruby(6, :step)
+  expect tempos_earned(edit nest, 400) == [(:show_off, 157)]
+}
+
+test "a Show-off whose ruby is moved has its whole wait as a Wallflower still to come" {
+  var nest = nest_with_show_off()
+  moved_on = each(12, 200)
+  expect tempos_earned(edit nest, moved_on).size == if moved_on < 13 { 0 } else { 1 }
+  specimens = copy nest.specimens
+  nest.move_ruby(6, :step)
+  expect tempos_earned(edit nest, 400) == [(:wallflower, moved_on + 6 * 24)]
+  expect nest.specimens[..specimens.size] == specimens
+}
+
+test "a moved ruby doesn't put off a figure's drawer, or let a founder fill one" {
+  var nest = nest_with_show_off()
+  figure = copy nest.beetles[5].feats[0]
+  nest.run(20)
+  for id in [2, 6] { nest.move_ruby(id, :step) }
+  expect figure.habit is :walks(_) and nest.beetles[5].feats.has(figure)
+  expect nest.beetles[1].feats == []
+}
+
+type Chore = pair(u8, u8) | keep(u8) | stray | retire(u8) | tend | run(u16) | move_ruby(u8, Job)
 
 test "whatever the tinkerer does, no name is shared and the nest can be saved" (
   chores: [Chore; 12],
@@ -146,6 +231,7 @@ test "whatever the tinkerer does, no name is shared and the nest can be saved" (
         nest.oil(ids)
       }
       :run(ticks) => nest.run(ticks)
+      :move_ruby(at, job) => nest.move_ruby(ids[Int(at) % ids.size], job)
     }
 
     expect Set.of(nest.beetles.map(beetle => beetle.name)).size == nest.beetles.size

@@ -41,6 +41,8 @@ pub Train is Json
 pub fn Train.wheel(self, job: Job) -> read Wheel { @wheels[Int(job)] }
 pub fn Train.seat(self, job: Job) -> Seat { @seats[Int(job) + 1] }
 
+pub fn Train.move_ruby(edit self, job: Job) { @wheels[Int(job)].move_ruby() }
+
 // Seats these wheels in the shell. Returns none if there's no room for them along the `directions`,
 // though there may be some at another angle.
 pub fn fit(shell: Shell, wheels: [Wheel; 4]) -> Train? {
