@@ -60,7 +60,7 @@ pub fn breed(chart: Chart, wishes: Wishes, aim: Aim, seed: Int) -> Brood {
 fn are_alike(first: Design, second: Design, wishes: Wishes) -> Bool {
   is_walk_picked =
     wishes.wheels[Int(Job.step)] is not none and wishes.wheels[Int(Job.turn)] is not none
-  first.gait() == second.gait()
+  first.gait().is_like(second.gait())
     and (not is_walk_picked or first.train.wheels == second.train.wheels)
 }
 

@@ -101,3 +101,20 @@ test "young that were aimed for have the habit, and there are some whenever any 
     expect young.size == min(gaits.size, 3)
   }
 }
+
+test "a moved ruby is inherited, but doesn't make another way of walking" {
+  // The parents are alike but for one ruby, so their step wheels give the same walk.
+  var couple = couple_of(1, 1)
+  couple.father.train.move_ruby(:step)
+  wheels = [none, from_father(:turn), from_mother(:blink), from_mother(:wings)]
+  chart = Chart(couple)
+  for seed in 0..10 {
+    young = breed(chart, Wishes { wheels }, Aim {}, seed).young
+    expect young.count(it => it.mixture.wheels[0].job == :step) == 1
+  }
+
+  // It keeps its place in another job too.
+  picked = Wishes { wheels: [none, from_father(:step), none, none] }
+  expect aimless(couple, picked, 1).young.map(it => it.design.train.wheel(:turn).ruby())
+    == [4, 4, 4]
+}

@@ -8,6 +8,11 @@ pub type Swivel = Int where 1 <= it <= 5
 // The parts that decide where a beetle goes.
 pub data Gait { legs: Wheel, steering: Wheel, swivel: Swivel }
 
+// A ruby makes no difference to a walk.
+pub fn Gait.is_like(self, other: Gait) -> Bool {
+  @legs.is_cut_like(other.legs) and @steering.is_cut_like(other.steering) and @swivel == other.swivel
+}
+
 pub data Pose { spot: Spot = spot.home, heading: Heading = 0 }
 
 // The model walks tick by tick from home, for as long as it's asked to.

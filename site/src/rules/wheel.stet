@@ -132,6 +132,9 @@ pub fn Wheel.ticks_since_trip(self, tick: Tick) -> Int? {
 // The tooth that has the ruby. Rubies are the pegs that can line up for a flourish.
 pub fn Wheel.ruby(self) -> Int { @pegs[@ruby_at].tooth }
 
+// Whether the two are the same, but perhaps for where their rubies are.
+pub fn Wheel.is_cut_like(self, other: Wheel) -> Bool { @teeth == other.teeth and @pegs == other.pegs }
+
 pub fn Wheel.can_move_ruby(self) -> Bool { @pegs.size > 1 }
 
 // Whether the pegs are as they were, and the ruby is on the next higher one, or has gone from the
