@@ -5,6 +5,7 @@ import ../rules/aim { Aim }
 import ../rules/cabinet { Specimen }
 import ../rules/mixture { Wishes }
 import ../rules/nest { Nest, Refusal, read_saved }
+import ../rules/train { Job }
 import ./tending
 
 // A slot that has failed to save stops following the device. So the nest is read from one that
@@ -137,6 +138,8 @@ pub fn wind(ids: [Int]) { _ = change(it => it.wind(ids)) }
 pub fn oil(ids: [Int]) { _ = change(it => it.oil(ids)) }
 
 pub fn run_to(id: Int, tick: Int) { _ = change(it => it.run_to(id, tick)) }
+
+pub fn move_ruby(id: Int, job: Job) { _ = change(it => it.move_ruby(id, job)) }
 
 pub fn retire(id: Int) { _ = change(it => it.retire(id)) }
 

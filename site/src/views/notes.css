@@ -9,5 +9,6 @@ p { margin: 0; font-size: 0.875rem; line-height: 1.4 }
 .note { display: grid; justify-items: start; gap: 5px; padding-top: 9px; border-top: 1px solid var(--line) }
 .note > :global(.care) { width: 100% }
 .flourish h3 { color: #ff9db1 }
+.rubies { display: flex; flex-wrap: wrap; gap: 5px }
 .pedigree, .condition, .countdown { font-size: 0.82rem; color: var(--faint) }
 .countdown, .condition { font-variant-numeric: tabular-nums }

@@ -5,6 +5,7 @@ import ../rules/beetle { Beetle, Design }
 import ../rules/cabinet { Habit }
 import ../rules/figure { Figure }
 import ../rules/meeting { Rhythm }
+import ../rules/train { Job }
 import ../state/clock
 import ../state/colony
 import ../state/pairing
@@ -145,6 +146,17 @@ view FlourishNote(beetle: Beetle, rhythm: Rhythm?) {
       <h3><small>"Next flourish "</small>"Never"</h3>
       <p>{why_never(beetle.design)}</p>
     }
+    <div class="rubies">
+      for job in [Job.step, Job.wings] {
+        <button
+          class="small"
+          disabled={not beetle.design.train.wheel(job).can_move_ruby() or not tending.is_here}
+          on.click={colony.move_ruby(beetle.id, job)}
+        >
+          "Move {job.name} ruby"
+        </button>
+      }
+    </div>
   </div>
 }
 
