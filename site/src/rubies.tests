@@ -1,8 +1,10 @@
 // A beetle's rubies can be moved from peg to peg at the bench.
 import test_tabs { BrowserTab, becomes_true, css, wait }
 import ./hatchery_helpers { aim_at, pairs, young_names }
+import ./rules/founders { founders }
+import ./svg_helpers { attribute_of }
 import ./tab_helpers {
-  click_all, open_paused, saved_nest, stated_flourish, text_of, tick_of, tick_times,
+  click_all, open_paused, put_on_bench, saved_nest, stated_flourish, text_of, tick_of, tick_times,
 }
 
 with test_tabs
@@ -119,6 +121,88 @@ test "a window that watches can't move a ruby, and follows one that's moved in t
   first.click("Tend it here")
   first.click(move_wings)
   expect second.is_disabled(move_step) and becomes_true(2s, () => stated_flourish(second) is none)
+}
+
+test "the glass and the score show a moved ruby on its new peg, and every peg where it was" {
+  tab = open_on("Rover")
+  places = peg_places(tab)
+  expect ruby_beats(tab, "step") == [106, 114] and ruby_beats(tab, "wings") == [115]
+  click_all(tab, [move_step, move_step, move_wings])
+  expect peg_places(tab) == places
+  expect tab.count(css(".under-glass .ruby")) == 2
+  expect tab.count(css(".under-glass .job-step .ruby:nth-of-type(3)")) == 1
+  expect tab.count(css(".under-glass .job-wings .ruby:nth-of-type(2)")) == 1
+  expect ruby_beats(tab, "step") == [102, 110, 118] and ruby_beats(tab, "wings") == [104]
+  expect stated_flourish(tab) == 126 and tab.texts(css(".flourish-tick")) == ["126"]
+}
+
+fn peg_places(tab: BrowserTab) -> List<Text> {
+  [("step", 1), ("step", 2), ("step", 3), ("wings", 1), ("wings", 2)].map(((job, nth)) => {
+    peg = ".under-glass .job-{job} .peg:nth-of-type({nth})"
+    "{attribute_of(tab, peg, "cx")} {attribute_of(tab, peg, "cy")}"
+  })
+}
+
+// The ticks from 101 to 120 on which the score has this wheel's ruby.
+fn ruby_beats(tab: BrowserTab, job: Str) -> List<Int> {
+  ticks = List.filled_by(20, at => 101 + at)
+  ticks.filter(tick => tab.count(css(".beat[data-tick='{tick}'] .job-{job}.ruby")) == 1)
+}
+
+test "a move makes up no flourish, even on its own tick, and the next one is counted" {
+  // With its step ruby on tooth 5, Rover would have flourished on ticks 5 and 93.
+  (tab, moved_on) = (open_paused(), each(93, 96, 100))
+  put_on_bench(tab, founders()[3].design, moved_on)
+  drawn = beetle_as_drawn(tab)
+  tab.click(move_step)
+  expect text_of(tab, ".flourish p").ends_with("They haven't since one was moved.")
+  expect tab.count(css(".halo, .beam, .fanfare, .star:not(.foretold), .score .flourish")) == 0
+  expect beetle_as_drawn(tab) == drawn
+
+  tab.click("Skip to it")
+  tab.reload()
+  tab.click("Pause")
+  expect text_of(tab, ".flourish p").ends_with("They've met once since one was moved.")
+  for mark in [
+    ".under-glass .halo", ".tray .halo", ".beam", ".fanfare", ".star:not(.foretold)",
+    ".score .flourish",
+  ] {
+    expect tab.count(css(mark)) == 1
+  }
+}
+
+// Its wing cases and a leg, under the glass.
+fn beetle_as_drawn(tab: BrowserTab) -> List<Text> {
+  [
+    ".wing-case[transform^='scale(1 1)']",
+    ".beetle > g[transform='scale(1 1)'] > .leg:first-child",
+  ].map(part => attribute_of(tab, ".under-glass {part}", "transform"))
+}
+
+test "the paper's stars start afresh, and the hollow one marks where the next flourish is made" {
+  tab = open_paused()
+  before = attribute_of(tab, ".star.foretold", "transform")
+  expect tab.count(css(".star")) == 2
+  tab.click(move_step)
+  foretold = attribute_of(tab, ".star.foretold", "transform")
+  expect tab.count(css(".star")) == 1 and foretold != before
+  tab.click("Skip to it")
+  expect attribute_of(tab, ".tracing .walker", "transform").starts_with(foretold)
+  tab.click("Skip to it")
+  expect text_of(tab, ".flourish p").ends_with("They've met 2 times since one was moved.")
+  expect tab.count(css(".star:not(.foretold)")) == 2
+}
+
+test "at Whirring the glass names no flourish from before a move" {
+  tab = open_paused()
+  tab.set_frame_rate(20)
+  tab.type("Speed", "Whirring")
+  tab.click("Play")
+  expect text_of(tab, ".fanfare") == "Flourish on tick 132"
+  tab.click(move_step)
+  expect text_of(tab, ".fanfare") == ""
+  wait(1s)
+  expect text_of(tab, ".fanfare") == "Flourish on tick 408"
 }
 
 test "a habit that has just been shown gets its drawer, though a ruby is moved before the save" {

@@ -40,18 +40,19 @@ fn stance_on(design: Design, rhythm: Rhythm?, tick: Tick) -> Stance {
   Stance {
     stride: if design.train.wheel(:step).trips_by(tick) % 2 == 0 { 1.0 } else { -1.0 },
     blink: fading(design.train.wheel(:blink).ticks_since_trip(tick), over: 2),
-    wings: wings_on(design, tick),
+    wings: wings_on(design, rhythm, tick),
     flourish: fading(since_flourish, over: flourish_ticks),
   }
 }
 
 // A flourish opens the wings wider, and for longer. Either way they're folded before the next peg
 // comes, so that it's seen to open them.
-fn wings_on(design: Design, tick: Tick) -> F64 {
+fn wings_on(design: Design, rhythm: Rhythm?, tick: Tick) -> F64 {
   wheel = design.train.wheel(:wings)
   ago = wheel.ticks_since_trip(tick) else return 0.0
   opened = tick - ago
-  (width, longest) = if design.flourishes_at(opened) { (1.0, flourish_ticks) } else { (0.6, 4) }
+  is_flourish = rhythm is some(known) and known.ticks_since(opened) == 0
+  (width, longest) = if is_flourish { (1.0, flourish_ticks) } else { (0.6, 4) }
   var held = 1
   while held < longest and not wheel.trips_at(opened + held + 1) { held += 1 }
   width * fading(ago, over: held)

@@ -13,7 +13,8 @@ import ./score { Score }
 
 pub view Bench(beetle: Beetle) {
   live design = beetle.design
-  live rhythm = @design.rhythm()
+  live since = beetle.rubies_since
+  live rhythm = @design.rhythm_after(@since)
   live sheet = Sheet(@design.gait())
   live now = clock.now_for(beetle)
   live stance = clock.stance_of(beetle, @rhythm)
@@ -37,7 +38,7 @@ pub view Bench(beetle: Beetle) {
     </section>
     <Tracing beetle={beetle} sheet={@sheet} rhythm={@rhythm}/>
     <Notes beetle={beetle} figure={@sheet.figure} rhythm={@rhythm}/>
-    <Score design={@design} now={@now}/>
+    <Score design={@design} since={@since} now={@now}/>
   </div>
 }
 

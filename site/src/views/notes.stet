@@ -125,7 +125,7 @@ view FlourishNote(beetle: Beetle, rhythm: Rhythm?) {
   <div class="note flourish">
     if rhythm is some(known) and @next is some(next) {
       <h3><small>"Next flourish "</small>"Tick {next.with_commas()}"</h3>
-      <p>"The rubies line up every {known.period} ticks. {tally(known.count_by(@tick))}"</p>
+      <p>"The rubies line up every {known.period} ticks. {tally(known.count_by(@tick), beetle)}"</p>
       <div class="row">
         <button
           class="small"
@@ -166,11 +166,14 @@ fn pause_on(id: Int, tick: Int) {
   colony.run_to(id, tick)
 }
 
-fn tally(count: Int) -> Text {
+fn tally(count: Int, beetle: Beetle) -> Text {
+  is_moved = beetle.rubies_since > 0
+  span = if is_moved { "since one was moved" } else { "so far" }
   match count {
+    0 if is_moved => "They haven't {span}."
     0 => "They haven't yet."
-    1 => "They've met once so far."
-    else => "They've met {count.with_commas()} times so far."
+    1 => "They've met once {span}."
+    else => "They've met {count.with_commas()} times {span}."
   }
 }
 

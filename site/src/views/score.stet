@@ -10,7 +10,8 @@ const ruler_height = 18
 const ticks_behind = 5
 const ticks_ahead = 76
 
-pub view Score(design: Design, now: Instant) {
+// The rubies have been where they are `since` that tick, so no flourish is marked until after it.
+pub view Score(design: Design, since: Tick, now: Instant) {
   live tick = now.tick
   live first = max(@tick - ticks_behind - 1, 1)
   live ticks = List.filled_by(@tick + ticks_ahead - @first, at => Tick(@first + at))
@@ -32,7 +33,7 @@ pub view Score(design: Design, now: Instant) {
             data-tick={each_tick}
             transform="translate({(each_tick - @tick) * tick_width} 0)"
           >
-            <Beat design={design} tick={each_tick}/>
+            <Beat design={design} since={since} tick={each_tick}/>
           </g>
         }
       </g>
@@ -57,11 +58,11 @@ view Legend(job: Job, design: Design, tick: Tick) {
 }
 
 // Everything that happens on one tick.
-view Beat(design: Design, tick: Tick) {
-  if design.flourishes_at(tick) {
+view Beat(design: Design, since: Tick, tick: Tick) {
+  if tick > since and design.flourishes_at(tick) {
     <path class="flourish" d="M0 {row_middle(:step)}V{row_middle(:wings)}"/>
     <text class="flourish-tick" y="12">{tick.with_commas()}</text>
-  } else if tick % 10 == 0 and not is_near_flourish(design, tick) {
+  } else if tick % 10 == 0 and not is_near_flourish(design, since, tick) {
     <text y="12">{tick.with_commas()}</text>
   }
   for job in Job.all {
@@ -78,8 +79,8 @@ view Beat(design: Design, tick: Tick) {
 }
 
 // The ruler leaves out a number that would run into a flourish's.
-fn is_near_flourish(design: Design, tick: Tick) -> Bool {
-  design.next_flourish(max(tick - 3, 0)) is some(next) and next < tick + 3
+fn is_near_flourish(design: Design, since: Tick, tick: Tick) -> Bool {
+  design.next_flourish(max(tick - 3, since)) is some(next) and next < tick + 3
 }
 
 table mark(job: Job, side: Side) -> Str {

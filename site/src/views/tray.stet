@@ -44,7 +44,8 @@ fn role_of(id: Int) -> Str? {
 view Compartment(beetle: Beetle) {
   live design = beetle.design
   live sheet = Sheet(@design.gait())
-  live rhythm = @design.rhythm()
+  live since = beetle.rubies_since
+  live rhythm = @design.rhythm_after(@since)
   live role = role_of(beetle.id)
 
   <button
