@@ -135,6 +135,7 @@ test "the keys do what the handbook says" {
   expect tab.count(css(".need")) == 0
   tab.press("?")
   expect ["Teeth keep time", "Plan a clutch", "Find a pair"].all(title => tab.is_visible(title))
+  expect ["Move step ruby", "Move wings ruby"].all(button => tab.has_text(css(".chapters"), button))
   tab.press("escape")
   expect not tab.is_visible("Teeth keep time")
 }

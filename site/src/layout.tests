@@ -2,7 +2,7 @@
 import test_tabs { BoundingBox, css, wait }
 import ./hatchery_helpers { aim_at, open_hatchery, pairs }
 import ./rules/founders { founders }
-import ./tab_helpers { open_paused, put_on_bench }
+import ./tab_helpers { open_paused, put_on_bench, stated_flourish }
 
 with test_tabs
 
@@ -76,4 +76,23 @@ test "a new clutch is brought into sight, though the forecast is above it" {
   window = BoundingBox { x: 0.0, y: 0.0, width: F64(width), height: F64(height) }
   expect tab.bounding_boxes(css(".clutch li")).all(card => is_within(card, window))
   expect is_within(tab.bounding_box("Hatch a clutch"), window)
+}
+
+test "the buttons that move a ruby fit the notes, and stay put for one press after another" {
+  set_time_limit(120s)
+  (tab, (width, height)) = (open_paused(), each((390, 800), (1000, 720), (1440, 900)))
+  tab.resize(width, height)
+  tab.click("Rover")
+  tab.click("Move wings ruby")
+  (step, wings) = (tab.bounding_box("Move step ruby"), tab.bounding_box("Move wings ruby"))
+  expect [step, wings].all(button => is_within(button, tab.bounding_box(css(".note.flourish"))))
+  expect step.y == wings.y and not tab.overflows_horizontally(css("html"))
+  for next in [none, some(126), some(170)] {
+    tab.click("Move step ruby")
+    expect stated_flourish(tab) == next
+      and (tab.bounding_box("Move step ruby").y - step.y).abs() < 1.0
+  }
+
+  tab.double_click("Move step ruby")
+  expect stated_flourish(tab) == 126
 }

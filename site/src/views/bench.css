@@ -23,6 +23,9 @@
   background: radial-gradient(circle, var(--paper) 55%, #e2d4ae);
 }
 
+/* On a short screen the notes beside them are taller than the stage. */
+.under-glass, .tracing { min-height: 100% }
+
 .tracing :global(.zoomable-frame) { background: none }
 
 .fanfare {

@@ -21,7 +21,9 @@ pub view Guide(on.close) {
       <Chapter title="Rubies make a flourish">
         "The first and last wheels each carry a ruby. A flourish comes when both reach their levers "
         "on the same tick. It's rarest when the two tooth counts are large and share no factor. A "
-        "hollow star on the paper marks where the next one will be."
+        "hollow star on the paper marks where the next one will be. “Move step ruby” and “Move "
+        "wings ruby” at the bench each move a ruby on to its wheel's next peg, for free, which "
+        "changes only the flourishes of that beetle and of young that hatch later."
       </Chapter>
       <Chapter title="Wind and oil">
         "A beetle stops when its spring runs down, and dry gears use the spring up twice as fast. "

@@ -9,6 +9,10 @@ p { margin: 0; font-size: 0.875rem; line-height: 1.4 }
 .note { display: grid; justify-items: start; gap: 5px; padding-top: 9px; border-top: 1px solid var(--line) }
 .note > :global(.care) { width: 100% }
 .flourish h3 { color: #ff9db1 }
-.rubies { display: flex; flex-wrap: wrap; gap: 5px }
 .pedigree, .condition, .countdown { font-size: 0.82rem; color: var(--faint) }
 .countdown, .condition { font-variant-numeric: tabular-nums }
+
+/* There's room for the longer note, so that a move leaves its button under the pointer. */
+.outlook { display: grid; justify-items: start; align-content: start; gap: 5px; min-height: calc(1.5rem + 5px + 4 * 1.4 * 0.875rem) }
+.rubies { display: flex; flex-wrap: wrap; gap: 5px }
+.rubies button { padding-inline: 8px }

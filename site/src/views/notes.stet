@@ -123,29 +123,31 @@ view FlourishNote(beetle: Beetle, rhythm: Rhythm?) {
   live next = beetle.design.next_flourish(@tick)
 
   <div class="note flourish">
-    if rhythm is some(known) and @next is some(next) {
-      <h3><small>"Next flourish "</small>"Tick {next.with_commas()}"</h3>
-      <p>"The rubies line up every {known.period} ticks. {tally(known.count_by(@tick), beetle)}"</p>
-      <div class="row">
-        <button
-          class="small"
-          disabled={next - @tick > beetle.motor.range() or not tending.is_here}
-          on.click={pause_on(beetle.id, next)}
-        >
-          <Icon name={icons.sparkles}/>"Skip to it"
-        </button>
-        <span class="countdown">
-          if next - @tick > beetle.motor.range() {
-            "Needs winding first"
-          } else {
-            "{(next - @tick).with_noun("tick", "ticks")} to go"
-          }
-        </span>
-      </div>
-    } else {
-      <h3><small>"Next flourish "</small>"Never"</h3>
-      <p>{why_never(beetle.design)}</p>
-    }
+    <div class="outlook">
+      if rhythm is some(known) and @next is some(next) {
+        <h3><small>"Next flourish "</small>"Tick {next.with_commas()}"</h3>
+        <p>"The rubies line up every {known.period} ticks. {tally(known.count_by(@tick), beetle)}"</p>
+        <div class="row">
+          <button
+            class="small"
+            disabled={next - @tick > beetle.motor.range() or not tending.is_here}
+            on.click={pause_on(beetle.id, next)}
+          >
+            <Icon name={icons.sparkles}/>"Skip to it"
+          </button>
+          <span class="countdown">
+            if next - @tick > beetle.motor.range() {
+              "Needs winding first"
+            } else {
+              "{(next - @tick).with_noun("tick", "ticks")} to go"
+            }
+          </span>
+        </div>
+      } else {
+        <h3><small>"Next flourish "</small>"Never"</h3>
+        <p>{why_never(beetle.design)}</p>
+      }
+    </div>
     <div class="rubies">
       for job in [Job.step, Job.wings] {
         <button
