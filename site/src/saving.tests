@@ -47,7 +47,7 @@ test "the notice of a failed save stays dismissed while it's tried again" {
   expect not tab.is_visible("Your changes couldn't be saved on this device.")
 }
 
-type Chore = tick | play | wind | skip | stray | breed | retire
+type Chore = tick | play | wind | ruby | skip | stray | breed | retire
 
 fn carry_out(tab: BrowserTab, chore: Chore) {
   match chore {
@@ -58,6 +58,7 @@ fn carry_out(tab: BrowserTab, chore: Chore) {
       tab.click("Pause")
     }
     :wind => click_all(tab, ["Wind all", "Oil all"])
+    :ruby => tab.click("Move step ruby")
     :skip => if tab.is_visible("Skip to it") { tab.click("Skip to it") }
     :stray => tab.click("Take in a stray")
     :breed => {
@@ -96,7 +97,7 @@ fn nest_as_seen(tab: BrowserTab) -> List<Text> {
 }
 
 test "after any chore and any way out, the nest is as it was left" {
-  set_time_limit(120s)
+  set_time_limit(480s)
   (exit, is_full_meanwhile) = (Exit.all[each(0..3)], each(false, true))
   var tab = open_paused()
   for chore in Chore.all {

@@ -68,11 +68,20 @@ test "a save is refused for a ruby that's on no peg" {
   expect read_saved(save) is none
 }
 
+test "a save is refused for a move on a tick that its beetle hasn't reached" {
+  // Tock is the youngest, on tick 30.
+  is_read = ["30", "31"].map(tick => {
+    read_saved(json.encode(Nest()).replace(`"rubies_since":0`, `"rubies_since":` + tick))
+      is not none
+  })
+
+  expect is_read == [true, false]
+}
+
 test "a save is refused for a count that no tinkerer could reach, and not for one less" {
   var nest = Nest()
   _ = nest.pair(1, 2, Wishes {}, Aim {}, 7)
-  (field, count) =
-    each(("ticks", 300), ("next_id", 6), ("generation", 1), ("generation", 2), ("rubies_since", 0))
+  (field, count) = each(("ticks", 300), ("next_id", 6), ("generation", 1), ("generation", 2))
   is_read = ["1000000000000000", "1000000000000001"].map(high => {
     named = `"` + field + `":`
     read_saved(json.encode(nest).replace("{named}{count}", "{named}{high}")) is not none
