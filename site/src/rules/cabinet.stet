@@ -74,6 +74,11 @@ pub fn feats_of(design: Design, since: Tick = 0) -> List<Feat> {
   figure = figure_of(Route(design.gait()))
   var feats: List<Feat> = [Feat { habit: :walks(figure.shape), tick: figure.ticks }]
   if design.rhythm_after(since) is some(rhythm) {
+    prove every tick: Tick {
+      is_first_flourish(design, since, tick) == (tick == rhythm.first)
+    }
+
+    proof is_next_a_period_on(design, rhythm.first, rhythm.period)
     if rhythm.period <= show_off_period {
       feats.push(Feat { habit: :show_off, tick: rhythm.first })
     }
@@ -86,4 +91,23 @@ pub fn feats_of(design: Design, since: Tick = 0) -> List<Feat> {
   }
 
   feats
+}
+
+// This holds even of a flourish so late that the next one's tick is too large for 64 bits.
+proof fn is_next_a_period_on(design: Design, tick: Tick, period: Int) {
+  require is_flourish(design, tick) and design.rhythm()?.period == period
+  claim is_flourish(design, tick + period)
+  claim every later in tick + 1..tick + period { not is_flourish(design, later) }
+
+  (step, wings) = (design.train.wheels[0], design.train.wheels[3])
+  if design.rhythm() is some(rhythm) {
+    prove is_flourish(design, rhythm.first) and is_flourish(design, rhythm.first + period)
+    prove every later in tick + 1..=tick + period {
+      is_flourish(design, later) == (later == tick + period)
+    } by {
+      wheel.goes_on_alike(step.teeth, rhythm.first, tick, later - tick)
+      wheel.goes_on_alike(wings.teeth, rhythm.first, tick, later - tick)
+      prove is_flourish(design, rhythm.first + (later - tick)) == (later == tick + period)
+    }
+  }
 }

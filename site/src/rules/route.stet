@@ -10,7 +10,9 @@ pub data Gait { legs: Wheel, steering: Wheel, swivel: Swivel }
 
 // A ruby makes no difference to a walk.
 pub fn Gait.is_like(self, other: Gait) -> Bool {
-  @legs.is_cut_like(other.legs) and @steering.is_cut_like(other.steering) and @swivel == other.swivel
+  @legs.is_cut_like(other.legs)
+    and @steering.is_cut_like(other.steering)
+    and @swivel == other.swivel
 }
 
 pub data Pose { spot: Spot = spot.home, heading: Heading = 0 }

@@ -56,6 +56,13 @@ pub proof fn whole_turns_change_nothing(teeth: Teeth, ticks: Int, turns: Int) {
   clicks_go_round(teeth, ticks)
 }
 
+pub proof fn goes_on_alike(teeth: Teeth, once: Tick, again: Tick, ticks: Int) {
+  require ticks >= 0 and clicked_to(teeth, once) == clicked_to(teeth, again)
+  claim clicked_to(teeth, once + ticks) == clicked_to(teeth, again + ticks)
+
+  if ticks > 0 { goes_on_alike(teeth, once, again, ticks - 1) }
+}
+
 // The tooth that's at the lever on this tick.
 pub fn Wheel.tooth_at(self, tick: Tick) -> Int {
   claim result == clicked_to(@teeth, tick)
@@ -133,7 +140,9 @@ pub fn Wheel.ticks_since_trip(self, tick: Tick) -> Int? {
 pub fn Wheel.ruby(self) -> Int { @pegs[@ruby_at].tooth }
 
 // Whether the two are the same, but perhaps for where their rubies are.
-pub fn Wheel.is_cut_like(self, other: Wheel) -> Bool { @teeth == other.teeth and @pegs == other.pegs }
+pub fn Wheel.is_cut_like(self, other: Wheel) -> Bool {
+  @teeth == other.teeth and @pegs == other.pegs
+}
 
 pub fn Wheel.can_move_ruby(self) -> Bool { @pegs.size > 1 }
 

@@ -126,7 +126,9 @@ view FlourishNote(beetle: Beetle, rhythm: Rhythm?) {
     <div class="outlook">
       if rhythm is some(known) and @next is some(next) {
         <h3><small>"Next flourish "</small>"Tick {next.with_commas()}"</h3>
-        <p>"The rubies line up every {known.period} ticks. {tally(known.count_by(@tick), beetle)}"</p>
+        <p>
+          "The rubies line up every {known.period} ticks. {tally(known.count_by(@tick), beetle)}"
+        </p>
         <div class="row">
           <button
             class="small"
