@@ -34,14 +34,15 @@ saved nest back.
 ### Every action follows exactly from whole tooth counts and peg positions, with no drift
 
 Each tick moves every wheel on by one tooth. A beetle faces one of the twelve hours of a clock, and
-its place is kept as whole numbers of halves and of halves of √3, which are rounded only to be drawn.
+its place is kept as whole numbers of halves and of halves of √3, which are rounded only to be
+drawn.
 
 **Proved**
 - On any tick, a wheel's lever is tripped by just the peg that would be there if the wheel had been
   clicked round a tooth at a time, and its count of actions so far is the count of those trips.
 - A beetle's place and heading on any tick are those that it would reach by walking there tick by
-  tick, stepping by its first wheel and turning by its second. Each pace is one unit toward its hour.
-  One that's home at the end of a cycle retreads its own footprints forever.
+  tick, stepping by its first wheel and turning by its second. Each pace is one unit toward its
+  hour. One that's home at the end of a cycle retreads its own footprints forever.
 - "It's home after 84 paces, on tick 418" is true of any figure: that pace falls on that tick, the
   beetle is exactly home, and from then on it only retraces the figure. A ribbon isn't home after
   its stated repeat, and each repeat carries it just as far again.
@@ -51,8 +52,8 @@ its place is kept as whole numbers of halves and of halves of √3, which are ro
   moves no other beetle.
 - Winding, oiling, pairing, keeping a hatchling, taking in a stray, retiring and filling the cabinet
   never change the gears, the swivel or the count of ticks of a beetle that stays. Only the beetle
-  that's named can be retired, and a newcomer starts on tick 0. Each of these has its own claim, so
-  a new kind of change to the nest will need one too.
+  that's named can be retired, and a newcomer starts on tick 0. Each of these has its own claim, as
+  moving a ruby does below, so a new kind of change to the nest will need one too.
 
 **Only tested:** a figure's name, and that its stated length is its shortest repeat; that the paper,
 the score, the pegs, legs, eyes and wings are drawn to match, each from its own wheel; and turning
@@ -129,25 +130,27 @@ drawers it calls empty; what pressing a part does to the other picks; that no pa
 that swapping mother and father changes no count; a clutch's variety; and that the buttons call
 those functions and leave the nest alone.
 
-Workers count each pair once, as the page opens or a beetle joins, and the list says "Looking for
-pairs…" until they're done. With ten beetles on four cores that took 0.6 to 0.8 seconds from
-opening the page, and 0.2 for a newcomer, and other answers took under 0.1. On one core the first
-count took 1.5 to 3.4 seconds. Those times were measured by hand, and no test checks them.
+Workers count each pair as the page opens or a beetle joins, and again when a ruby on either is
+moved. The list says "Looking for pairs…" until they're done. With ten beetles on four cores that
+took 0.6 to 0.8 seconds from opening the page, and 0.2 for a newcomer or a moved ruby, and other
+answers took under 0.1. On one core the first count took 1.5 to 3.4 seconds. Those times were
+measured by hand, and no test checks them.
 
 ### A predicted meeting of two pegs always happens on the stated tick
 
 **Proved**
-- The rubies on the first and last wheels do line up on the predicted tick, and on none between now
-  and then. Both are real pegs, which trip their levers on that tick.
-- If the prediction is "never", they line up on no tick at all.
-- The stated rhythm, such as "every 230 ticks", gives all of a beetle's flourishes and no others.
-  The count of flourishes so far and the tick of the latest follow that rhythm.
+- If neither is moved, the rubies on the first and last wheels do line up on the predicted tick, and
+  on none between now and then. Both are real pegs, which trip their levers on that tick.
+- If the prediction is "never", they line up on no tick at all from those pegs.
+- The stated rhythm, such as "every 230 ticks", gives all of a beetle's flourishes since a ruby was
+  last moved, and no others. The count of flourishes so far and the tick of the latest follow that
+  rhythm.
 - Skipping ahead lands on exactly the tick that was asked for, if it's still to come and the spring
   lasts, and otherwise moves nothing.
 
 **Only tested:** that the page states those ticks, that the rubies are seen at their levers on them
-and on no others after tick 0, that the flourish is drawn on them, the line that names it, and the
-stars on the paper.
+and on no others after tick 0 or a move, that the flourish is drawn on them, the line that names it,
+and the stars on the paper.
 
 ### Moving a ruby changes one beetle's flourishes, and none of its other actions
 
@@ -163,6 +166,19 @@ a window that only watches.
   was moved back to where it began. Like tick 0, the tick of a move is never a meeting.
 - Two wheels that differ only in their rubies walk alike, so they don't count as variety in a
   clutch's walks.
+
+**Proved**
+- The ruby goes to the next higher peg, or from the highest to the lowest, and stays put only if its
+  wheel has no other. The pegs, the other wheels' rubies and the rest of the gears stay as they are,
+  and so do the beetle's tick, spring and oil.
+- On every tick, each lever is tripped by the same peg as before. So the beetle steps, turns, blinks
+  and opens its wings on the same ticks, and steers the same way.
+- No other beetle changes, and nor do the young that are waiting or the cabinet.
+- A move never makes a Show-off, a Comet or a Wallflower count as shown already.
+
+**Only tested:** the buttons, saving a move and opening an older save; that the bench and the
+hatchery follow it, and show no flourish from before it; that it doesn't put off a figure's drawer;
+and that a habit that was shown just before it still gets its drawer.
 
 ### One window tends the nest
 
@@ -198,12 +214,14 @@ Wallflower never flourishes, and has shown that on the tick that's its two ruby 
 multiplied. The drawer fills at the next save, which is within a second.
 
 Once a ruby is moved, those three habits go by where the rubies are now, and have to be shown
-afresh: by the first flourish after the move, or for a Wallflower, that many ticks after it. A drawer
-that's filled stays filled, and a figure that's half drawn still counts.
+afresh: by the first flourish after the move, or for a Wallflower, that many ticks after it. A
+drawer that's filled stays filled, and a figure that's half drawn still counts.
 
 **Proved,** for a new nest and any run of changes to it, even by methods of `Nest` added later
 - Each beetle that's bred has just those habits recorded, on just those ticks. Founders and strays
   have none, and a beetle counts as bred only if it came from a clutch.
+- A beetle whose gears change, as they do when a ruby is moved, notes the tick, and its flourishes
+  count only after that.
 - Whatever goes in the cabinet is a bred beetle that has the habit, and has reached its tick.
 - Collecting fills a drawer at most once, and misses no habit that has been shown.
 

@@ -14,7 +14,7 @@ live breeders = colony.nest.beetles.map(beetle => Breeder {
 
 var surveys: List<Survey> = []
 
-// It's none for a moment after the page opens or a beetle joins.
+// It's none for a moment after the page opens, a beetle joins or a ruby is moved.
 pub live census = census_of(@breeders, @surveys)
 
 // Ten beetles make 45 couples, which would hold up the clock if they were surveyed between frames.
