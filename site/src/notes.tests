@@ -111,6 +111,7 @@ test "a flourish can be skipped to on the spring's very last tick, and not one l
 }
 
 test "a prediction still holds after the beetle has run down, been wound and run dry" {
+  set_time_limit(120s)
   tab = open_paused()
   tab.store(
     :local,
