@@ -31,6 +31,9 @@ damaged, which is only tested. The proofs stop where the page takes over: nothin
 proved, and nor is which rule a button calls. Tests press the buttons, and read the drawings and the
 saved nest back.
 
+Whether a path is a Ribbon is proved, but which name any other figure gets is only tested. The
+proofs about aims, forecasts and drawers take those names on trust.
+
 ### Every action follows exactly from whole tooth counts and peg positions, with no drift
 
 Each tick moves every wheel on by one tooth. A beetle faces one of the twelve hours of a clock, and
@@ -52,12 +55,12 @@ drawn.
   moves no other beetle.
 - Winding, oiling, pairing, keeping a hatchling, taking in a stray, retiring and filling the cabinet
   never change the gears, the swivel or the count of ticks of a beetle that stays. Only the beetle
-  that's named can be retired, and a newcomer starts on tick 0. Each of these has its own claim, as
-  moving a ruby does below, so a new kind of change to the nest will need one too.
+  that's named can be retired, and a newcomer starts on tick 0. This is proved for each of those in
+  turn, so a new kind of change to the nest would need its own proof.
 
-**Only tested:** a figure's name, and that its stated length is its shortest repeat; that the paper,
-the score, the pegs, legs, eyes and wings are drawn to match, each from its own wheel; and turning
-seconds into ticks.
+**Only tested:** that a figure's stated length is its shortest repeat; that the paper, the score,
+the pegs, legs, eyes and wings are drawn to match, each from its own wheel; and turning seconds into
+ticks.
 
 ### The hatchery fits only gears that mesh inside the shell
 
@@ -75,7 +78,8 @@ again when a saved nest is read.
 - A hatchling that's waiting can be kept whenever the nest has room. It's then marked as kept, so it
   can't be kept twice, and the rest of the clutch still wait.
 - A pairing that's refused changes nothing, and one that isn't costs only the two parents.
-- Every refusal is true. A couple with enough spring and oil hatches whenever a mixture is open.
+- A couple with enough spring and oil hatches whenever the search finds room for a fair mixture that
+  follows the picks and has the aim. Otherwise the reason that's given is true.
 - All of this holds with any aim, and so do the cabinet's rules below.
 
 **Only tested**
@@ -110,10 +114,12 @@ its shell, follows the picks and has the whole aim. Only open mixtures hatch.
 - The question about retiring names each drawer that's empty as it's asked, that some pair can
   breed, and that none could without this beetle. Hatchlings count only once they're kept.
 - Planning is free, and works in a window that only watches.
+- All of it goes by where the rubies are now. Moving one may let a pair breed a Show-off or a
+  Wallflower that it's said not to, and the question about retiring doesn't allow for that.
 
 **Proved,** where "fair" and "fits" mean that the hatchery's own check and search accept it
 - The count of open mixtures, and of those with each habit, is what you'd get by building every
-  mixture once and asking which drawers that beetle would earn.
+  mixture once and looking at that beetle's habits.
 - Every hatchling comes from an open mixture and has the whole aim. It has the very walk and rhythm
   that are worked out from the picks.
 - The dead ends are just the unpicked parts whose pressing would leave nothing open. With nothing
@@ -123,12 +129,12 @@ its shell, follows the picks and has the whole aim. Only open mixtures hatch.
 - A habit is said to need a beetle just when some pair can breed it, and every such pair has that
   beetle in it.
 - Setting an aim, pressing a part or a pair, *Reset*, and working out what to say about retiring
-  never save the nest. The compiler checks that of the functions that do them.
+  never save the nest.
 
-**Only tested:** that the page shows those answers, for the beetles that are in the nest now; which
-drawers it calls empty; what pressing a part does to the other picks; that no pair is listed twice;
-that swapping mother and father changes no count; a clutch's variety; and that the buttons call
-those functions and leave the nest alone.
+**Only tested:** that the page shows those answers, for the beetles that are in the nest now; that
+each pair's count is worked out from the right two beetles; which drawers it calls empty; what
+pressing a part does to the other picks; that no pair is listed twice; that swapping mother and
+father changes no count; a clutch's variety; and that the planning buttons do nothing else.
 
 Workers count each pair as the page opens or a beetle joins, and again when a ruby on either is
 moved. The list says "Looking for pairs…" until they're done. With ten beetles on four cores that
@@ -191,9 +197,10 @@ about retiring goes away.
 A window saves before it hands over, so nothing is lost. The exception is a change that the device
 still has no room for. The window that held it then says so, and stops showing it.
 
-**Proved:** a window saves only while it has noted that it holds the browser's lock on saving.
+**Proved:** a window saves only while it believes that it's the one that tends the nest.
 
-**Only tested:** that just one window holds that lock, which one it is, and all the rest above.
+**Only tested:** that just one window believes so at a time, which the browser's locks settle; which
+one it is; and all the rest above.
 
 **Limits**
 - Browsers give locks only to a page on https or localhost. On plain http every window tends the
@@ -217,16 +224,18 @@ Once a ruby is moved, those three habits go by where the rubies are now, and hav
 afresh: by the first flourish after the move, or for a Wallflower, that many ticks after it. A
 drawer that's filled stays filled, and a figure that's half drawn still counts.
 
-**Proved,** for a new nest and any run of changes to it, even by methods of `Nest` added later
-- Each beetle that's bred has just those habits recorded, on just those ticks. Founders and strays
-  have none, and a beetle counts as bred only if it came from a clutch.
-- A beetle whose gears change, as they do when a ruby is moved, notes the tick, and its flourishes
-  count only after that.
-- Whatever goes in the cabinet is a bred beetle that has the habit, and has reached its tick.
-- Collecting fills a drawer at most once, and misses no habit that has been shown.
+**Proved,** starting from a new nest
+- A bred beetle is credited with just the habits that it has, each from the tick given above.
+  Founders and strays get none, and a beetle counts as bred only if it came from a clutch.
+- Once a ruby is moved, only the flourishes after that tick count.
+- Whatever goes in the cabinet is a bred beetle that has the habit, and has shown it.
+- When the cabinet is brought up to date, each habit that a beetle in the nest has shown gets its
+  drawer. No drawer is filled twice, and nothing that you can do to the nest empties one.
 
-**Only tested:** which name a figure gets, that the page collects as it saves, and what the drawers
-show. The habits and specimens in a saved nest are taken on trust, so editing one by hand can cheat.
+The first three cover any new kind of change to the nest too, and the last doesn't.
+
+**Only tested:** that the page brings the cabinet up to date as it saves, and what the drawers show.
+The habits and specimens in a saved nest are taken on trust, so editing one by hand can cheat.
 
 ### The rest
 
