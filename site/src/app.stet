@@ -5,6 +5,7 @@ import widgets/tooltips
 import ./state/colony
 import ./state/keys
 import ./state/rooms { Room }
+import ./state/speaker { BrowserSpeaker, Speaker }
 import ./state/tending
 import ./views/bench { Bench }
 import ./views/body { Paints }
@@ -13,6 +14,8 @@ import ./views/controls { Controls }
 import ./views/guide { Guide }
 import ./views/hatchery { Hatchery }
 import ./views/tray { Tray }
+
+with Speaker = BrowserSpeaker {}
 
 // Only the window that tends the nest ever saves it, as `write` requires. A lock counts as a use of
 // storage, though it stores nothing.
