@@ -21,6 +21,10 @@ with Speaker = BrowserSpeaker {}
 // storage, though it stores nothing.
 claim never uses Storage.set except [colony.write, tending.hold_lock]
 
+// A note comes only from running a beetle on, and never from a save or anything else that changes
+// the nest.
+claim never uses Speaker.pluck except [colony.run, colony.run_to]
+
 view Page() {
   <div class="workshop dark" on.keydown={keys.press(event)}>
     <header class="masthead">

@@ -1,9 +1,12 @@
 // What the music box plays, as heard by a speaker that only keeps a record.
-import test_tabs { BrowserTab, becomes_true, wait }
+import json
+import random
+import test_tabs { BrowserTab, becomes_true, css, wait }
 import ./drawing/tune { Note, notes_at }
+import ./rules/beetle { Design }
 import ./rules/founders { founders }
 import ./state/speaker { Speaker }
-import ./tab_helpers { click_all, open_paused, tick_of, tick_times }
+import ./tab_helpers { click_all, open_paused, saved_nest, text_of, tick_of, tick_times }
 
 with test_tabs, Speaker = SilentSpeaker {}
 
@@ -69,4 +72,76 @@ test "a running beetle's notes are heard once each, in order" {
   expect tick_of(tab) == last and heard().size == total
   ticks = List.filled_by(last - 300, at => 301 + at)
   expect heard() == ticks.flat_map(tick => notes_at(founders()[0].design, tick))
+}
+
+type Deed = tick | skip | run | rest | tend | pick | take_in | hatch | fail_to_save | save_elsewhere
+
+// Returns the ticks that the deed takes the beetle on the bench to, in this window.
+fn carry_out(tab: BrowserTab, deed: Deed, choice: Int) -> List<Int> {
+  before = tick_of(tab)
+  match deed {
+    :tick => tab.click("One tick")
+    :skip => {
+      skip = ["Skip to it", "Finish the figure"][choice % 2]
+      if not tab.is_visible(skip) or tab.is_disabled(skip) { return [] }
+      tab.click(skip)
+      return [tick_of(tab)]
+    }
+    :run => {
+      tab.click("Play")
+      wait(1200ms)
+      tab.click("Pause")
+    }
+    :rest => wait(1500ms)
+    :tend => {
+      button = ["Wind all", "Oil all", "Move step ruby"][choice % 3]
+      if tab.is_enabled(button) { tab.click(button) }
+    }
+    :pick => {
+      tab.click(css(".tray li:nth-child({1 + choice % 5}) button"))
+      return []
+    }
+    :take_in => {
+      if tab.is_visible("Take in a stray") { tab.click("Take in a stray") }
+      return []
+    }
+    :hatch => click_all(tab, ["Wind all", "Oil all", "Hatchery", "Hatch a clutch", "Bench"])
+    :fail_to_save => {
+      tab.set_storage_full(true)
+      tab.click("One tick")
+      wait(1500ms)
+      tab.set_storage_full(false)
+      wait(1500ms)
+    }
+
+    // The last save of a window that has handed over can come late, and its ticks were heard there.
+    :save_elsewhere => {
+      var nest = saved_nest(tab)
+      nest.run(choice)
+      tab.store(:local, "nest", json.encode(nest))
+      return []
+    }
+  }
+
+  List.filled_by(tick_of(tab) - before, at => before + 1 + at)
+}
+
+fn design_on_bench(tab: BrowserTab) -> Design {
+  name = text_of(tab, ".notes h2")
+  saved_nest(tab).beetles.first_where(it => it.name == name)?.design else panic("it isn't saved")
+}
+
+test "whatever is done, just the ticks that the beetle on the bench reaches are heard, once each" {
+  set_time_limit(120s)
+  var rng = random.new(each(0..4))
+  tab = open_listening()
+  tab.set_frame_rate(10)
+  tab.click("Oil all")
+  for _ in 0..40 {
+    (deed, earlier) = (Deed.all[rng.below(Deed.all.size)], heard().size)
+    reached = carry_out(tab, deed, rng.below(30))
+    design = design_on_bench(tab)
+    expect (deed, heard()[earlier..])
+      == (deed, reached.flat_map(tick => notes_at(design, tick))[..])
+  }
 }
