@@ -237,10 +237,19 @@ The first three cover any new kind of change to the nest too, and the last doesn
 **Only tested:** that the page brings the cabinet up to date as it saves, and what the drawers show.
 The habits and specimens in a saved nest are taken on trust, so editing one by hand can cheat.
 
+### The music box plays only the tick that the beetle has just reached, and plays it once
+
+That's the beetle on the bench, in the window that ran it or skipped it there. The box may skip a
+tick that shares a frame with the next, and is silent while the nest runs at the fastest speed.
+
+**Proved:** a note can come only from running the nest or skipping ahead.
+
+**Only tested:** that those play just the notes of the tick that's reached, once. The tests record
+each note that's sent to the speaker, but nobody has listened to it.
+
 ### The rest
 
-Saving and the controls are only tested. The tests check which notes the music box picks, but nobody
-has listened to it.
+Saving and the controls are only tested.
 
 ## What the brief left open
 
@@ -261,8 +270,6 @@ has listened to it.
 - A save that fails is tried again each second. A saved nest that's damaged gives way to a new one,
   with a warning, and its text is kept in the browser under "nest.unread".
 - A browser that's killed may lose the last minute.
-- The music box may skip a tick that shares a frame with the next, and is silent at the fastest
-  speed.
 - At the fastest speed, wings, eyes and flourishes are drawn at rest so that they don't strobe, and
   a steady line on the glass names the beetle's latest flourish, if it has had one.
 - For someone who has asked for less motion, the page opens paused.

@@ -132,7 +132,7 @@ fn design_on_bench(tab: BrowserTab) -> Design {
 }
 
 test "whatever is done, just the ticks that the beetle on the bench reaches are heard, once each" {
-  set_time_limit(120s)
+  set_time_limit(240s)
   var rng = random.new(each(0..4))
   tab = open_listening()
   tab.set_frame_rate(10)

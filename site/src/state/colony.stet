@@ -6,6 +6,7 @@ import ../rules/cabinet { Specimen }
 import ../rules/mixture { Wishes }
 import ../rules/nest { Nest, Refusal, read_saved }
 import ../rules/train { Job }
+import ./music
 import ./tending
 
 // A slot that has failed to save stops following the device. So the nest is read from one that
@@ -32,7 +33,7 @@ fn after(start: Nest, ticks: Size) -> Nest {
 }
 
 pub fn run(ticks: Size) {
-  if tending.has_pen { @unsaved_ticks += ticks }
+  if tending.has_pen { music.accompany(() => @unsaved_ticks += ticks) }
 }
 
 // Changes the nest that's on the screen, and saves it. It does nothing, and returns none, unless
@@ -57,7 +58,9 @@ fn write(take changed: Nest) {
   @unsaved_ticks = 0
   @unsaved_nest = none
   @writer.set(changed)
-  if @writer.has_failed { @unsaved_nest = changed }
+
+  // Left to itself, `saved` hears of this a moment later, and till then the nest would be an old one.
+  if @writer.has_failed { @unsaved_nest = changed } else { @saved.read_again() }
 }
 
 fn save() {
@@ -137,7 +140,9 @@ pub fn wind(ids: [Int]) { _ = change(it => it.wind(ids)) }
 
 pub fn oil(ids: [Int]) { _ = change(it => it.oil(ids)) }
 
-pub fn run_to(id: Int, tick: Int) { _ = change(it => it.run_to(id, tick)) }
+pub fn run_to(id: Int, tick: Int) {
+  music.accompany(() => _ = change(it => it.run_to(id, tick)))
+}
 
 pub fn move_ruby(id: Int, job: Job) { _ = change(it => it.move_ruby(id, job)) }
 

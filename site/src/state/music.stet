@@ -3,7 +3,6 @@ import ../drawing/tune { notes_at }
 import ./clock
 import ./colony
 import ./speaker { Speaker }
-import ./tending
 
 pub var is_on = false
 
@@ -12,13 +11,13 @@ pub fn toggle() {
   @is_on = not @is_on
 }
 
-task play_along {
-  run while @is_on and tending.is_here and not clock.is_blurred
-
-  loop {
-    (id, tick) = (colony.chosen.id, colony.chosen.motor.ticks)
-    await until colony.chosen.id != id or colony.chosen.motor.ticks != tick
-    if colony.chosen.id != id { continue }
-    for note in notes_at(colony.chosen.design, colony.chosen.motor.ticks) { Speaker.pluck(note) }
+// Calls `run_on`, and plays the tick that it takes the beetle to. Watching the beetle's count
+// wouldn't do, since another window's save changes that too.
+pub fn accompany(run_on: fn()) {
+  before = colony.chosen.motor.ticks
+  run_on()
+  reached = colony.chosen.motor.ticks
+  if @is_on and not clock.is_blurred and reached > before {
+    for note in notes_at(colony.chosen.design, reached) { Speaker.pluck(note) }
   }
 }
