@@ -1,6 +1,9 @@
 // A press and a release in a compartment pick its beetle. These need Chromium, which gives no click
 // if what was pressed has gone by the release.
-import test_tabs { css, wait }
+import json
+import test_tabs { BrowserTab, css, wait }
+import ./rules/founders { founders }
+import ./rules/motor { Motor }
 import ./tab_helpers { click_all, open_paused, text_of }
 
 with test_tabs
@@ -22,4 +25,45 @@ test "a press on a flourish's glow picks the beetle, though the glow has gone by
   expect tab.count(css("{filigree} .halo")) == 0
   tab.pointer_up()
   expect text_of(tab, ".notes h2") == "Filigree"
+}
+
+fn set_tock(tab: BrowserTab, motor: Motor) {
+  var beetles = founders()
+  beetles[1].motor = motor
+  tab.store(:local, "nest", `{"next_id":6,"beetles":` + json.encode(beetles) + "}")
+}
+
+test "a press anywhere in a compartment picks its beetle, in any room, whatever it does meanwhile" {
+  set_time_limit(240s)
+  (tab, room) = (open_paused(), each("Bench", "Hatchery", "Cabinet"))
+  tock = ".compartment[aria-label=Tock]"
+  size = tab.bounding_box(css(tock))
+  for across in [0.1, 0.35, 0.5, 0.85] {
+    for down in [0.1, 0.3, 0.55, 0.9] {
+      click_all(tab, [room, "Rover", "Dozy"])
+      if room == "Cabinet" { tab.click(room) }
+
+      // It has run down in mid-flourish, and by the release it has no glow, wings or label.
+      set_tock(tab, Motor { ticks: 37, spring: 0 })
+      expect tab.count(css("{tock} :is(.halo, .wing, .need)")) == 4
+      tab.point_at(css(tock), across * size.width, down * size.height)
+      tab.pointer_down()
+      set_tock(tab, Motor { ticks: 55 })
+      expect tab.count(css("{tock} :is(.halo, .wing, .need)")) == 0
+      expect tab.attribute(css(tock), "aria-pressed") == "false"
+      tab.pointer_up()
+      expect tab.attribute(css(tock), "aria-pressed") == "true"
+    }
+  }
+}
+
+test "any other button takes a click too, though its icon is changed during the press" {
+  tab = open_paused()
+  (button, icon) = (tab.bounding_box("Play"), tab.bounding_box(css(".play svg")))
+  tab.point_at("Play", icon.x - button.x + icon.width / 2.0, button.height / 2.0)
+  tab.pointer_down()
+  tab.press("p")
+  expect tab.is_visible("Pause")
+  tab.pointer_up()
+  expect tab.is_visible("Play")
 }
