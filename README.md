@@ -249,7 +249,10 @@ each note that's sent to the speaker, but nobody has listened to it.
 
 ### The rest
 
-Saving and the controls are only tested.
+Saving and the controls are only tested, and so are these.
+
+- A press and a release in one compartment of the tray pick that beetle, in any room, whatever it
+  does meanwhile.
 
 ## What the brief left open
 

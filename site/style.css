@@ -36,6 +36,9 @@ body { background: var(--baize) radial-gradient(ellipse at 50% 0, #1a312b, trans
 .masthead h1 { margin: 0; font-size: 1.5rem; font-weight: 500; line-height: 1.1; letter-spacing: 0; color: var(--brass-light) }
 .masthead hgroup p { margin: 0; font: italic 0.9rem/1.3 var(--font-heading); color: var(--faint) }
 
+/* A browser gives no click if what was pressed has gone by the release, and a glow, a label or an icon can. So a button takes the press itself. */
+button * { pointer-events: none }
+
 .panel { padding: 14px 16px; border: 1px solid var(--line); border-radius: 12px; background: var(--felt) }
 
 /* It stays in sight, since it's the reason that the buttons below it are out of use. */
