@@ -1,7 +1,8 @@
 // A beetle is drawn moving only while it makes a tick's moves.
-import test_tabs { BrowserTab, becomes_true, wait }
+import test_tabs { BrowserTab, becomes_true, css, wait }
+import ./rules/motor { Motor }
 import ./svg_helpers { attribute_of }
-import ./tab_helpers { open_paused, tick_of }
+import ./tab_helpers { click_all, open_paused, set_motor, tick_of }
 
 with test_tabs
 
@@ -51,4 +52,44 @@ test "Dozy stays still when it's wound in mid-tick, and then makes its next move
   moved = attribute_of(tab, ".tracing .walker", "transform")
   expect tick_of(tab) == 201 and moved.contains("rotate(240)")
   expect moved.cut(')').0 != place.cut(')').0
+}
+
+test "a beetle that has stopped stays still until its next tick, however and whenever it's started" {
+  set_time_limit(120s)
+
+  // With 2 of spring it runs down on the very tick that's playing, and with 1 it only wants oil.
+  (spring, button) = each((0, "Wind Dozy"), (2, "Wind Dozy"), (1, "Oil Dozy"), (3, "Oil all"))
+  tab = open_paused()
+  set_motor(tab, "Dozy", Motor { ticks: 200, spring, oil: 0 })
+  tab.click("Dozy")
+  play_into_a_tick(tab, each(0ms, 200ms))
+  still = pose(tab)
+  expect tab.texts(css(".need")) == ["Run down"]
+  tab.click(button)
+  expect_still_until_next_tick(tab, still)
+}
+
+test "a beetle that joins the nest in mid-tick stays still until its first tick" {
+  tab = open_paused()
+  click_all(tab, ["Hatchery", "Hatch a clutch"])
+  young = tab.texts(css(".clutch li h2"))[0]
+  play_into_a_tick(tab, 0ms)
+  if each(false, true) {
+    click_all(tab, ["Keep {young}", "Watch {young}"])
+  } else {
+    click_all(tab, ["Bench", "Take in a stray"])
+  }
+
+  expect tick_of(tab) == 0
+  expect_still_until_next_tick(tab, pose(tab))
+}
+
+test "a beetle that's in mid-move carries on with it when it's wound" {
+  tab = open_paused()
+  play_into_a_tick(tab, 120ms)
+  before = pose(tab)
+  tab.click("Wind all")
+  expect pose(tab) == before
+  wait(80ms)
+  expect pose(tab) != before and tick_of(tab) == 301
 }

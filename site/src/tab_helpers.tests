@@ -1,6 +1,7 @@
 import json
 import test_tabs { BrowserTab, css, open_tab }
 import ./rules/beetle { Beetle, Design }
+import ./rules/founders { founders }
 import ./rules/motor { Motor }
 import ./rules/nest { Nest }
 
@@ -36,6 +37,12 @@ pub fn put_on_bench(tab: BrowserTab, design: Design, ticks: Int) {
   beetles = json.encode([beetle, Beetle { ..beetle, id: 2, name: "Spare" }])
   tab.store(:local, "nest", `{"next_id":3,"beetles":` + beetles + "}")
   expect text_of(tab, ".notes h2") == "Probe" and tick_of(tab) == ticks
+}
+
+// Replaces the nest with a new one in which this founder has this motor, as another tab's save would.
+pub fn set_motor(tab: BrowserTab, name: Str, motor: Motor) {
+  beetles = founders().map(it => if it.name == name { Beetle { ..it, motor } } else { it })
+  tab.store(:local, "nest", `{"next_id":6,"beetles":` + json.encode(beetles) + "}")
 }
 
 // The tick that the notes give for the next flourish, or none if they say "Never".

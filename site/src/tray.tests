@@ -1,10 +1,8 @@
 // A press and a release in a compartment pick its beetle. These need Chromium, which gives no click
 // if what was pressed has gone by the release.
-import json
-import test_tabs { BrowserTab, css, wait }
-import ./rules/founders { founders }
+import test_tabs { css, wait }
 import ./rules/motor { Motor }
-import ./tab_helpers { click_all, open_paused, text_of }
+import ./tab_helpers { click_all, open_paused, set_motor, text_of }
 
 with test_tabs
 
@@ -27,12 +25,6 @@ test "a press on a flourish's glow picks the beetle, though the glow has gone by
   expect text_of(tab, ".notes h2") == "Filigree"
 }
 
-fn set_tock(tab: BrowserTab, motor: Motor) {
-  var beetles = founders()
-  beetles[1].motor = motor
-  tab.store(:local, "nest", `{"next_id":6,"beetles":` + json.encode(beetles) + "}")
-}
-
 test "a press anywhere in a compartment picks its beetle, in any room, whatever it does meanwhile" {
   set_time_limit(240s)
   (tab, room) = (open_paused(), each("Bench", "Hatchery", "Cabinet"))
@@ -44,11 +36,11 @@ test "a press anywhere in a compartment picks its beetle, in any room, whatever 
       if room == "Cabinet" { tab.click(room) }
 
       // It has run down in mid-flourish, and by the release it has no glow, wings or label.
-      set_tock(tab, Motor { ticks: 37, spring: 0 })
+      set_motor(tab, "Tock", Motor { ticks: 37, spring: 0 })
       expect tab.count(css("{tock} :is(.halo, .wing, .need)")) == 4
       tab.point_at(css(tock), across * size.width, down * size.height)
       tab.pointer_down()
-      set_tock(tab, Motor { ticks: 55 })
+      set_motor(tab, "Tock", Motor { ticks: 55 })
       expect tab.count(css("{tock} :is(.halo, .wing, .need)")) == 0
       expect tab.attribute(css(tock), "aria-pressed") == "false"
       tab.pointer_up()
