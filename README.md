@@ -253,6 +253,8 @@ Saving and the controls are only tested, and so are these.
 
 - A press and a release in one compartment of the tray pick that beetle, in any room, whatever it
   does meanwhile.
+- A beetle that's wound or oiled after running down, or that joins the nest, stays still until its
+  next tick, though the others are in mid-move.
 
 ## What the brief left open
 

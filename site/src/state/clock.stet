@@ -2,6 +2,7 @@
 import ../drawing/stance { Instant, Stance, stance_at }
 import ../rules/beetle { Beetle }
 import ../rules/meeting { Rhythm }
+import ../rules/wheel { Tick }
 import ./colony
 import ./tending
 
@@ -17,6 +18,9 @@ pub var is_running = not Window.matches_media("(prefers-reduced-motion: reduce)"
 
 // How far the latest tick's moves have played out.
 var progress = 1.0
+
+// The id and the tick of each beetle that's making those moves. Any other is drawn at rest.
+var movers: List<(Int, Tick)> = []
 
 pub fn set_speed(chosen: Speed) { @speed = chosen }
 
@@ -49,12 +53,21 @@ task keep_time {
     last_frame = now
     due = owed.floor().to_int_clamped(0, 1000)
     owed -= F64(due)
-    colony.run(due)
+    if due > 0 { begin_moves(due) }
 
     // Each tick's moves are quick, and leave a short rest before the next, as an escapement does.
     if due > 0 or @progress < 1.0 { @progress = eased(min(owed / 0.8, 1.0)) }
   }
 }
+
+fn begin_moves(ticks: Size) {
+  before = colony.nest.beetles.map(mover_of)
+  colony.run(ticks)
+  running = colony.nest.beetles.filter(beetle => beetle.motor.is_running())
+  @movers = running.map(mover_of).filter(mover => not before.has(mover))
+}
+
+fn mover_of(beetle: Beetle) -> (Int, Tick) { (beetle.id, beetle.motor.ticks) }
 
 fn eased(share: F64) -> F64 { share * share * (3.0 - 2.0 * share) }
 
@@ -64,7 +77,7 @@ pub live is_blurred = @is_running and @speed == :whirring
 pub fn now_for(beetle: Beetle) -> Instant {
   Instant {
     tick: beetle.motor.ticks,
-    progress: if beetle.motor.is_running() { @progress } else { 1.0 },
+    progress: if @movers.has(mover_of(beetle)) { @progress } else { 1.0 },
   }
 }
 
