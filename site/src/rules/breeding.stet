@@ -4,6 +4,7 @@ import ./aim { Aim, has_aim }
 import ./beetle { Design, Hue }
 import ./forecast { Chart, is_open }
 import ./mixture { Couple, Mixture, Wishes, follows, gives_none_twice, is_child }
+import ./route { walk_alike }
 import ./train { Job }
 
 pub const clutch_size = 3
@@ -22,6 +23,21 @@ spec fn is_fit_to_hatch(young: Young, couple: Couple, wishes: Wishes, aim: Aim) 
     and is_open(couple, wishes, aim, young.mixture)
 }
 
+// Whether no two walk alike, unless Step and Turn were both picked.
+pub spec fn has_no_twins(all_young: [Young], wishes: Wishes) -> Bool {
+  wishes.wheels is [some(_), some(_), _, _] or every later in 0..all_young.size {
+    every earlier in 0..later {
+      not walk_alike(all_young[earlier].design.gait(), all_young[later].design.gait())
+    }
+  }
+}
+
+// Whether one of the young walks as this mixture would.
+spec fn has_walk_of(all_young: [Young], couple: Couple, mixture: Mixture) -> Bool {
+  gait = couple.gait(mixture.wheels[0], mixture.wheels[1], mixture.swivel)
+  any young in all_young { walk_alike(young.design.gait(), gait) }
+}
+
 // Tries the mixtures that have the aim, in a random order. There are fewer than three young only if
 // no more fit that are different.
 pub fn breed(chart: Chart, wishes: Wishes, aim: Aim, seed: Int) -> Brood {
@@ -30,6 +46,10 @@ pub fn breed(chart: Chart, wishes: Wishes, aim: Aim, seed: Int) -> Brood {
   claim every young in result.young { is_fit_to_hatch(young, couple, wishes, aim) }
   claim result.young.is_empty()
     == every mixture: Mixture { not is_open(couple, wishes, aim, mixture) }
+  claim has_no_twins(result.young, wishes)
+  claim result.young.size == clutch_size or every mixture: Mixture {
+    if is_open(couple, wishes, aim, mixture) { has_walk_of(result.young, couple, mixture) }
+  }
 
   aimed = wishes.mixtures().filter(mixture => aim.is_met_by(chart.traits_of(mixture)))
   var rng = random.new(seed), brood = Brood {}

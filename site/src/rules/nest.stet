@@ -3,7 +3,7 @@ import json { Json }
 import random
 import ./aim { Aim, has_aim }
 import ./beetle { Beetle, Design, Origin }
-import ./breeding { Young, breed }
+import ./breeding { Young, breed, has_no_twins }
 import ./cabinet { Feat, Habit, Specimen, feats_of, is_true_feat }
 import ./forecast { Chart, Obstacle, is_open, is_reason }
 import ./founders { founders }
@@ -336,6 +336,10 @@ pub fn Nest.pair(
           and has_aim(design, aim)
           and is_open(couple, wishes, aim, mixture)
       }
+  }
+
+  claim if result is none {
+    @clutch is some(clutch) and has_no_twins(clutch.hatchlings.map(it => it.young), wishes)
   }
 
   // Only the parents pay.

@@ -1,6 +1,6 @@
 // Where a beetle is on any tick.
 import ./spot { Heading, Spot, pace }
-import ./wheel { Tick, Wheel, peg_under_lever }
+import ./wheel { Side, Tick, Wheel, peg_under_lever }
 
 // How many hours of the clock a beetle swings round when a steering peg trips.
 pub type Swivel = Int where 1 <= it <= 5
@@ -8,8 +8,25 @@ pub type Swivel = Int where 1 <= it <= 5
 // The parts that decide where a beetle goes.
 pub data Gait { legs: Wheel, steering: Wheel, swivel: Swivel }
 
+// Two beetles walk alike if they step on the same ticks, and turn on the same ticks, the same way
+// and by the same angle.
+pub spec fn walk_alike(first: Gait, second: Gait) -> Bool {
+  every tick: Int {
+    if tick > 0 { moves_on(first, tick) == moves_on(second, tick) }
+  }
+}
+
+// Whether it steps, and which way and how far it turns if it does.
+spec fn moves_on(gait: Gait, tick: Int) -> (Bool, (Side, Swivel)?) {
+  steps = peg_under_lever(gait.legs, tick) is not none
+  peg = peg_under_lever(gait.steering, tick) else return (steps, none)
+  (steps, (peg.side, gait.swivel))
+}
+
 // A ruby makes no difference to a walk.
 pub fn Gait.is_like(self, other: Gait) -> Bool {
+  claim result == walk_alike(self, other)
+
   @legs.is_cut_like(other.legs)
     and @steering.is_cut_like(other.steering)
     and @swivel == other.swivel
@@ -37,6 +54,12 @@ pub spec fn walked(gait: Gait, ticks: Int) -> Walker {
 
   turned = Walker { ..before, heading }
   if peg_under_lever(gait.legs, ticks) is none { turned } else { moved(turned, pace(heading), 1) }
+}
+
+// So two that don't walk alike can be told apart on the paper, by a place or a heading.
+pub proof fn other_walks_show(first: Gait, second: Gait) {
+  require every tick: Int { walked(first, tick) == walked(second, tick) }
+  claim walk_alike(first, second)
 }
 
 spec fn moved(walker: Walker, by_spot: Spot, times: Int) -> Walker {

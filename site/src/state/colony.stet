@@ -59,7 +59,8 @@ fn write(take changed: Nest) {
   @unsaved_nest = none
   @writer.set(changed)
 
-  // Left to itself, `saved` hears of this a moment later, and till then the nest would be an old one.
+  // Left to itself, `saved` hears of this a moment later, and till then the nest would be an old
+  // one.
   if @writer.has_failed { @unsaved_nest = changed } else { @saved.read_again() }
 }
 
@@ -140,9 +141,7 @@ pub fn wind(ids: [Int]) { _ = change(it => it.wind(ids)) }
 
 pub fn oil(ids: [Int]) { _ = change(it => it.oil(ids)) }
 
-pub fn run_to(id: Int, tick: Int) {
-  music.accompany(() => _ = change(it => it.run_to(id, tick)))
-}
+pub fn run_to(id: Int, tick: Int) { music.accompany(() => _ = change(it => it.run_to(id, tick))) }
 
 pub fn move_ruby(id: Int, job: Job) { _ = change(it => it.move_ruby(id, job)) }
 
