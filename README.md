@@ -90,6 +90,20 @@ again when a saved nest is read.
   and many strays: each gear has its count of teeth, they reach into its neighbors' gaps without
   crossing, and they clear the other gears and the drawn shell.
 
+### No two of a clutch walk alike, unless Step and Turn were both picked
+
+Two young walk alike when they step on the same ticks, and turn on the same ticks, the same way and
+by the same angle. That's so whatever their wheels look like, and wherever their rubies are. Young
+that turn differently between the same paces count as different walks.
+
+**Proved**
+- No clutch that's hatched has two that walk alike, unless Step and Turn were both picked by hand.
+  Two that don't walk alike differ on some tick in their place or their heading.
+- The hatchery's search gives fewer than three young only if it has one for each walk that's open.
+
+**Only tested:** that with both picked, young of one walk can still differ in their other wheels. A
+clutch that was saved before this rule is left as it is.
+
 ### The forecast is exact, and planning changes nothing
 
 You can aim for a figure, for one of Show-off, Comet and Wallflower, or for one of each. The aim
@@ -106,8 +120,7 @@ its shell, follows the picks and has the whole aim. Only open mixtures hatch.
   from any other job that it was picked for, and that's allowed for. The dice are never marked.
 - With nothing open, the reason is the first of: unfair picks, nothing that fits, and nothing that
   fits has the aim. These come before any want of spring or oil.
-- An aim doesn't change a clutch's variety. Each of the young walks in its own way unless Step and
-  Turn were both picked by hand, so an aim that leaves just one walk gives a clutch of one.
+- An aim doesn't change a clutch's variety, so one that leaves just one walk gives a clutch of one.
 - An aim lists every pair in the nest that can breed it, whatever their picks, spring and oil. The
   most open mixtures come first, and ties are in tray order. Pressing a pair, or a drawer's *Breed
   for this*, makes the earlier beetle the mother and clears the picks.
@@ -134,7 +147,7 @@ its shell, follows the picks and has the whole aim. Only open mixtures hatch.
 **Only tested:** that the page shows those answers, for the beetles that are in the nest now; that
 each pair's count is worked out from the right two beetles; which drawers it calls empty; what
 pressing a part does to the other picks; that no pair is listed twice; that swapping mother and
-father changes no count; a clutch's variety; and that the planning buttons do nothing else.
+father changes no count; and that the planning buttons do nothing else.
 
 Workers count each pair as the page opens or a beetle joins, and again when a ruby on either is
 moved. The list says "Looking for pairs…" until they're done. With ten beetles on four cores that
@@ -170,8 +183,6 @@ a window that only watches.
 - A move never makes up a flourish that didn't happen. The note's count, the stars on the paper, the
   line on the glass and the score give just the flourishes since a ruby was last moved, even if it
   was moved back to where it began. Like tick 0, the tick of a move is never a meeting.
-- Two wheels that differ only in their rubies walk alike, so they don't count as variety in a
-  clutch's walks.
 
 **Proved**
 - The ruby goes to the next higher peg, or from the highest to the lowest, and stays put only if its

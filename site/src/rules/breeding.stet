@@ -60,6 +60,9 @@ pub fn breed(chart: Chart, wishes: Wishes, aim: Aim, seed: Int) -> Brood {
 
   for at, mixture in order {
     invariant brood.young.is_empty() == every tried in order[..at] { not chart.fits(tried) }
+    invariant every tried in order[..at] {
+      if chart.fits(tried) { has_walk_of(brood.young, couple, tried) }
+    }
 
     if brood.young.size == clutch_size { break }
     design = chart.assemble(mixture, blend(chart.couple, rng.between(10, 90))) else {

@@ -1,11 +1,28 @@
 import ./aim { aim_for }
 import ./cabinet { all_habits, feats_of }
-import ./helpers { couple_of, from_father, from_mother }
+import ./helpers { couple_of, from_father, from_mother, wheel_of }
 import ./mixture { Source }
+import ./route { Gait }
+import ./train
 import ./wheel
 
 fn aimless(couple: Couple, wishes: Wishes, seed: Int) -> Brood {
   breed(Chart(couple), wishes, Aim {}, seed)
+}
+
+// Whether it steps on each tick, and how far it turns. Two wheels that agree for as many ticks as
+// they have teeth between them agree for good.
+fn walk_of(gait: Gait) -> List<(Bool, Int)> {
+  List.filled_by(2 * wheel.most_teeth, at => {
+    (gait.legs.trips_at(at + 1), gait.swing_at(at + 1))
+  })
+}
+
+fn count_walks(chart: Chart, mixtures: [Mixture]) -> Int {
+  gaits = Set.of(mixtures.map(it => chart.couple.gait(it.wheels[0], it.wheels[1], it.swivel)))
+  var walks = Set<List<(Bool, Int)>>()
+  for gait in gaits { walks.add(walk_of(gait)) }
+  walks.size
 }
 
 test "there are 1,632 fair ways to share out the wheels" {
@@ -17,7 +34,7 @@ test "any two founders have three young, each with its own gait" {
   (mother, father) = (each(0..5), each(0..5))
   young = aimless(couple_of(mother, father), Wishes {}, mother * 5 + father).young
   expect young.size == 3
-  expect Set.of(young.map(it => it.design.gait())).size == 3
+  expect Set.of(young.map(it => walk_of(it.design.gait()))).size == 3
 }
 
 test "most wheels keep their jobs, and some don't" {
@@ -97,9 +114,23 @@ test "young that were aimed for have the habit, and there are some whenever any 
     )
 
     // As without an aim, there's one for each way of walking, up to three.
-    gaits = Set.of(open.map(it => chart.couple.gait(it.wheels[0], it.wheels[1], it.swivel)))
-    expect young.size == min(gaits.size, 3)
+    expect young.size == min(count_walks(chart, open), 3)
   }
+}
+
+test "wheels that only look different give one walk, whether they step or steer" {
+  // These all trip on every third tick, and only the last steers another way.
+  wheels: [wheel.Wheel; 4] = [
+    wheel_of(6, [1, 4]),
+    wheel_of(9, [7, 1, 4]),
+    wheel_of(12, [1, 4, 7, 10]),
+    wheel_of(6, [1, -4]),
+  ]
+  design = Design { train: train.fit(:scarab, wheels) else panic("these fit"), swivel: 3, hue: 0 }
+  (swivel, walks) = each((3, 2), (2, 3))
+  chart = Chart(Couple { mother: design, father: Design { ..design, swivel } })
+  young = breed(chart, Wishes {}, Aim {}, each(0..3)).young
+  expect young.size == walks and count_walks(chart, young.map(it => it.mixture)) == walks
 }
 
 test "a moved ruby is inherited, but doesn't make another way of walking" {

@@ -23,13 +23,42 @@ spec fn moves_on(gait: Gait, tick: Int) -> (Bool, (Side, Swivel)?) {
   (steps, (peg.side, gait.swivel))
 }
 
-// A ruby makes no difference to a walk.
+// Wheels that look different can act alike, so this compares each pair's actions until both wheels
+// are back where they began.
 pub fn Gait.is_like(self, other: Gait) -> Bool {
   claim result == walk_alike(self, other)
 
-  @legs.is_cut_like(other.legs)
-    and @steering.is_cut_like(other.steering)
-    and @swivel == other.swivel
+  for tick in 1..=@legs.teeth * other.legs.teeth {
+    if @legs.trips_at(tick) != other.legs.trips_at(tick) { return false }
+  }
+
+  for tick in 1..=@steering.teeth * other.steering.teeth {
+    if @swing_at(tick) != other.swing_at(tick) { return false }
+  }
+
+  prove every tick: Int { tick <= 0 or moves_on(self, tick) == moves_on(other, tick) } by {
+    if tick > 0 { stay_alike(self, other, tick) }
+  }
+
+  true
+}
+
+proof fn stay_alike(first: Gait, second: Gait, tick: Int) {
+  spec steps = first.legs.teeth * second.legs.teeth
+  spec turns = first.steering.teeth * second.steering.teeth
+
+  require tick > 0
+  require every early in 1..=steps { moves_on(first, early).0 == moves_on(second, early).0 }
+  require every early in 1..=turns { moves_on(first, early).1 == moves_on(second, early).1 }
+
+  claim moves_on(first, tick) == moves_on(second, tick)
+
+  wheel.go_round_together(first.legs.teeth, second.legs.teeth, tick)
+  wheel.go_round_together(first.steering.teeth, second.steering.teeth, tick)
+  spec step = (tick - 1) % steps + 1
+  spec turn = (tick - 1) % turns + 1
+  prove moves_on(first, step).0 == moves_on(second, step).0
+  prove moves_on(first, turn).1 == moves_on(second, turn).1
 }
 
 pub data Pose { spot: Spot = spot.home, heading: Heading = 0 }

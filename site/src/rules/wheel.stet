@@ -56,6 +56,20 @@ pub proof fn whole_turns_change_nothing(teeth: Teeth, ticks: Int, turns: Int) {
   clicks_go_round(teeth, ticks)
 }
 
+// On any tick, two wheels stand as they did on one of their first `teeth * other_teeth`.
+pub proof fn go_round_together(teeth: Teeth, other_teeth: Teeth, tick: Int) {
+  require tick > 0
+
+  spec early = (tick - 1) % (teeth * other_teeth) + 1
+  claim 1 <= early <= teeth * other_teeth
+  claim clicked_to(teeth, tick) == clicked_to(teeth, early)
+  claim clicked_to(other_teeth, tick) == clicked_to(other_teeth, early)
+
+  spec rounds = (tick - 1) / (teeth * other_teeth)
+  whole_turns_change_nothing(teeth, early, rounds * other_teeth)
+  whole_turns_change_nothing(other_teeth, early, rounds * teeth)
+}
+
 pub proof fn goes_on_alike(teeth: Teeth, once: Tick, again: Tick, ticks: Int) {
   require ticks >= 0 and clicked_to(teeth, once) == clicked_to(teeth, again)
   claim clicked_to(teeth, once + ticks) == clicked_to(teeth, again + ticks)
@@ -138,11 +152,6 @@ pub fn Wheel.ticks_since_trip(self, tick: Tick) -> Int? {
 
 // The tooth that has the ruby. Rubies are the pegs that can line up for a flourish.
 pub fn Wheel.ruby(self) -> Int { @pegs[@ruby_at].tooth }
-
-// Whether the two are the same, but perhaps for where their rubies are.
-pub fn Wheel.is_cut_like(self, other: Wheel) -> Bool {
-  @teeth == other.teeth and @pegs == other.pegs
-}
 
 pub fn Wheel.can_move_ruby(self) -> Bool { @pegs.size > 1 }
 
