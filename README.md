@@ -20,7 +20,7 @@ It's written in Stet, whose pages are experimental. This one has been tried only
 
     stet run --watch                    # serves it at http://127.0.0.1:8080 (needs Node 22.15)
     stet prove --thorough               # proves the claims
-    stet test --thorough --scripts      # runs the tests, some of them in Chromium
+    stet test --thorough --scripts      # runs the tests (needs Chromium and Python 3.10)
     stet release                        # writes the site to site/dist
 
 ## The rules that it keeps
@@ -266,6 +266,9 @@ Saving and the controls are only tested, and so are these.
   does meanwhile.
 - A beetle that's wound or oiled after running down, or that joins the nest, stays still until its
   next tick, though the others are in mid-move.
+- With the system's colors forced, each gauge shows its level, the parts can be read, and whatever
+  is picked takes the system's highlight. A path is in the color of text, thick for ink and thin for
+  pencil. A script measures each room's pixels, in black on white and in white on black.
 
 ## What the brief left open
 

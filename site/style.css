@@ -72,3 +72,8 @@ dialog.confirm h2 { margin-bottom: 1rem }
   .workshop { padding-inline: 10px }
   .masthead [role="tablist"] { order: 1; flex-basis: 100%; justify-content: space-around }
 }
+
+/* In high contrast, whatever is picked takes the system's colors for that, over any of its own. */
+@media (forced-colors: active) {
+  .workshop :is([aria-pressed="true"], [aria-current="true"], [aria-selected="true"]) { background: Highlight !important; color: HighlightText !important; box-shadow: none !important }
+}

@@ -14,3 +14,5 @@ button { display: flex; justify-content: space-between; gap: 8px; width: 100%; p
 button:hover { background: #ffffff1c }
 button[aria-current="true"] { background: #ffffff1c; box-shadow: inset 0 0 0 1px var(--brass-light); color: var(--brass-light) }
 button span { font-variant-numeric: tabular-nums; color: var(--faint) }
+
+@media (forced-colors: active) { button span { color: inherit } }

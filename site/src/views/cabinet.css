@@ -8,7 +8,7 @@ ul { display: grid; grid-template-columns: repeat(5, minmax(0, 1fr)); gap: var(-
 li.panel { display: flex; flex-direction: column; gap: 4px; margin: 0; padding: 8px 8px 10px; text-align: center }
 
 .mount { --nib: 11; display: grid; grid-template-rows: minmax(0, 1fr); place-items: center; height: calc(var(--stage) / 3 - 68px); min-height: 100px; border-radius: 7px; background: #0003; color: #6f8a80 }
-.mount :global(.pencil) { stroke: #6f8a80; opacity: 0.8 }
+@media not (forced-colors: active) { .mount :global(.pencil) { stroke: #6f8a80; opacity: 0.8 } }
 .mount > :global(svg:not(.paper)) { width: 52px; height: 52px; stroke-width: 0.7 }
 
 li > button { align-self: center; margin-top: auto }

@@ -2,3 +2,8 @@
 .gauge { height: 8px; border-radius: 4px; background: #0007; box-shadow: 0 0 0 1px var(--line); overflow: hidden }
 .gauge > div { height: 100%; border-radius: inherit; background: var(--brass); transition: width 0.5s ease-out }
 .spring > div { background: #8fb8e8 }
+
+@media (forced-colors: active) {
+  .gauge { height: 10px; border: 1px solid CanvasText }
+  .gauge > div { forced-color-adjust: none; background: CanvasText }
+}

@@ -14,3 +14,5 @@ li :global(svg), .legend :global(svg) { display: inline; width: 11px; height: 11
 .sample { --nib: 14; grid-row: span 2; height: 84px; border-radius: 8px; background: var(--paper) }
 .blank { border: 1px dashed var(--line); background: none }
 .walk { align-self: end }
+
+@media (forced-colors: active) { li :global(svg), .legend :global(svg) { color: inherit } }

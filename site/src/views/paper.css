@@ -6,3 +6,10 @@
 
 .star { fill: var(--ruby); stroke: var(--paper); stroke-width: 3 }
 .star.foretold { fill: var(--paper); stroke: var(--ruby); stroke-width: 5; stroke-linejoin: round }
+
+/* In high contrast the sheet is gone, so both lines take the color of text, and ink is the thicker. */
+@media (forced-colors: active) {
+  .paper { --paper: Canvas }
+  .pencil { stroke: currentColor; stroke-width: 1px; vector-effect: non-scaling-stroke; opacity: 1 }
+  .ink { stroke: currentColor; stroke-width: calc(2 * var(--nib, 5)) }
+}

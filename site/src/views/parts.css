@@ -28,3 +28,8 @@ text { fill: #1a1408; font-size: 38px; font-weight: 700; text-anchor: middle; do
   .part { grid-template-columns: 3em 28px repeat(2, minmax(0, 1fr)); gap: 3px }
   .chip { min-height: 38px; padding: 1px }
 }
+
+@media (forced-colors: active) {
+  .chip:has(.cross) > svg { opacity: 1 }
+  path { stroke: currentColor; stroke-width: 1px; vector-effect: non-scaling-stroke }
+}

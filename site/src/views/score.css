@@ -21,3 +21,8 @@ text { fill: var(--faint); font-size: 11px; text-anchor: middle }
   li { grid-template-columns: 23px 3em }
   .rate, .total { display: none }
 }
+
+@media (forced-colors: active) {
+  text, .flourish-tick { fill: currentColor }
+  .playhead, .mark, .mark.ruby { stroke: currentColor; stroke-width: 1.5 }
+}
