@@ -126,6 +126,8 @@ its shell, follows the picks and has the whole aim. Only open mixtures hatch.
   for this*, makes the earlier beetle the mother and clears the picks.
 - The question about retiring names each drawer that's empty as it's asked, that some pair can
   breed, and that none could without this beetle. Hatchlings count only once they're kept.
+- *Breed for this* waits for the pairs to be counted, and then replaces any aim and picks that were
+  made meanwhile.
 - Planning is free, and works in a window that only watches.
 - All of it goes by where the rubies are now. Moving one may let a pair breed a Show-off or a
   Wallflower that it's said not to, and the question about retiring doesn't allow for that.
@@ -253,7 +255,7 @@ The habits and specimens in a saved nest are taken on trust, so editing one by h
 That's the beetle on the bench, in the window that ran it or skipped it there. The box may skip a
 tick that shares a frame with the next, and is silent while the nest runs at the fastest speed.
 
-**Proved:** a note can come only from running the nest or skipping ahead.
+**Proved:** only running the nest and skipping ahead can send a note to the speaker.
 
 **Only tested:** that those play just the notes of the tick that's reached, once. The tests record
 each note that's sent to the speaker, but nobody has listened to it.
@@ -277,6 +279,7 @@ Saving and the controls are only tested, and so are these.
 - Tick 0 is never a meeting, even if the rubies start at their levers.
 - A steering peg turns the beetle left or right by its *swivel*, which is 1 to 5 hours of the clock
   and is inherited. If a turn and a step come on one tick, the turn is first.
+- A figure is named by how it's walked, so one that doubles back may look like a plainer one.
 - A flourish takes the ruby on the first wheel and the ruby on the last. It doesn't bend the path.
   It opens the wings wider and for longer, but they're folded before their next peg comes. The
   picker shows each wheel's ruby in those two rows, Step and Wings.
