@@ -39,8 +39,7 @@ pub fn put_on_bench(tab: BrowserTab, design: Design, ticks: Int) {
   expect text_of(tab, ".notes h2") == "Probe" and tick_of(tab) == ticks
 }
 
-// Replaces the nest with a new one in which this founder has this motor, as another tab's save
-// would.
+// Saves a new nest in which this founder has this motor, as another tab would.
 pub fn set_motor(tab: BrowserTab, name: Str, motor: Motor) {
   beetles = founders().map(it => if it.name == name { Beetle { ..it, motor } } else { it })
   tab.store(:local, "nest", `{"next_id":6,"beetles":` + json.encode(beetles) + "}")

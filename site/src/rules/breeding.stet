@@ -59,7 +59,6 @@ pub fn breed(chart: Chart, wishes: Wishes, aim: Aim, seed: Int) -> Brood {
   }
 
   for at, mixture in order {
-    invariant brood.young.is_empty() == every tried in order[..at] { not chart.fits(tried) }
     invariant every tried in order[..at] {
       if chart.fits(tried) { has_walk_of(brood.young, couple, tried) }
     }

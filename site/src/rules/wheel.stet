@@ -65,6 +65,7 @@ pub proof fn go_round_together(teeth: Teeth, other_teeth: Teeth, tick: Int) {
   claim clicked_to(teeth, tick) == clicked_to(teeth, early)
   claim clicked_to(other_teeth, tick) == clicked_to(other_teeth, early)
 
+  // The ticks since then are whole turns of each wheel.
   spec rounds = (tick - 1) / (teeth * other_teeth)
   whole_turns_change_nothing(teeth, early, rounds * other_teeth)
   whole_turns_change_nothing(other_teeth, early, rounds * teeth)

@@ -59,8 +59,7 @@ fn write(take changed: Nest) {
   @unsaved_nest = none
   @writer.set(changed)
 
-  // Left to itself, `saved` hears of this a moment later, and till then the nest would be an old
-  // one.
+  // `saved` would hear of this only a moment later, and show an old nest until then.
   if @writer.has_failed { @unsaved_nest = changed } else { @saved.read_again() }
 }
 
