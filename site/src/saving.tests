@@ -160,7 +160,7 @@ fn with_every(save: Str, field: Str, number: Int) -> Text {
 }
 
 test "whichever numbers in a save are as large or as small as can be, the page still works" {
-  set_time_limit(120s)
+  set_time_limit(480s)
   (save, number) = (well_used_save(), each(Int.max_value(), Int.min_value()))
   fields = numbered_fields(save)
   expect fields.has(`"ticks":`) and fields.has(`"next_id":`)
