@@ -2,7 +2,7 @@ import json
 import test_tabs { css, open_blank_tab, open_tab, wait }
 import ./rules/helpers { many_pegged }
 import ./rules/nest { Nest }
-import ./tab_helpers { click_all, open_paused, put_on_bench, text_of, tick_of, tick_times }
+import ./tab_helpers { click_all, open_paused, store_probes, text_of, tick_of, tick_times }
 
 with test_tabs
 
@@ -142,7 +142,7 @@ test "the keys do what the handbook says" {
 
 test "every tooltip is on a button that the keyboard can reach" {
   tab = open_paused()
-  put_on_bench(tab, many_pegged(), 0)
+  store_probes(tab, many_pegged(), 0)
   click_all(tab, ["Hatchery", "Hatch a clutch"])
   for room in ["Bench", "Hatchery", "Cabinet"] {
     tab.click(room)

@@ -4,7 +4,7 @@ import ./rules/helpers { many_pegged, wheel_of }
 import ./rules/stray { stray_design }
 import ./rules/train
 import ./svg_helpers { attribute_of }
-import ./tab_helpers { open_paused, put_on_bench, text_of, tick_of, tick_times }
+import ./tab_helpers { open_paused, store_probes, text_of, tick_of, tick_times }
 
 with test_tabs
 
@@ -45,7 +45,7 @@ test "each flourish leaves a star, and the next is marked ahead" {
 
 test "the beetle makes its flourish on the star that foretold it" {
   tab = open_paused()
-  put_on_bench(tab, many_pegged(), 0)
+  store_probes(tab, many_pegged(), 0)
   for _ in 0..2 {
     foretold = attribute_of(tab, ".star.foretold", "transform")
     tab.click("Skip to it")
@@ -99,7 +99,7 @@ test "a beetle that flourishes every 10 ticks still folds its wings, and opens t
   tab = open_paused()
   wheels = [wheel_of(10, [2, 8]), wheel_of(18, [18]), wheel_of(12, [6]), wheel_of(10, [2, 8])]
   fitted = train.fit(:scarab, wheels) else panic("these fit")
-  put_on_bench(tab, Design { train: fitted, swivel: 3, hue: 0 }, 100)
+  store_probes(tab, Design { train: fitted, swivel: 3, hue: 0 }, 100)
   var openings = List<Int>()
   for tick in 101..=120 {
     was_folded = tab.count(css(".under-glass .wing")) == 0
@@ -123,7 +123,7 @@ test "wings open from shut on each peg's tick and on no other, even just after a
   for design in [many_pegged()] + List.filled_by(16, seed => stray_design(seed)) {
     wings = design.train.wheel(:wings)
     start = (design.next_flourish(0) else 1) - 1
-    put_on_bench(tab, design, start)
+    store_probes(tab, design, start)
     for tick in start + 1..=start + wings.teeth + 1 {
       before = wing_spread(tab)
       tick_times(tab, 1)
@@ -145,7 +145,7 @@ test "wings open from shut on each peg's tick and on no other, even just after a
 test "legs, eyes and wings still follow their own wheels after half a trillion ticks" {
   // Wheels of 6, 9, 7 and 8 teeth all start over every 504 ticks.
   tab = open_paused()
-  put_on_bench(tab, many_pegged(), 504 * 999_999_937)
+  store_probes(tab, many_pegged(), 504 * 999_999_937)
   leg = ".under-glass .beetle > g[transform='scale(1 1)'] > .leg:first-child"
   var steps = List<Int>(), blinks = List<Int>(), flaps = List<Int>()
   for tick in 1..=21 {

@@ -7,7 +7,7 @@ import ./rules/helpers { many_pegged }
 import ./rules/stray { stray_design }
 import ./svg_helpers { Dot, attribute_of, corners_in, number_of }
 import ./tab_helpers {
-  click_all, open_paused, put_on_bench, saved_nest, stated_flourish, text_of, tick_of, tick_times,
+  click_all, open_paused, saved_nest, stated_flourish, store_probes, text_of, tick_of, tick_times,
 }
 
 with test_tabs
@@ -107,13 +107,13 @@ test "each founder's gears are drawn in mesh, inside its shell" {
 test "any stray's gears are drawn in mesh, inside its shell" (seed: u16, tick: u32) {
   set_time_limit(5m)
   (tab, design) = (open_paused(), stray_design(seed))
-  put_on_bench(tab, design, tick)
+  store_probes(tab, design, tick)
   expect_gears_fit(tab, ".under-glass", design)
 }
 
 test "the stray whose teeth once crossed is drawn in mesh" {
   (tab, design) = (open_paused(), stray_design(49_309))
-  put_on_bench(tab, design, 0)
+  store_probes(tab, design, 0)
   expect_gears_fit(tab, ".under-glass", design)
 }
 
@@ -156,7 +156,7 @@ fn are_rubies_seen_to_meet(tab: BrowserTab) -> Bool {
 
 test "the rubies are seen at their levers on the stated ticks, and on no others" {
   tab = open_paused()
-  put_on_bench(tab, many_pegged(), 0)
+  store_probes(tab, many_pegged(), 0)
   var meetings = List<Int>()
   for tick in 1..=50 {
     stated = stated_flourish(tab)
@@ -174,7 +174,7 @@ test "a skip shows any stray's rubies at their levers, with the beam between the
 ) {
   set_time_limit(5m)
   tab = open_paused()
-  put_on_bench(tab, stray_design(seed), tick)
+  store_probes(tab, stray_design(seed), tick)
   stated = stated_flourish(tab) else return
   tab.click("Skip to it")
   expect tick_of(tab) == stated and are_rubies_seen_to_meet(tab)
@@ -185,7 +185,7 @@ test "a skip shows any stray's rubies at their levers, with the beam between the
 
 test "each peg is drawn at its lever on just the ticks that its tooth says" {
   (tab, design, start) = (open_paused(), many_pegged(), each(0, 3_999_999_999_937))
-  put_on_bench(tab, design, start)
+  store_probes(tab, design, start)
   for tick in start + 1..=start + 9 {
     tick_times(tab, 1)
     for at, wheel in design.train.wheels {
@@ -205,7 +205,7 @@ fn middle_on_screen(tab: BrowserTab, selector: Str) -> Dot {
 // A real browser lays these two out, so they also see what the styles and the outer groups do.
 test "on the screen, each axle is at its seat, under wing cases that cover the shell" {
   (tab, design) = (open_paused(), founders()[each(0..3)].design)
-  put_on_bench(tab, design, 0)
+  store_probes(tab, design, 0)
   shell = design.train.shell
   [right, left] = tab.bounding_boxes(css(".under-glass .wing-case > .sheen"))
     else panic("there are two wing cases")

@@ -2,7 +2,7 @@
 import test_tabs { BoundingBox, css, wait }
 import ./hatchery_helpers { aim_at, open_hatchery, pairs }
 import ./rules/founders { founders }
-import ./tab_helpers { open_paused, put_on_bench, stated_flourish }
+import ./tab_helpers { open_paused, stated_flourish, store_probes }
 
 with test_tabs
 
@@ -16,7 +16,7 @@ fn is_within(inner: BoundingBox, outer: BoundingBox) -> Bool {
 test "a flourish's wings are all inside the glass's panel, whatever the shell" {
   set_time_limit(120s)
   (tab, design) = (open_paused(), founders()[each(0..3)].design)
-  put_on_bench(tab, design, design.next_flourish(0) else panic("these three flourish"))
+  store_probes(tab, design, design.next_flourish(0) else panic("these three flourish"))
   for (width, height) in [(1440, 900), (1280, 640), (1920, 1080), (390, 800)] {
     tab.resize(width, height)
     panel = tab.bounding_box(css(".under-glass"))

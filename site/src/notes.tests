@@ -1,11 +1,12 @@
-import json
 import test_tabs { becomes_true, css, role, wait }
 import ./rules/beetle { Design }
-import ./rules/helpers { many_pegged }
-import ./rules/nest { Nest }
+import ./rules/helpers { filigree, many_pegged }
+import ./rules/motor { Motor }
 import ./rules/stray { stray_design }
 import ./svg_helpers { Dot, attribute_of, corners_in }
-import ./tab_helpers { open_paused, put_on_bench, stated_flourish, text_of, tick_of, tick_times }
+import ./tab_helpers {
+  open_paused, stated_flourish, store_founders, store_probes, text_of, tick_of, tick_times,
+}
 
 with test_tabs
 
@@ -72,7 +73,7 @@ test "a stray is drawn at home after the stated paces, on the stated tick" {
   tab = open_paused()
   var figures = 0
   for seed in 0..30 {
-    put_on_bench(tab, stray_design(seed), 0)
+    store_probes(tab, stray_design(seed), 0)
     line = corners_in(attribute_of(tab, ".tracing .ink", "d"))
     if text_of(tab, ".path h3") == "Path Ribbon" {
       expect not line[0].is_at(line[line.size - 1]) and not tab.is_visible("Finish the figure")
@@ -103,9 +104,9 @@ test "a ribbon's repeat is given in paces" {
 
 test "a flourish can be skipped to on the spring's very last tick, and not one later" {
   tab = open_paused()
-  tab.store(:local, "nest", json.encode(Nest()).replace(`"spring":5700`, `"spring":61`))
+  store_founders(tab, filigree, Motor { ..filigree.motor, spring: 61 })
   expect tab.is_disabled("Skip to it")
-  tab.store(:local, "nest", json.encode(Nest()).replace(`"spring":5700`, `"spring":62`))
+  store_founders(tab, filigree, Motor { ..filigree.motor, spring: 62 })
   tab.click("Skip to it")
   expect tick_of(tab) == 362 and text_of(tab, ".fanfare") == "Flourish on tick 362"
 }
@@ -113,11 +114,7 @@ test "a flourish can be skipped to on the spring's very last tick, and not one l
 test "a prediction still holds after the beetle has run down, been wound and run dry" {
   set_time_limit(120s)
   tab = open_paused()
-  tab.store(
-    :local,
-    "nest",
-    json.encode(Nest()).replace(`"spring":5700,"oil":11000`, `"spring":20,"oil":30`),
-  )
+  store_founders(tab, filigree, Motor { ..filigree.motor, spring: 20, oil: 30 })
   tab.click("Play")
   wait(5s)
   expect tick_of(tab) == 320 and stated_flourish(tab) == 362
@@ -128,7 +125,7 @@ test "a prediction still holds after the beetle has run down, been wound and run
 
 test "a figure that's longer than the spring is finished in stages" {
   tab = open_paused()
-  tab.store(:local, "nest", json.encode(Nest()).replace(`"spring":5700`, `"spring":100`))
+  store_founders(tab, filigree, Motor { ..filigree.motor, spring: 100 })
   tab.click("Run until the spring gives out")
   expect tick_of(tab) == 400 and tab.is_disabled("Finish the figure")
   tab.click("Wind Filigree")
@@ -161,7 +158,7 @@ test "a beetle is retired only once that's confirmed, and the last pair stays" {
 
 test "the keyboard can find out why the last pair can't be retired" {
   tab = open_paused()
-  put_on_bench(tab, stray_design(0), 0)
+  store_probes(tab, stray_design(0), 0)
   tab.press_in("Breed from Probe", "tab")
   wait(1s)
   expect tab.texts(role(:tooltip)) == ["The last pair has to stay"]
@@ -200,7 +197,7 @@ test "any beetle's latest flourish is named: steadily at Whirring, and otherwise
   tab.set_frame_rate(8)
   tab.type("Speed", speed)
   for design in [many_pegged()] + List.filled_by(6, seed => stray_design(seed)) {
-    put_on_bench(tab, design, max((design.next_flourish(0) else 0) - 4, 0))
+    store_probes(tab, design, max((design.next_flourish(0) else 0) - 4, 0))
     for is_running in [true, false] {
       tab.click(if is_running { "Play" } else { "Pause" })
       for _ in 0..if is_running { 24 } else { 1 } {

@@ -4,7 +4,7 @@ import ./hatchery_helpers { aim_at, pairs, young_names }
 import ./rules/founders { founders }
 import ./svg_helpers { attribute_of }
 import ./tab_helpers {
-  click_all, open_paused, put_on_bench, saved_nest, stated_flourish, text_of, tick_of, tick_times,
+  click_all, open_paused, saved_nest, stated_flourish, store_probes, text_of, tick_of, tick_times,
 }
 
 with test_tabs
@@ -152,7 +152,7 @@ fn ruby_beats(tab: BrowserTab, job: Str) -> List<Int> {
 test "a move makes up no flourish, even on its own tick, and the next one is counted" {
   // With its step ruby on tooth 5, Rover would have flourished on ticks 5 and 93.
   (tab, moved_on) = (open_paused(), each(93, 96, 100))
-  put_on_bench(tab, founders()[3].design, moved_on)
+  store_probes(tab, founders()[3].design, moved_on)
   drawn = beetle_as_drawn(tab)
   tab.click(move_step)
   expect text_of(tab, ".flourish p").ends_with("They haven't since one was moved.")

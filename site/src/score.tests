@@ -1,6 +1,6 @@
 import test_tabs { BrowserTab, css }
 import ./rules/helpers { many_pegged }
-import ./tab_helpers { open_paused, put_on_bench, tick_times }
+import ./tab_helpers { open_paused, store_probes, tick_times }
 
 with test_tabs
 
@@ -39,7 +39,7 @@ test "the score marks each action that's coming" {
 test "the score is still in time after half a trillion ticks" {
   // Wheels of 6, 9, 7 and 8 teeth all start over every 504 ticks.
   (tab, start) = (open_paused(), 504 * 999_999_937)
-  put_on_bench(tab, many_pegged(), start)
+  store_probes(tab, many_pegged(), start)
   marks = [
     ".job-step", ".job-step.ruby", ".job-turn", ".job-blink", ".job-wings", ".job-wings.ruby",
     ".flourish",

@@ -1,8 +1,9 @@
 // A beetle is drawn moving only while it makes a tick's moves.
 import test_tabs { BrowserTab, becomes_true, css, wait }
+import ./rules/helpers { dozy }
 import ./rules/motor { Motor }
 import ./svg_helpers { attribute_of }
-import ./tab_helpers { click_all, open_paused, set_motor, tick_of }
+import ./tab_helpers { click_all, open_paused, store_founders, tick_of }
 
 with test_tabs
 
@@ -60,7 +61,7 @@ test "a beetle that has stopped stays still until its next tick, however and whe
   // With 2 of spring it runs down on the very tick that's playing, and with 1 it only wants oil.
   (spring, button) = each((0, "Wind Dozy"), (2, "Wind Dozy"), (1, "Oil Dozy"), (3, "Oil all"))
   tab = open_paused()
-  set_motor(tab, "Dozy", Motor { ticks: 200, spring, oil: 0 })
+  store_founders(tab, dozy, Motor { ticks: 200, spring, oil: 0 })
   tab.click("Dozy")
   play_into_a_tick(tab, each(0ms, 200ms))
   still = pose(tab)

@@ -1,6 +1,7 @@
-import json
+import json { Json }
 import test_tabs { BrowserTab, css, open_tab }
 import ./rules/beetle { Beetle, Design }
+import ./rules/cabinet { Specimen }
 import ./rules/founders { founders }
 import ./rules/motor { Motor }
 import ./rules/nest { Nest }
@@ -31,18 +32,26 @@ pub fn saved_nest(tab: BrowserTab) -> Nest {
   json.try_decode<Nest>(saved) else panic("the saved nest can't be read")
 }
 
-// Puts a beetle of this design on the bench, on this tick, as another tab's save would.
-pub fn put_on_bench(tab: BrowserTab, design: Design, ticks: Int) {
-  beetle = Beetle { id: 1, name: "Probe", design, origin: :stray, motor: Motor { ticks } }
-  beetles = json.encode([beetle, Beetle { ..beetle, id: 2, name: "Spare" }])
-  tab.store(:local, "nest", `{"next_id":3,"beetles":` + beetles + "}")
+// A nest as it's saved. Only the rules can build a Nest, but a test can write any of these.
+data Save is Json { beetles: List<Beetle>, specimens: List<Specimen>, next_id: Int }
+
+// Replaces the saved nest with one of just these, as another tab's save would.
+pub fn store_nest(tab: BrowserTab, beetles: [Beetle], specimens: [Specimen] = []) {
+  last_id = beetles.map(beetle => beetle.id).max() else panic("a nest has beetles")
+  tab.store(:local, "nest", json.encode(Save { beetles, specimens, next_id: last_id + 1 }))
+}
+
+// Replaces the whole nest with two beetles of this design, on this tick. Probe is on the bench.
+pub fn store_probes(tab: BrowserTab, design: Design, ticks: Int) {
+  probe = Beetle { id: 1, name: "Probe", design, origin: :stray, motor: Motor { ticks } }
+  store_nest(tab, [probe, Beetle { ..probe, id: 2, name: "Spare" }])
   expect text_of(tab, ".notes h2") == "Probe" and tick_of(tab) == ticks
 }
 
-// Saves a new nest in which this founder has this motor, as another tab would.
-pub fn set_motor(tab: BrowserTab, name: Str, motor: Motor) {
-  beetles = founders().map(it => if it.name == name { Beetle { ..it, motor } } else { it })
-  tab.store(:local, "nest", `{"next_id":6,"beetles":` + json.encode(beetles) + "}")
+// Replaces the whole nest with a new one, in which this founder has this motor.
+pub fn store_founders(tab: BrowserTab, founder: Beetle, motor: Motor) {
+  store_nest(tab, founders()
+    .map(it => if it.id == founder.id { Beetle { ..it, motor } } else { it }))
 }
 
 // The tick that the notes give for the next flourish, or none if they say "Never".

@@ -1,8 +1,9 @@
 // A press and a release in a compartment pick its beetle. These need Chromium, which gives no click
 // if what was pressed has gone by the release.
 import test_tabs { css, wait }
+import ./rules/helpers { tock }
 import ./rules/motor { Motor }
-import ./tab_helpers { click_all, open_paused, set_motor, text_of }
+import ./tab_helpers { click_all, open_paused, store_founders, text_of }
 
 with test_tabs
 
@@ -28,23 +29,23 @@ test "a press on a flourish's glow picks the beetle, though the glow has gone by
 test "a press anywhere in a compartment picks its beetle, in any room, whatever it does meanwhile" {
   set_time_limit(240s)
   (tab, room) = (open_paused(), each("Bench", "Hatchery", "Cabinet"))
-  tock = ".compartment[aria-label=Tock]"
-  size = tab.bounding_box(css(tock))
+  compartment = ".compartment[aria-label=Tock]"
+  size = tab.bounding_box(css(compartment))
   for across in [0.1, 0.35, 0.5, 0.85] {
     for down in [0.1, 0.3, 0.55, 0.9] {
       click_all(tab, [room, "Rover", "Dozy"])
       if room == "Cabinet" { tab.click(room) }
 
       // It has run down in mid-flourish, and by the release it has no glow, wings or label.
-      set_motor(tab, "Tock", Motor { ticks: 37, spring: 0 })
-      expect tab.count(css("{tock} :is(.halo, .wing, .need)")) == 4
-      tab.point_at(css(tock), across * size.width, down * size.height)
+      store_founders(tab, tock, Motor { ticks: 37, spring: 0 })
+      expect tab.count(css("{compartment} :is(.halo, .wing, .need)")) == 4
+      tab.point_at(css(compartment), across * size.width, down * size.height)
       tab.pointer_down()
-      set_motor(tab, "Tock", Motor { ticks: 55 })
-      expect tab.count(css("{tock} :is(.halo, .wing, .need)")) == 0
-      expect tab.attribute(css(tock), "aria-pressed") == "false"
+      store_founders(tab, tock, Motor { ticks: 55 })
+      expect tab.count(css("{compartment} :is(.halo, .wing, .need)")) == 0
+      expect tab.attribute(css(compartment), "aria-pressed") == "false"
       tab.pointer_up()
-      expect tab.attribute(css(tock), "aria-pressed") == "true"
+      expect tab.attribute(css(compartment), "aria-pressed") == "true"
     }
   }
 }

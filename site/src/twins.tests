@@ -1,5 +1,4 @@
 // No two of a clutch walk alike, even if their wheels look different.
-import json
 import test_tabs { BrowserTab }
 import ./hatchery_helpers { aim_at, open_hatchery, pair_up, young_names }
 import ./rules/beetle { Beetle, Design }
@@ -7,16 +6,15 @@ import ./rules/founders { founders }
 import ./rules/helpers { wheel_of }
 import ./rules/train
 import ./rules/wheel { Wheel }
-import ./tab_helpers { click_all, text_of }
+import ./tab_helpers { click_all, store_nest, text_of }
 
 with test_tabs
 
 fn open_with_stray(name: Str, legs: Wheel) -> BrowserTab {
   wheels: [Wheel; 4] = [legs, wheel_of(7, [-2]), wheel_of(17, [1, 17]), wheel_of(23, [16, -8])]
   design = Design { train: train.fit(:ladybird, wheels) else panic("these fit"), swivel: 5, hue: 0 }
-  beetles = founders() + [Beetle { id: 6, name, design, origin: :stray }]
   tab = open_hatchery()
-  tab.store(:local, "nest", `{"next_id":7,"beetles":` + json.encode(beetles) + "}")
+  store_nest(tab, founders() + [Beetle { id: 6, name, design, origin: :stray }])
   tab
 }
 

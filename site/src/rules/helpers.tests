@@ -1,9 +1,20 @@
-import ./beetle { Design }
+import ./beetle { Beetle, Design }
 import ./founders { founders }
 import ./mixture { Couple, Source }
 import ./route { Gait, Swivel }
 import ./train { Job }
 import ./wheel { Wheel }
+
+fn founder(name: Str) -> Beetle {
+  founders().first_where(it => it.name == name) else panic("no founder is called {name}")
+}
+
+// The founders, as they are in a new nest.
+pub const filigree = founder("Filigree")
+pub const tock = founder("Tock")
+pub const bramble = founder("Bramble")
+pub const rover = founder("Rover")
+pub const dozy = founder("Dozy")
 
 pub fn wheel_of(teeth: Int, pegged: [Int]) -> Wheel {
   wheel.cut(teeth, pegged) else panic("this wheel can't be cut")
