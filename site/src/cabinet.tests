@@ -1,4 +1,5 @@
 import test_tabs { BrowserTab, css, role, wait }
+import ./hatchery_helpers { only_young, young_names }
 import ./tab_helpers { click_all, open_paused, stated_flourish, text_of, tick_of, tick_times }
 
 with test_tabs
@@ -16,7 +17,7 @@ fn hatch_star(tab: BrowserTab) -> Text {
     "Hatch a clutch",
   ])
 
-  text_of(tab, ".clutch li h2")
+  only_young(tab)
 }
 
 test "the founders fill no drawers" {
@@ -51,7 +52,7 @@ test "a specimen outlasts its beetle, and isn't displaced by a later one" {
 
   wait(1s)
   tab.click("Hatch a clutch")
-  second = text_of(tab, ".clutch li h2")
+  second = only_young(tab)
   click_all(tab, ["Keep {second}", "Watch {second}", "Finish the figure"])
   tab.reload()
   tab.click("Cabinet")
@@ -69,7 +70,7 @@ fn hatch_from(tab: BrowserTab, mother: Str, father: Str, wheels: [Str; 4]) -> Te
   tab.click(css(".compartment[aria-label={father}]"))
   for at, job in ["Step", "Turn", "Blink", "Wings"] { tab.click("{job}: {wheels[at]} wheel") }
   tab.click("Hatch a clutch")
-  text_of(tab, ".clutch li:first-child h2")
+  young_names(tab)[0]
 }
 
 fn hatch_comet(tab: BrowserTab) -> Text {

@@ -1,8 +1,9 @@
 // The rules prove what each change does to a nest. These check that the buttons make those changes,
 // and no others.
-import test_tabs { BrowserTab, css, role, wait }
+import test_tabs { BrowserTab, role, wait }
+import ./hatchery_helpers { young_names }
 import ./rules/beetle { Design }
-import ./rules/founders { founders }
+import ./rules/helpers { bramble, dozy, filigree, founders_designs, rover }
 import ./tab_helpers { click_all, open_paused, saved_nest, text_of, tick_times }
 
 with test_tabs
@@ -14,8 +15,6 @@ fn saved_ticks(tab: BrowserTab) -> List<Int> {
 fn saved_designs(tab: BrowserTab) -> List<Design> {
   saved_nest(tab).beetles.map(beetle => beetle.design)
 }
-
-fn founders_designs() -> List<Design> { founders().map(founder => founder.design) }
 
 // The three ticks haven't been saved yet, so the next change has to keep those too.
 fn open_three_ticks_on() -> BrowserTab {
@@ -29,7 +28,7 @@ test "retiring a beetle leaves the others their gears and ticks" {
   click_all(tab, ["Tock", "Retire Tock", role(:button, "Retire")])
   wait(2s)
   expect saved_ticks(tab) == [303, 93, 103, 200]
-  expect saved_designs(tab) == founders_designs()[..1] + founders_designs()[2..]
+  expect saved_designs(tab) == [filigree, bramble, rover, dozy].map(it => it.design)
 }
 
 test "a stray starts on tick 0, and leaves the others their gears and ticks" {
@@ -44,7 +43,7 @@ test "a hatchling starts on tick 0, and leaves the others their gears and ticks"
   tab = open_three_ticks_on()
   click_all(tab, ["Hatchery", "Hatch a clutch"])
   tick_times(tab, 1)
-  tab.click("Keep {tab.texts(css(".clutch li h2"))[0]}")
+  tab.click("Keep {young_names(tab)[0]}")
   wait(2s)
   expect saved_ticks(tab) == [304, 34, 94, 104, 200, 0]
   expect saved_designs(tab)[..5] == founders_designs()

@@ -3,11 +3,11 @@
 import test_tabs { BrowserTab, css }
 import ./rules/beetle { Design }
 import ./rules/founders { founders }
-import ./rules/helpers { many_pegged }
+import ./rules/helpers { bramble, filigree, many_pegged, tock }
 import ./rules/stray { stray_design }
 import ./svg_helpers { Dot, attribute_of, corners_in, number_of }
 import ./tab_helpers {
-  click_all, open_paused, saved_nest, stated_flourish, store_probes, text_of, tick_of, tick_times,
+  click_all, open_paused, saved_nest, stated_flourish, store_probes, tick_of, tick_times,
 }
 
 with test_tabs
@@ -120,10 +120,9 @@ test "the stray whose teeth once crossed is drawn in mesh" {
 test "the parents and their young are drawn in mesh in the hatchery" {
   tab = open_paused()
   click_all(tab, ["Hatchery", "Hatch a clutch"])
-  nest = saved_nest(tab)
-  expect_gears_fit(tab, ".mother", nest.beetles[0].design)
-  expect_gears_fit(tab, ".father", nest.beetles[1].design)
-  clutch = nest.clutch else panic("it hatched")
+  expect_gears_fit(tab, ".mother", filigree.design)
+  expect_gears_fit(tab, ".father", tock.design)
+  clutch = saved_nest(tab).clutch else panic("it hatched")
   for at, hatchling in clutch.hatchlings {
     expect_gears_fit(tab, ".clutch li:nth-child({at + 1})", hatchling.young.design)
   }
@@ -204,7 +203,7 @@ fn middle_on_screen(tab: BrowserTab, selector: Str) -> Dot {
 
 // A real browser lays these two out, so they also see what the styles and the outer groups do.
 test "on the screen, each axle is at its seat, under wing cases that cover the shell" {
-  (tab, design) = (open_paused(), founders()[each(0..3)].design)
+  (tab, design) = (open_paused(), each(filigree, tock, bramble).design)
   store_probes(tab, design, 0)
   shell = design.train.shell
   [right, left] = tab.bounding_boxes(css(".under-glass .wing-case > .sheen"))

@@ -1,7 +1,7 @@
 import json
 import test_tabs { BrowserTab, css, role, wait }
 import ./hatchery_helpers { couple, open_hatchery, picked, young_names }
-import ./rules/helpers { wheel_of }
+import ./rules/helpers { filigree, wheel_of }
 import ./rules/train { Train }
 import ./tab_helpers { click_all, open_paused, saved_nest, text_of, tick_of }
 
@@ -231,7 +231,7 @@ test "a double click on a phone, where hatching scrolls the page, presses nothin
   tab.resize(360, each(600, 740))
   tab.double_click("Hatch a clutch")
   nest = saved_nest(tab)
-  expect nest.beetles.size == 5 and nest.beetles[0].motor.spring == 4700
+  expect nest.beetles.size == 5 and nest.find(filigree.id)?.motor.spring == 4700
 }
 
 test "a double click takes in one stray" {

@@ -9,6 +9,11 @@ pub fn open_hatchery() -> BrowserTab {
 
 pub fn young_names(tab: BrowserTab) -> List<Text> { tab.texts(css(".clutch li h2")) }
 
+pub fn only_young(tab: BrowserTab) -> Text {
+  [name] = young_names(tab) else panic("the clutch should have just one")
+  name
+}
+
 pub fn couple(tab: BrowserTab) -> List<Text> { tab.texts(css(".compartment[aria-pressed=true]")) }
 
 pub fn picked(tab: BrowserTab) -> Int { tab.count(css(".offer [aria-pressed=true]")) }

@@ -1,7 +1,7 @@
 // What has to be in sight is, on the screens that the tinkerer uses. These all run in Chromium.
 import test_tabs { BoundingBox, css, wait }
 import ./hatchery_helpers { aim_at, open_hatchery, pairs }
-import ./rules/founders { founders }
+import ./rules/helpers { bramble, filigree, tock }
 import ./tab_helpers { open_paused, stated_flourish, store_probes }
 
 with test_tabs
@@ -15,7 +15,7 @@ fn is_within(inner: BoundingBox, outer: BoundingBox) -> Bool {
 
 test "a flourish's wings are all inside the glass's panel, whatever the shell" {
   set_time_limit(120s)
-  (tab, design) = (open_paused(), founders()[each(0..3)].design)
+  (tab, design) = (open_paused(), each(filigree, tock, bramble).design)
   store_probes(tab, design, design.next_flourish(0) else panic("these three flourish"))
   for (width, height) in [(1440, 900), (1280, 640), (1920, 1080), (390, 800)] {
     tab.resize(width, height)

@@ -4,7 +4,7 @@ import random
 import test_tabs { BrowserTab, becomes_true, css, wait }
 import ./drawing/tune { Note, notes_at }
 import ./rules/beetle { Design }
-import ./rules/founders { founders }
+import ./rules/helpers { filigree }
 import ./state/speaker { Speaker }
 import ./tab_helpers { click_all, open_paused, saved_nest, text_of, tick_of, tick_times }
 
@@ -47,7 +47,7 @@ test "a flourish that was skipped to is heard once, and a tick with no pegs is s
     expect heard().size == total
   }
 
-  expect heard()[9..] == notes_at(founders()[0].design, 364)
+  expect heard()[9..] == notes_at(filigree.design, 364)
 }
 
 test "winding, oiling, moving a ruby and picking another beetle make no sound" {
@@ -71,7 +71,7 @@ test "a running beetle's notes are heard once each, in order" {
   wait(3s)
   expect tick_of(tab) == last and heard().size == total
   ticks = List.filled_by(last - 300, at => 301 + at)
-  expect heard() == ticks.flat_map(tick => notes_at(founders()[0].design, tick))
+  expect heard() == ticks.flat_map(tick => notes_at(filigree.design, tick))
 }
 
 type Deed = tick | skip | run | rest | tend | pick | take_in | hatch | fail_to_save | save_elsewhere

@@ -1,7 +1,7 @@
 // Given an aim, the hatchery lists the pairs that can breed it.
 import test_tabs { BrowserTab, css, role, wait }
 import ./hatchery_helpers {
-  aim_at, aim_in, couple, open_hatchery, pair_up, pairs, picked, ways_on, young_names,
+  aim_at, aim_in, couple, only_young, open_hatchery, pair_up, pairs, picked, ways_on, young_names,
 }
 import ./rules/aim { aim_for }
 import ./rules/cabinet { all_habits }
@@ -56,7 +56,7 @@ test "a go-between counts once it's kept, and no longer once it's retired" {
 
   aim_at(tab, "Ring", "Comet")
   expect pairs(tab) == [] and tab.is_visible(no_pair)
-  [name] = young_names(tab) else panic("every part was picked")
+  name = only_young(tab)
   tab.click("Keep {name}")
 
   // Until the newcomer's pairs have been looked at, the page doesn't say that there are none.

@@ -1,7 +1,7 @@
 // A beetle's rubies can be moved from peg to peg at the bench.
 import test_tabs { BrowserTab, becomes_true, css, wait }
 import ./hatchery_helpers { aim_at, pairs, young_names }
-import ./rules/founders { founders }
+import ./rules/helpers { rover }
 import ./svg_helpers { attribute_of }
 import ./tab_helpers {
   click_all, open_paused, saved_nest, stated_flourish, store_probes, text_of, tick_of, tick_times,
@@ -73,7 +73,7 @@ test "a ruby can be moved while the clock runs, which loses no tick" {
   tick = tick_of(tab)
   tab.click(move_step)
   expect tick > 100 and tick_of(tab) == tick and tab.is_visible("Pause")
-  expect saved_nest(tab).beetles[3].rubies_since == tick
+  expect saved_nest(tab).find(rover.id)?.rubies_since == tick
   expect becomes_true(10s, () => tab.count(css(".under-glass .halo")) == 1)
   expect tick_of(tab) == 181
 }
@@ -152,7 +152,7 @@ fn ruby_beats(tab: BrowserTab, job: Str) -> List<Int> {
 test "a move makes up no flourish, even on its own tick, and the next one is counted" {
   // With its step ruby on tooth 5, Rover would have flourished on ticks 5 and 93.
   (tab, moved_on) = (open_paused(), each(93, 96, 100))
-  store_probes(tab, founders()[3].design, moved_on)
+  store_probes(tab, rover.design, moved_on)
   drawn = beetle_as_drawn(tab)
   tab.click(move_step)
   expect text_of(tab, ".flourish p").ends_with("They haven't since one was moved.")

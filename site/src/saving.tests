@@ -2,6 +2,7 @@
 import json
 import test_tabs { BrowserTab, css, open_blank_tab, role, wait }
 import ./rules/aim { Aim }
+import ./rules/helpers { filigree, tock }
 import ./rules/mixture { Wishes }
 import ./rules/nest { Nest }
 import ./tab_helpers { click_all, open_paused, text_of, tick_of, tick_times }
@@ -127,7 +128,7 @@ test "a save with more ticks than can be counted is set aside, and the page stil
 // A save that has every kind of field: a clutch, a beetle that was kept from it, and a specimen.
 fn well_used_save() -> Text {
   var nest = Nest()
-  _ = nest.pair(1, 2, Wishes {}, Aim {}, 7)
+  _ = nest.pair(filigree.id, tock.id, Wishes {}, Aim {}, 7)
   _ = nest.keep((nest.clutch else panic("they hatch")).hatchlings[0].name)
   nest.run(3000)
   expect not nest.collect_specimens().is_empty()

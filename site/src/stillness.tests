@@ -1,5 +1,6 @@
 // A beetle is drawn moving only while it makes a tick's moves.
 import test_tabs { BrowserTab, becomes_true, css, wait }
+import ./hatchery_helpers { young_names }
 import ./rules/helpers { dozy }
 import ./rules/motor { Motor }
 import ./svg_helpers { attribute_of }
@@ -73,7 +74,7 @@ test "a beetle that has stopped stays still until its next tick, however and whe
 test "a beetle that joins the nest in mid-tick stays still until its first tick" {
   tab = open_paused()
   click_all(tab, ["Hatchery", "Hatch a clutch"])
-  young = tab.texts(css(".clutch li h2"))[0]
+  young = young_names(tab)[0]
   play_into_a_tick(tab, 0ms)
   if each(false, true) {
     click_all(tab, ["Keep {young}", "Watch {young}"])

@@ -2,6 +2,7 @@
 import json
 import random
 import test_tabs { BrowserTab, becomes_true, css, open_tab, wait }
+import ./rules/helpers { filigree }
 import ./rules/nest { Nest }
 import ./tab_helpers { click_all, open_paused, saved_nest, text_of, tick_of, tick_times }
 
@@ -137,7 +138,7 @@ test "a window that was asleep goes on from the saved nest when it's shown again
   expect tick_of(tab) == 350
   tick_times(tab, 2)
   wait(2s)
-  expect saved_nest(tab).beetles[0].motor.ticks == 352
+  expect saved_nest(tab).find(filigree.id)?.motor.ticks == 352
 }
 
 test "a window that's hidden and shown again keeps a stray that's waiting for room" {

@@ -1,6 +1,9 @@
 import ./aim { aim_for }
 import ./cabinet { all_habits, feats_of }
-import ./helpers { couple_of, from_father, from_mother, wheel_of }
+import ./founders { founders }
+import ./helpers {
+  bramble, couple_of, dozy, filigree, from_father, from_mother, rover, tock, wheel_of,
+}
 import ./mixture { Source }
 import ./route { Gait }
 import ./train
@@ -32,7 +35,8 @@ test "there are 1,632 fair ways to share out the wheels" {
 
 test "any two founders have three young, each with its own gait" {
   (mother, father) = (each(0..5), each(0..5))
-  young = aimless(couple_of(mother, father), Wishes {}, mother * 5 + father).young
+  couple = couple_of(founders()[mother], founders()[father])
+  young = aimless(couple, Wishes {}, mother * 5 + father).young
   expect young.size == 3
   expect Set.of(young.map(it => walk_of(it.design.gait()))).size == 3
 }
@@ -40,7 +44,7 @@ test "any two founders have three young, each with its own gait" {
 test "most wheels keep their jobs, and some don't" {
   var kept = 0
   for seed in 0..25 {
-    for young in aimless(couple_of(0, 1), Wishes {}, seed).young {
+    for young in aimless(couple_of(filigree, tock), Wishes {}, seed).young {
       kept += Job.all.count(job => young.mixture.wheels[Int(job)].job == job)
     }
   }
@@ -50,13 +54,13 @@ test "most wheels keep their jobs, and some don't" {
 
 test "young whose walk was picked can still differ in their other wheels" {
   wishes = Wishes { wheels: [from_father(:step), from_mother(:turn), none, none], swivel: :father }
-  young = aimless(couple_of(0, 1), wishes, 1).young
+  young = aimless(couple_of(filigree, tock), wishes, 1).young
   expect Set.of(young.map(it => it.design.train.wheels)).size == 3
 }
 
 test "picking every part gives just that beetle" {
   wheels = [from_father(:step), from_mother(:turn), from_mother(:step), from_father(:blink)]
-  brood = aimless(couple_of(0, 1), Wishes { wheels, swivel: :father, shell: :mother }, 1)
+  brood = aimless(couple_of(filigree, tock), Wishes { wheels, swivel: :father, shell: :mother }, 1)
   [only] = brood.young else panic("there's one way to do it")
   expect only.design.train.wheels.map(wheel => Int(wheel.teeth)) == [6, 14, 10, 12]
   expect only.design.swivel == 3 and only.design.train.shell == :scarab
@@ -64,7 +68,7 @@ test "picking every part gives just that beetle" {
 
 test "wheels that are too large for either shell give no young" {
   wheels = [from_mother(:wings), from_father(:wings), from_mother(:blink), from_father(:turn)]
-  expect aimless(couple_of(0, 1), Wishes { wheels }, 1) == Brood { misfits: 4 }
+  expect aimless(couple_of(filigree, tock), Wishes { wheels }, 1) == Brood { misfits: 4 }
 }
 
 test "a wheel can't be given twice, and one parent can't give all four" {
@@ -75,7 +79,7 @@ test "a wheel can't be given twice, and one parent can't give all four" {
 }
 
 test "enamel blends the short way round the color wheel" {
-  couple = couple_of(1, 2)
+  couple = couple_of(tock, bramble)
   expect (couple.mother.hue, couple.father.hue) == (28, 310)
   expect blend(couple, 50) == 349
 }
@@ -85,11 +89,11 @@ test "wishes are called fair just when some mixture grants them" (wishes: Wishes
   can_be_fair = Set.of(picked).size == picked.size
     and mixture.Parent.all.all(parent => picked.count(source => source.parent == parent) < 4)
   expect can_be_fair == not wishes.mixtures().is_empty()
-  expect can_be_fair == (Chart(couple_of(0, 1)).obstacle(wishes, Aim {}) != :unfair)
+  expect can_be_fair == (Chart(couple_of(filigree, tock)).obstacle(wishes, Aim {}) != :unfair)
 }
 
 test "no young hatch only if no mixture has room" (sources: [Source; 3]) {
-  couple = couple_of(0, 4)
+  couple = couple_of(filigree, dozy)
   wishes = Wishes { wheels: [sources[0], none, sources[1], sources[2]] }
   has_room = wishes.mixtures().any(mixture => {
     wheels: [wheel.Wheel; 4] = [
@@ -105,7 +109,7 @@ test "no young hatch only if no mixture has room" (sources: [Source; 3]) {
 }
 
 test "young that were aimed for have the habit, and there are some whenever any is open" {
-  chart = Chart(couple_of(each(0, 3), each(1, 2, 4)))
+  chart = Chart(couple_of(each(filigree, rover), each(tock, bramble, dozy)))
   for seed, aimed in all_habits {
     open = chart.open(Wishes {}, aim_for(aimed))
     young = breed(chart, Wishes {}, aim_for(aimed), seed).young
@@ -135,7 +139,7 @@ test "wheels that only look different give one walk, whether they step or steer"
 
 test "a moved ruby is inherited, but doesn't make another way of walking" {
   // The parents are alike but for one ruby, so their step wheels give the same walk.
-  var couple = couple_of(1, 1)
+  var couple = couple_of(tock, tock)
   couple.father.train.move_ruby(:step)
   wheels = [none, from_father(:turn), from_mother(:blink), from_mother(:wings)]
   chart = Chart(couple)

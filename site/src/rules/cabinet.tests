@@ -1,8 +1,7 @@
-import ./founders { founders }
+import ./helpers { filigree, founders_designs, rover, tock }
 import ./mixture { Couple, Wishes }
 
 test "a feat falls due once the figure is drawn or the flourish is seen" {
-  [filigree, tock, _, rover, _] = founders() else panic("there are five founders")
   expect feats_of(filigree.design) == [Feat { habit: :walks(:snowflake), tick: 418 }]
   expect feats_of(tock.design)
     == [Feat { habit: :walks(:square), tick: 70 }, Feat { habit: :show_off, tick: 13 }]
@@ -11,7 +10,7 @@ test "a feat falls due once the figure is drawn or the flourish is seen" {
 
 test "every drawer can be filled by the founders' own young" {
   set_time_limit(120s)
-  designs = founders().map(founder => founder.design)
+  designs = founders_designs()
   mixtures = Wishes {}.mixtures()
   var found = Set<Habit>(), tried = Set<(route.Gait, wheel.Wheel)>()
   for at, mother in designs {

@@ -1,4 +1,4 @@
-import ./founders { founders }
+import ./helpers { bramble, dozy, filigree, founders_designs, rover, tock }
 import ./stray { stray_design }
 
 fn census_with(designs: [Design]) -> Census {
@@ -8,24 +8,28 @@ fn census_with(designs: [Design]) -> Census {
     else panic("every couple was surveyed")
 }
 
-fn founders_designs() -> List<Design> { founders().map(founder => founder.design) }
-
+// The mother's id, the father's id and the count of each pair that can breed this.
 fn listed(census: Census, aim: Aim) -> List<(Int, Int, Int)> {
-  census.matches(aim).map(found => (found.pair.mother, found.pair.father, found.open))
+  ids = census.breeders.map(breeder => breeder.id)
+  census.matches(aim).map(found => (ids[found.pair.mother], ids[found.pair.father], found.open))
 }
 
 test "the founders' pairs are listed with the most first, and ties in tray order" {
   census = census_with(founders_designs())
-  expect listed(census, Aim { shape: :star }) == [(0, 1, 185), (0, 3, 154), (0, 2, 21)]
-  expect listed(census, Aim { shape: :hexagon, tempo: :comet })
-    == [(0, 1, 8), (1, 4, 8), (2, 3, 3), (2, 4, 3)]
+  expect listed(census, Aim { shape: :star })
+    == [(filigree.id, tock.id, 185), (filigree.id, rover.id, 154), (filigree.id, bramble.id, 21)]
+  expect listed(census, Aim { shape: :hexagon, tempo: :comet }) == [
+    (filigree.id, tock.id, 8),
+    (tock.id, dozy.id, 8),
+    (bramble.id, rover.id, 3),
+    (bramble.id, dozy.id, 3),
+  ]
   expect listed(census, Aim { shape: :ring, tempo: :comet }) == []
 }
 
 test "a tie goes by the earlier beetle before the later, and twins are listed apart" {
-  tock = copy founders_designs()[1]
-  pairs = listed(census_with([tock, tock, tock, tock]), Aim {}).map(it => (it.0, it.1))
-  expect pairs == [(0, 1), (0, 2), (0, 3), (1, 2), (1, 3), (2, 3)]
+  pairs = listed(census_with(List.filled(4, tock.design)), Aim {}).map(it => (it.0, it.1))
+  expect pairs == [(1, 2), (1, 3), (1, 4), (2, 3), (2, 4), (3, 4)]
 }
 
 test "there's no census while a couple is still to be surveyed" {
@@ -37,9 +41,9 @@ test "there's no census while a couple is still to be surveyed" {
 
 test "only Filigree's and Dozy's leaving would put a habit out of reach" {
   census = census_with(founders_designs())
-  expect census.habits_needing(1) == [Habit.walks(:star)]
-  expect census.habits_needing(5) == [Habit.walks(:ring)]
-  expect [2, 3, 4].all(id => census.habits_needing(id).is_empty())
+  expect census.habits_needing(filigree.id) == [Habit.walks(:star)]
+  expect census.habits_needing(dozy.id) == [Habit.walks(:ring)]
+  expect [tock, bramble, rover].all(it => census.habits_needing(it.id).is_empty())
 }
 
 test "the habits that need a beetle are those that a census without it has lost" {

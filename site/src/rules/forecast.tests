@@ -1,11 +1,11 @@
 import ./aim { aim_for }
 import ./cabinet { Habit, all_habits, feats_of }
-import ./helpers { couple_of, from_father, from_mother }
+import ./helpers { couple_of, filigree, from_father, from_mother, tock }
 import ./meeting { Rhythm }
 import ./stray { stray_design }
 
 test "Filigree and Tock have 4,832 open mixtures, whichever is the mother" {
-  tally = Chart(each(couple_of(0, 1), couple_of(1, 0))).tally(Wishes {}, Aim {})
+  tally = Chart(each(couple_of(filigree, tock), couple_of(tock, filigree))).tally(Wishes {}, Aim {})
   figures = [Shape.star, Shape.square, Shape.hexagon, Shape.ring]
   expect tally.count(Aim {}) == 4832
   expect figures.map(shape => tally.count(Aim { shape })) == [185, 232, 34, 0]
@@ -48,7 +48,7 @@ test "mixtures count separately, even if the parents are just alike" {
 
   // The ruby on Tock's step wheel meets that on either wings wheel, and on the other step wheel.
   // Each of those three can have either swivel and either shell.
-  expect Chart(couple_of(1, 1)).open(Wishes { wheels }, Aim { tempo: :show_off }).size == 12
+  expect Chart(couple_of(tock, tock)).open(Wishes { wheels }, Aim { tempo: :show_off }).size == 12
 }
 
 test "swapping mother and father changes no count" {

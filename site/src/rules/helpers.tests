@@ -16,6 +16,12 @@ pub const bramble = founder("Bramble")
 pub const rover = founder("Rover")
 pub const dozy = founder("Dozy")
 
+pub fn founders_designs() -> List<Design> { founders().map(founder => founder.design) }
+
+pub fn couple_of(mother: Beetle, father: Beetle) -> Couple {
+  Couple { mother: mother.design, father: father.design }
+}
+
 pub fn wheel_of(teeth: Int, pegged: [Int]) -> Wheel {
   wheel.cut(teeth, pegged) else panic("this wheel can't be cut")
 }
@@ -34,11 +40,6 @@ pub fn many_pegged() -> Design {
     wheel_of(8, [6, 8, 3]),
   ]
   Design { train: train.fit(:scarab, wheels) else panic("these fit"), swivel: 2, hue: 0 }
-}
-
-// The founders are Filigree, Tock, Bramble, Rover and Dozy, from 0.
-pub fn couple_of(mother: Int, father: Int) -> Couple {
-  Couple { mother: founders()[mother].design, father: founders()[father].design }
 }
 
 pub fn from_mother(job: Job) -> Source? { Source { parent: :mother, job } }

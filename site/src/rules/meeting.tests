@@ -1,9 +1,7 @@
-fn with_ruby(teeth: Int, ruby: Int) -> Wheel {
-  wheel.cut(teeth, [ruby]) else panic("this wheel can be cut")
-}
+import ./helpers { wheel_of }
 
 test "rubies on 7 and 9 teeth meet once in 63 ticks" {
-  (seven, nine) = (with_ruby(7, 2), with_ruby(9, 5))
+  (seven, nine) = (wheel_of(7, [2]), wheel_of(9, [5]))
   expect rhythm(seven, nine) == Rhythm { first: 23, period: 63 }
   expect next_meeting(seven, nine, 22) == 23
   expect next_meeting(seven, nine, 23) == 86
@@ -11,11 +9,11 @@ test "rubies on 7 and 9 teeth meet once in 63 ticks" {
 }
 
 test "an odd ruby never meets an even one, if both wheels are even" {
-  expect rhythm(with_ruby(8, 3), with_ruby(12, 6)) is none
+  expect rhythm(wheel_of(8, [3]), wheel_of(12, [6])) is none
 }
 
 test "the rarest meeting there can be is found" {
-  expect rhythm(with_ruby(28, 28), with_ruby(27, 27)) == Rhythm { first: 756, period: 756 }
+  expect rhythm(wheel_of(28, [28]), wheel_of(27, [27])) == Rhythm { first: 756, period: 756 }
 }
 
 test "a rhythm follows the Chinese remainder theorem" (first: Wheel, second: Wheel) {

@@ -1,52 +1,62 @@
 import json
 import ./figure { figure_of }
-import ./helpers { from_father, from_mother }
+import ./helpers { bramble, dozy, filigree, from_father, from_mother, rover, tock }
 import ./meeting { Rhythm }
 import ./mixture { Source }
 import ./route { Route }
 
 fn ticks_of(nest: Nest) -> List<Int> { nest.beetles.map(beetle => Int(beetle.motor.ticks)) }
 
+// This founder, as it is by now.
+fn found_in(nest: Nest, founder: Beetle) -> Beetle {
+  nest.find(founder.id) else panic("{founder.name} has gone")
+}
+
+fn all_but(nest: Nest, founder: Beetle) -> List<Beetle> {
+  nest.beetles.filter(beetle => beetle.id != founder.id)
+}
+
 test "the founders all have different habits" {
   designs = Nest().beetles.map(beetle => beetle.design)
   shapes = designs.map(design => figure_of(Route(design.gait())).shape)
   expect shapes == [:snowflake, :square, :trefoil, :ribbon, :pinwheel]
-  expect designs[0].rhythm() == Rhythm { first: 132, period: 230 }
-  expect designs[3].rhythm() is none
+  expect filigree.design.rhythm() == Rhythm { first: 132, period: 230 }
+  expect rover.design.rhythm() is none
 }
 
 test "a beetle that has run down waits, and goes on from the same tick once it's wound" {
   var nest = Nest()
   nest.run(10)
   expect ticks_of(nest) == [310, 40, 100, 110, 200]
-  nest.wind([5])
+  nest.wind([dozy.id])
   nest.run(10)
   expect ticks_of(nest) == [320, 50, 110, 120, 210]
-  expect nest.beetles[4].motor.spring == full_spring - 20
-  nest.oil([5])
+  expect found_in(nest, dozy).motor.spring == full_spring - 20
+  nest.oil([dozy.id])
   nest.run(10)
-  expect nest.beetles[4].motor.spring == full_spring - 30
-  expect nest.beetles[0].motor == motor.Motor { ticks: 330, spring: 5670, oil: 10_970 }
+  expect found_in(nest, dozy).motor.spring == full_spring - 30
+  expect found_in(nest, filigree).motor == motor.Motor { ticks: 330, spring: 5670, oil: 10_970 }
 }
 
 test "a beetle runs ahead only to a tick that it can reach" {
   var nest = Nest()
-  nest.run_to(2, 50)
-  nest.run_to(1, 299)
-  nest.run_to(5, 201)
+  nest.run_to(tock.id, 50)
+  nest.run_to(filigree.id, 299)
+  nest.run_to(dozy.id, 201)
   expect ticks_of(nest) == [300, 50, 90, 100, 200]
 }
 
 test "a skip of thousands of ticks is the same as waiting for them" {
   var skipped = Nest(), waited = Nest()
-  skipped.run_to(1, 5300)
+  skipped.run_to(filigree.id, 5300)
   for _ in 0..5000 { waited.run(1) }
-  expect skipped.beetles[0] == waited.beetles[0] and skipped.beetles[1..] == Nest().beetles[1..]
+  expect found_in(skipped, filigree) == found_in(waited, filigree)
+  expect all_but(skipped, filigree) == all_but(Nest(), filigree)
 }
 
 test "the last pair can't be retired" {
   var nest = Nest()
-  for id in [2, 2, 99, 1, 5, 3, 4] { nest.retire(id) }
+  for id in [tock.id, tock.id, 99, filigree.id, dozy.id, bramble.id, rover.id] { nest.retire(id) }
   expect nest.beetles.map(beetle => beetle.name) == ["Bramble", "Rover"]
 }
 
@@ -80,7 +90,7 @@ test "a save is refused for a move on a tick that its beetle hasn't reached" {
 
 test "a save is refused for a count that no tinkerer could reach, and not for one less" {
   var nest = Nest()
-  _ = nest.pair(1, 2, Wishes {}, Aim {}, 7)
+  _ = nest.pair(filigree.id, tock.id, Wishes {}, Aim {}, 7)
   (field, count) = each(("ticks", 300), ("next_id", 6), ("generation", 1), ("generation", 2))
   is_read = ["1000000000000000", "1000000000000001"].map(high => {
     named = `"` + field + `":`
@@ -96,7 +106,7 @@ fn hatchlings_of(nest: Nest) -> List<Hatchling> {
 
 test "pairing takes spring and oil from the parents alone" {
   var nest = Nest()
-  expect nest.pair(1, 3, Wishes {}, Aim {}, 7) is none
+  expect nest.pair(filigree.id, bramble.id, Wishes {}, Aim {}, 7) is none
   levels = nest.beetles.map(beetle => (Int(beetle.motor.spring), Int(beetle.motor.oil)))
   expect levels == [(4700, 9000), (4800, 9000), (4200, 5000), (4200, 10_000), (0, 0)]
   expect hatchlings_of(nest).size == 3
@@ -104,40 +114,40 @@ test "pairing takes spring and oil from the parents alone" {
 
 test "a pairing is refused with its reason" {
   var nest = Nest()
-  expect nest.pair(1, 1, Wishes {}, Aim {}, 0) == :no_couple
-  expect nest.pair(1, 99, Wishes {}, Aim {}, 0) == :no_couple
-  expect nest.pair(1, 5, Wishes {}, Aim {}, 0) == :unwound
-  nest.wind([5])
-  expect nest.pair(5, 1, Wishes {}, Aim {}, 0) == :dry
+  expect nest.pair(filigree.id, filigree.id, Wishes {}, Aim {}, 0) == :no_couple
+  expect nest.pair(filigree.id, 99, Wishes {}, Aim {}, 0) == :no_couple
+  expect nest.pair(filigree.id, dozy.id, Wishes {}, Aim {}, 0) == :unwound
+  nest.wind([dozy.id])
+  expect nest.pair(dozy.id, filigree.id, Wishes {}, Aim {}, 0) == :dry
   twice: Source? = Source { parent: :mother, job: :turn }
-  expect nest.pair(1, 2, Wishes { wheels: [twice, twice, none, none] }, Aim {}, 0)
+  expect nest.pair(filigree.id, tock.id, Wishes { wheels: [twice, twice, none, none] }, Aim {}, 0)
     == :nothing_open(:unfair)
 }
 
 test "the picks, the fit and the aim are asked about in that order, before spring and oil" {
   var nest = Nest()
-  _ = nest.pair(1, 2, Wishes {}, Aim {}, 7)
+  _ = nest.pair(filigree.id, tock.id, Wishes {}, Aim {}, 7)
   (before, star) = (copy nest, Aim { shape: :star })
   (step, turn, wings) = (from_mother(:step), from_mother(:turn), from_mother(:wings))
   refusals = [from_mother(:blink), from_father(:blink), from_father(:step)].map(blink => {
-    nest.pair(2, 5, Wishes { wheels: [step, turn, blink, wings] }, star, 0)
+    nest.pair(tock.id, dozy.id, Wishes { wheels: [step, turn, blink, wings] }, star, 0)
   })
 
   expect refusals == Obstacle.all.map(obstacle => some(Refusal.nothing_open(obstacle)))
-  expect nest.pair(2, 5, Wishes {}, Aim { shape: :triangle }, 0) == :unwound
+  expect nest.pair(tock.id, dozy.id, Wishes {}, Aim { shape: :triangle }, 0) == :unwound
   expect nest == before
 }
 
 test "a hatchling can be kept once, and is a generation on from its parents" {
   var nest = Nest()
-  _ = nest.pair(1, 2, Wishes {}, Aim {}, 7)
+  _ = nest.pair(filigree.id, tock.id, Wishes {}, Aim {}, 7)
   hatchling = copy hatchlings_of(nest)[1]
   expect nest.keep(hatchling.name) == 6
   expect nest.keep(hatchling.name) is none
   kept = nest.find(6) else panic("it was kept")
   expect kept.design == hatchling.young.design and kept.motor == motor.Motor {}
   expect kept.origin == Origin.bred(mother: "Filigree", father: "Tock") and kept.generation == 2
-  _ = nest.pair(3, 6, Wishes {}, Aim {}, 7)
+  _ = nest.pair(bramble.id, 6, Wishes {}, Aim {}, 7)
   expect nest.clutch?.generation == 3
 }
 
@@ -145,23 +155,24 @@ test "a full nest takes in nobody" {
   var nest = Nest()
   for seed in 0..5 { expect nest.take_in_stray(seed) == 6 + seed }
   expect nest.take_in_stray(5) is none
-  _ = nest.pair(1, 2, Wishes {}, Aim {}, 7)
+  _ = nest.pair(filigree.id, tock.id, Wishes {}, Aim {}, 7)
   expect nest.keep(hatchlings_of(nest)[0].name) is none
 }
 
 test "moving a ruby is free, and changes neither the other beetles nor the young" {
   var nest = Nest()
-  _ = nest.pair(4, 1, Wishes {}, Aim {}, 7)
+  _ = nest.pair(rover.id, filigree.id, Wishes {}, Aim {}, 7)
   before = copy nest
-  nest.move_ruby(4, :step)
-  expect nest.beetles[3].design.train.wheels.map(wheel => wheel.ruby()) == [5, 3, 9, 5]
-  expect nest.beetles[3].motor == before.beetles[3].motor and nest.clutch == before.clutch
-  expect nest.beetles[..3] == before.beetles[..3] and nest.beetles[4] == before.beetles[4]
+  nest.move_ruby(rover.id, :step)
+  expect found_in(nest, rover).design.train.wheels.map(wheel => wheel.ruby()) == [5, 3, 9, 5]
+  expect found_in(nest, rover).motor == found_in(before, rover).motor
+    and nest.clutch == before.clutch
+  expect all_but(nest, rover) == all_but(before, rover)
 }
 
 test "a ruby with no other peg stays put, and so does one on a beetle that has gone" {
   var nest = Nest()
-  nest.move_ruby(3, :wings)
+  nest.move_ruby(bramble.id, :wings)
   nest.move_ruby(99, :step)
   expect nest == Nest()
 }
@@ -170,7 +181,7 @@ test "a ruby with no other peg stays put, and so does one on a beetle that has g
 fn nest_with_show_off() -> Nest {
   var nest = Nest()
   wheels = [from_father(:step), none, none, from_father(:wings)]
-  _ = nest.pair(1, 2, Wishes { wheels }, Aim {}, 7)
+  _ = nest.pair(filigree.id, tock.id, Wishes { wheels }, Aim {}, 7)
   expect nest.keep(hatchlings_of(nest)[0].name) == 6
   nest
 }
@@ -212,9 +223,9 @@ test "a moved ruby doesn't put off a figure's drawer, or let a founder fill one"
   var nest = nest_with_show_off()
   figure = copy nest.beetles[5].feats[0]
   nest.run(20)
-  for id in [2, 6] { nest.move_ruby(id, :step) }
+  for id in [tock.id, 6] { nest.move_ruby(id, :step) }
   expect figure.habit is :walks(_) and nest.beetles[5].feats.has(figure)
-  expect nest.beetles[1].feats == []
+  expect found_in(nest, tock).feats == []
 }
 
 type Chore = pair(u8, u8) | keep(u8) | stray | retire(u8) | tend | run(u16) | move_ruby(u8, Job)

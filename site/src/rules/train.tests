@@ -1,11 +1,15 @@
 import json
+import ./helpers { wheel_of }
 import ./wheel { Teeth }
 
 fn wheels_of(teeth: [Int; 4]) -> [Wheel; 4] {
-  [plain(teeth[0]), plain(teeth[1]), plain(teeth[2]), plain(teeth[3])]
+  [
+    wheel_of(teeth[0], [1]),
+    wheel_of(teeth[1], [1]),
+    wheel_of(teeth[2], [1]),
+    wheel_of(teeth[3], [1]),
+  ]
 }
-
-fn plain(teeth: Int) -> Wheel { wheel.cut(teeth, [1]) else panic("this wheel can be cut") }
 
 test "small wheels zigzag down the shell" {
   train = fit(:scarab, wheels_of([10, 10, 10, 10])) else panic("these fit")

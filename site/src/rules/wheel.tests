@@ -1,4 +1,6 @@
-fn sample() -> Wheel { cut(8, [3, -8]) else panic("this wheel can be cut") }
+import ./helpers { wheel_of }
+
+fn sample() -> Wheel { wheel_of(8, [3, -8]) }
 
 test "a peg trips the lever once in each turn of its wheel" {
   wheel = sample()
@@ -35,7 +37,7 @@ test "a wheel that can't be made isn't cut" {
 }
 
 test "a ruby goes up the teeth and round, in whatever order the pegs were cut" {
-  var wheel = cut(12, [7, -12, 1, -9]) else panic("this wheel can be cut")
+  var wheel = wheel_of(12, [7, -12, 1, -9])
   var rubies = List<Int>()
   for _ in 0..5 {
     wheel.move_ruby()
