@@ -54,6 +54,19 @@ test "the beetle makes its flourish on the star that foretold it" {
   }
 }
 
+test "winding and oiling fill the gauges, and don't move the beetle" {
+  tab = open_paused()
+  tick_times(tab, 3)
+  expect text_of(tab, ".condition") == "Good for 5,697 more ticks."
+  expect tab.attribute(css(".gauge.spring"), "aria-valuenow") == "5697"
+  tab.click("Wind Filigree")
+  expect text_of(tab, ".condition") == "Good for 6,000 more ticks."
+  expect tab.attribute(css(".gauge.oil"), "aria-valuenow") == "10997"
+  tab.click("Oil all")
+  expect tab.attribute(css(".gauge.oil"), "aria-valuenow") == "12000"
+  expect tick_of(tab) == 303
+}
+
 test "Dozy has run down, and walks on once it's wound" {
   tab = open_paused()
   tab.click("Dozy")
@@ -168,6 +181,22 @@ test "a beetle that has run down shuts its eyes until it's wound" {
   expect tab.count(shut_eyes) == 2
   tab.click("Wind Dozy")
   expect tab.count(shut_eyes) == 0
+}
+
+test "each wheel shows its count of teeth through the glass" {
+  expect open_paused().texts(css(".wheel text")) == ["10", "14", "19", "23"]
+}
+
+test "levers trip on the ticks that their pegs say" {
+  tab = open_paused()
+
+  // 302 is 2 past a multiple of 10, and 308 is 8 past one, 22 times 14, and 4 past 16 times 19.
+  tick_times(tab, 2)
+  expect tab.texts(css(".tripped text")) == ["10"]
+  tick_times(tab, 1)
+  expect tab.count(css(".tripped")) == 0
+  tick_times(tab, 5)
+  expect tab.texts(css(".tripped text")) == ["10", "14", "19"]
 }
 
 test "the gears under the glass turn by one tooth a tick, each against the last" {

@@ -4,13 +4,9 @@ import test_tabs { BrowserTab, role, wait }
 import ./hatchery_helpers { young_names }
 import ./rules/beetle { Design }
 import ./rules/helpers { bramble, dozy, filigree, founders_designs, rover }
-import ./tab_helpers { click_all, open_paused, saved_nest, text_of, tick_times }
+import ./tab_helpers { click_all, open_paused, saved_nest, saved_ticks, text_of, tick_times }
 
 with test_tabs
-
-fn saved_ticks(tab: BrowserTab) -> List<Int> {
-  saved_nest(tab).beetles.map(beetle => Int(beetle.motor.ticks))
-}
 
 fn saved_designs(tab: BrowserTab) -> List<Design> {
   saved_nest(tab).beetles.map(beetle => beetle.design)
@@ -67,14 +63,4 @@ test "skipping changes no gears, and no other beetle's ticks" {
   wait(2s)
   expect saved_ticks(tab) == [592, 33, 93, 103, 394]
   expect saved_designs(tab) == founders_designs()
-}
-
-test "two tabs that change the nest by turns keep each other's work" {
-  (first, second) = (open_three_ticks_on(), open_paused())
-  tick_times(second, 2)
-  click_all(first, ["Tend it here", "Rover", "Retire Rover", role(:button, "Retire"), "Skip to it"])
-  click_all(second, ["Tend it here", "Tock", "Retire Tock", role(:button, "Retire")])
-  wait(2s)
-  expect saved_nest(first).beetles.map(beetle => beetle.name) == ["Filigree", "Bramble", "Dozy"]
-  expect saved_ticks(first) == [362, 95, 200]
 }

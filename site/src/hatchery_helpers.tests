@@ -1,5 +1,5 @@
 import test_tabs { BrowserTab, css, wait }
-import ./tab_helpers { open_paused }
+import ./tab_helpers { click_all, open_paused }
 
 pub fn open_hatchery() -> BrowserTab {
   tab = open_paused()
@@ -56,4 +56,11 @@ pub fn pairs(tab: BrowserTab) -> List<Text> {
   wait(50ms)
   expect not tab.is_visible("Looking for pairs…")
   tab.texts(css(".aim li"))
+}
+
+pub const no_pair = "No pair in the nest can breed this"
+
+pub fn breed_for(tab: BrowserTab, drawer: Str) {
+  click_all(tab, ["Cabinet", "Breed for this: {drawer}"])
+  wait(50ms)
 }

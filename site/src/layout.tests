@@ -2,7 +2,7 @@
 import test_tabs { BoundingBox, css, wait }
 import ./hatchery_helpers { aim_at, open_hatchery, pairs }
 import ./rules/helpers { bramble, filigree, tock }
-import ./tab_helpers { open_paused, stated_flourish, store_probes }
+import ./tab_helpers { click_all, open_paused, stated_flourish, store_probes }
 
 with test_tabs
 
@@ -53,6 +53,16 @@ test "the warning of a failed save doesn't cover the one that a change was lost"
     (lost, unsaved) = (tab.bounding_box(css(".toast")), tab.bounding_box(css("#notices p")))
     expect not lost.overlaps(unsaved)
     expect is_within(lost, BoundingBox { x: 0.0, y: 0.0, width: F64(width), height: 800.0 })
+  }
+}
+
+test "every room fits a phone" {
+  tab = open_paused()
+  tab.resize(360, 740)
+  click_all(tab, ["Hatchery", "Hatch a clutch"])
+  for room in ["Bench", "Hatchery", "Cabinet"] {
+    tab.click(room)
+    expect not tab.overflows_horizontally(css("html"))
   }
 }
 

@@ -1,15 +1,27 @@
-// What the music box plays, as heard by a speaker that only keeps a record.
+// What the music box plays.
 import json
 import random
-import test_tabs { BrowserTab, becomes_true, css, wait }
+import test_tabs { BrowserTab, becomes_true, css, open_tab, wait }
 import ./drawing/tune { Note, notes_at }
 import ./rules/beetle { Design }
 import ./rules/helpers { filigree }
 import ./state/speaker { Speaker }
 import ./tab_helpers { click_all, open_paused, saved_nest, text_of, tick_of, tick_times }
 
-with test_tabs, Speaker = SilentSpeaker {}
+with test_tabs
 
+// This one has the browser's own speaker.
+test "the music box plays along without complaint, and can be shut" {
+  tab = open_tab("/")
+  tab.click("Music box")
+  wait(1s)
+  tab.click("Skip to it")
+  expect tab.attribute("Music box", "aria-pressed") == "true" and tab.browser_messages() == []
+  tab.click("Music box")
+  expect tab.attribute("Music box", "aria-pressed") == "false"
+}
+
+// The rest listen through a speaker that only keeps a record.
 type SilentSpeaker {}
 
 SilentSpeaker is Speaker {
@@ -19,7 +31,8 @@ SilentSpeaker is Speaker {
 
 fn heard() -> List<Note> { Speaker.pluck.calls.map(call => call.args.note) }
 
-test "the music box plays the notes of the beetle on the bench, but only while it's on" {
+test "the music box plays the notes of the beetle on the bench, but only while it's on"
+    with Speaker = SilentSpeaker {} {
   tab = open_paused()
   tick_times(tab, 2)
   expect heard() == []
@@ -37,7 +50,8 @@ fn open_listening() -> BrowserTab {
   tab
 }
 
-test "a flourish that was skipped to is heard once, and a tick with no pegs is silent" {
+test "a flourish that was skipped to is heard once, and a tick with no pegs is silent"
+    with Speaker = SilentSpeaker {} {
   tab = open_listening()
   tab.click("Skip to it")
   expect tick_of(tab) == 362 and heard().size == 9
@@ -50,7 +64,8 @@ test "a flourish that was skipped to is heard once, and a tick with no pegs is s
   expect heard()[9..] == notes_at(filigree.design, 364)
 }
 
-test "winding, oiling, moving a ruby and picking another beetle make no sound" {
+test "winding, oiling, moving a ruby and picking another beetle make no sound"
+    with Speaker = SilentSpeaker {} {
   tab = open_listening()
   tick_times(tab, 2)
   expect heard().size == 1
@@ -59,7 +74,7 @@ test "winding, oiling, moving a ruby and picking another beetle make no sound" {
   expect heard().size == 1
 }
 
-test "a running beetle's notes are heard once each, in order" {
+test "a running beetle's notes are heard once each, in order" with Speaker = SilentSpeaker {} {
   set_time_limit(120s)
   (speed, last, total) = each(("Slow", 324, 11), ("Steady", 396, 53))
   tab = open_listening()
@@ -131,7 +146,8 @@ fn design_on_bench(tab: BrowserTab) -> Design {
   saved_nest(tab).beetles.first_where(it => it.name == name)?.design else panic("it isn't saved")
 }
 
-test "whatever is done, just the ticks that the beetle on the bench reaches are heard, once each" {
+test "whatever is done, just the ticks that the beetle on the bench reaches are heard, once each"
+    with Speaker = SilentSpeaker {} {
   set_time_limit(240s)
   var rng = random.new(each(0..4))
   tab = open_listening()

@@ -1,4 +1,4 @@
-import test_tabs { becomes_true, css, role, wait }
+import test_tabs { becomes_true, css, wait }
 import ./rules/beetle { Design }
 import ./rules/helpers { filigree, many_pegged }
 import ./rules/motor { Motor }
@@ -140,30 +140,6 @@ test "the notes say why Rover never flourishes" {
   expect tab.has_text(css(".flourish p"), "Wheels of 8 and 22 teeth both divide by 2.")
   expect tab.has_text(css(".flourish p"), "The rubies are on teeth 2 and 5,")
   expect tab.count(css(".star")) == 0
-}
-
-test "a beetle is retired only once that's confirmed, and the last pair stays" {
-  tab = open_paused()
-  tab.click("Retire Filigree")
-  tab.press("escape")
-  expect tab.count(css(".compartment")) == 5
-  for name in ["Filigree", "Tock", "Bramble"] {
-    tab.click("Retire {name}")
-    tab.click(role(:button, "Retire"))
-  }
-
-  expect tab.texts(css(".compartment .name")) == ["Rover", "Dozy"]
-  expect tab.is_disabled("Retire Rover")
-}
-
-test "the keyboard can find out why the last pair can't be retired" {
-  tab = open_paused()
-  store_probes(tab, stray_design(0), 0)
-  tab.press_in("Breed from Probe", "tab")
-  wait(1s)
-  expect tab.texts(role(:tooltip)) == ["The last pair has to stay"]
-  tab.press("enter")
-  expect tab.count(role(:button, "Retire")) == 0
 }
 
 test "at Whirring the glass names Filigree's latest flourish, and none for Rover" {

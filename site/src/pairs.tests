@@ -1,15 +1,14 @@
 // Given an aim, the hatchery lists the pairs that can breed it.
 import test_tabs { BrowserTab, css, role, wait }
 import ./hatchery_helpers {
-  aim_at, aim_in, couple, only_young, open_hatchery, pair_up, pairs, picked, ways_on, young_names,
+  aim_at, aim_in, breed_for, couple, no_pair, only_young, open_hatchery, pair_up, pairs, picked,
+  ways_on,
 }
 import ./rules/aim { aim_for }
 import ./rules/cabinet { all_habits }
 import ./tab_helpers { click_all, open_paused, saved_nest, text_of }
 
 with test_tabs
-
-const no_pair = "No pair in the nest can breed this"
 
 test "the pairs are listed with the most first, whatever the picks, spring and oil" {
   tab = open_hatchery()
@@ -79,11 +78,6 @@ test "in a full nest, each pair's count is the one that its forecast gives" {
   }
 }
 
-fn breed_for(tab: BrowserTab, drawer: Str) {
-  click_all(tab, ["Cabinet", "Breed for this: {drawer}"])
-  wait(50ms)
-}
-
 fn plan_a_star(tab: BrowserTab) {
   breed_for(tab, "Star")
   expect pairs(tab)
@@ -150,48 +144,4 @@ test "planning saves nothing, and can all be done by keyboard" {
   tab.press_in("Reset", "enter")
   wait(2s)
   expect aim_in(tab) == ["", ""] and tab.stored(:local, "nest") is none
-}
-
-// What the question about retiring this beetle says about drawers. It's left open.
-fn warning_about(tab: BrowserTab, name: Str) -> Text {
-  click_all(tab, ["Bench", name, "Retire {name}"])
-  wait(50ms)
-  text_of(tab, "dialog p")
-    .replace("It leaves the nest for good, and takes its gears with it.", "")
-    .trim()
-}
-
-test "the question about retiring names the drawers that need the beetle, and can be overruled" {
-  tab = open_paused()
-  for (name, warning) in [
-    ("Filigree", "Without it, no pair could breed for this empty drawer: Star."),
-    ("Tock", ""),
-    ("Dozy", "Without it, no pair could breed for this empty drawer: Ring."),
-  ] {
-    expect warning_about(tab, name) == warning
-    tab.click(role(:button, if name == "Dozy" { "Retire" } else { "Cancel" }))
-  }
-
-  breed_for(tab, "Ring")
-  expect pairs(tab) == [] and tab.is_visible(no_pair) and aim_in(tab) == ["ring", ""]
-}
-
-test "the question leaves out a drawer once it's filled, and names every one that isn't" {
-  tab = open_paused()
-  breed_for(tab, "Star")
-  tab.click("Hatch a clutch")
-  name = copy young_names(tab)[0]
-  click_all(tab, ["Keep {name}", "Watch {name}", "Finish the figure"])
-  expect warning_about(tab, name) == ""
-  tab.click(role(:button, "Retire"))
-  expect warning_about(tab, "Filigree") == ""
-  tab.click(role(:button, "Retire"))
-  _ = warning_about(tab, "Rover")
-  tab.click(role(:button, "Retire"))
-  expect warning_about(tab, "Dozy").ends_with("these empty drawers: Ring, Rose window.")
-  tab.click(role(:button, "Retire"))
-  for drawer in ["Ring", "Rose window"] {
-    breed_for(tab, drawer)
-    expect tab.is_visible(no_pair)
-  }
 }

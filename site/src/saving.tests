@@ -9,6 +9,14 @@ import ./tab_helpers { click_all, open_paused, text_of, tick_of, tick_times }
 
 with test_tabs
 
+test "the nest is still there after a reload" {
+  tab = open_paused()
+  tick_times(tab, 4)
+  wait(1s)
+  tab.reload()
+  expect tick_of(tab) == 304
+}
+
 test "the last second's ticks outlast a reload" {
   tab = open_paused()
   tick_times(tab, 4)
@@ -16,14 +24,14 @@ test "the last second's ticks outlast a reload" {
   expect tick_of(tab) == 304
 }
 
-test "a tab that has just been hidden doesn't push a skip past its flourish" {
-  first = open_paused()
-  tick_times(first, 4)
-  first.hide()
-  second = open_paused()
-  second.click("Skip to it")
+test "the colony keeps going when nothing can be saved" {
+  tab = open_paused()
+  tab.set_storage_full(true)
+  tick_times(tab, 3)
   wait(2s)
-  expect tick_of(second) == 362
+  tick_times(tab, 2)
+  wait(2s)
+  expect tick_of(tab) == 305
 }
 
 test "a stray that came while the device was full is saved once there's room" {
@@ -114,6 +122,14 @@ test "after any chore and any way out, the nest is as it was left" {
 }
 
 const unreadable = "The saved nest couldn't be read, so this is a new one."
+
+test "a saved beetle whose gears don't mesh is never shown" {
+  tab = open_paused()
+  tab.store(:local, "nest", json.encode(Nest()).replace(`"teeth":14`, `"teeth":15`))
+  tab.reload()
+  expect tab.is_visible(unreadable)
+  expect tab.texts(css(".wheel text")) == ["10", "14", "19", "23"]
+}
 
 test "a save with more ticks than can be counted is set aside, and the page still opens" {
   tab = open_paused()

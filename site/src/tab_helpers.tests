@@ -32,6 +32,10 @@ pub fn saved_nest(tab: BrowserTab) -> Nest {
   json.try_decode<Nest>(saved) else panic("the saved nest can't be read")
 }
 
+pub fn saved_ticks(tab: BrowserTab) -> List<Int> {
+  saved_nest(tab).beetles.map(beetle => Int(beetle.motor.ticks))
+}
+
 // A nest as it's saved. Only the rules can build a Nest, but a test can write any of these.
 data Save is Json { beetles: List<Beetle>, specimens: List<Specimen>, next_id: Int }
 

@@ -1,10 +1,12 @@
 // One window tends the nest, and the others only watch.
 import json
 import random
-import test_tabs { BrowserTab, becomes_true, css, open_tab, wait }
+import test_tabs { BrowserTab, becomes_true, css, open_tab, role, wait }
 import ./rules/helpers { filigree }
 import ./rules/nest { Nest }
-import ./tab_helpers { click_all, open_paused, saved_nest, text_of, tick_of, tick_times }
+import ./tab_helpers {
+  click_all, open_paused, saved_nest, saved_ticks, text_of, tick_of, tick_times,
+}
 
 with test_tabs
 
@@ -21,6 +23,37 @@ test "two windows run the colony no faster than one, and the first follows the s
   expect 379 <= tick_of(second) <= 380
   expect 0 <= tick_of(second) - tick_of(first) <= 9
   expect first.is_visible(taken_over) and not second.is_visible(taken_over)
+}
+
+test "two tabs share one nest, and neither loses the other's ticks" {
+  first = open_paused()
+  tick_times(first, 3)
+  second = open_paused()
+  tick_times(second, 2)
+  wait(2s)
+  expect tick_of(first) == 305 and tick_of(second) == 305
+}
+
+test "two tabs that change the nest by turns keep each other's work" {
+  first = open_paused()
+  tick_times(first, 3)
+  second = open_paused()
+  tick_times(second, 2)
+  click_all(first, ["Tend it here", "Rover", "Retire Rover", role(:button, "Retire"), "Skip to it"])
+  click_all(second, ["Tend it here", "Tock", "Retire Tock", role(:button, "Retire")])
+  wait(2s)
+  expect saved_nest(first).beetles.map(beetle => beetle.name) == ["Filigree", "Bramble", "Dozy"]
+  expect saved_ticks(first) == [362, 95, 200]
+}
+
+test "a tab that has just been hidden doesn't push a skip past its flourish" {
+  first = open_paused()
+  tick_times(first, 4)
+  first.hide()
+  second = open_paused()
+  second.click("Skip to it")
+  wait(2s)
+  expect tick_of(second) == 362
 }
 
 test "a window that watches ignores the keys, and can still put a beetle on the bench" {
