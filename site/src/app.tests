@@ -21,6 +21,14 @@ test "the keys do what the handbook says" {
   expect not tab.is_visible("Teeth keep time")
 }
 
+test "the handbook opens and closes by its buttons" {
+  tab = open_paused()
+  tab.click("How it works")
+  expect tab.is_visible("Teeth keep time")
+  tab.click("Close")
+  expect not tab.is_visible("Teeth keep time")
+}
+
 test "every tooltip is on a button that the keyboard can reach" {
   tab = open_paused()
   store_probes(tab, many_pegged(), 0)

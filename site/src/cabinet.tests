@@ -1,6 +1,11 @@
 import test_tabs { BrowserTab, css, role, wait }
 import ./hatchery_helpers { only_young, young_names }
-import ./tab_helpers { click_all, open_paused, stated_flourish, text_of, tick_of, tick_times }
+import ./rules/cabinet { Specimen, all_habits }
+import ./rules/founders { founders }
+import ./rules/helpers { tock }
+import ./tab_helpers {
+  click_all, open_paused, stated_flourish, store_nest, text_of, tick_of, tick_times,
+}
 
 with test_tabs
 
@@ -25,6 +30,19 @@ test "the founders fill no drawers" {
   click_all(tab, ["Finish the figure", "Cabinet"])
   expect text_of(tab, ".cabinet h2") == "0 of 15 habits bred"
   expect tab.count(css(".cabinet li")) == 15
+}
+
+test "the cabinet says how a drawer is filled, until the last one is" {
+  tab = open_paused()
+  tab.click("Cabinet")
+  specimens = all_habits.map(habit => Specimen { habit, name: "Pip", design: tock.design })
+  store_nest(tab, founders(), specimens: specimens.filter(it => it.habit != :wallflower))
+  expect text_of(tab, ".cabinet h2") == "14 of 15 habits bred"
+  expect text_of(tab, ".cabinet header p")
+    == "A drawer is filled when a beetle that you've hatched and kept shows the habit."
+  store_nest(tab, founders(), specimens: specimens)
+  expect text_of(tab, ".cabinet h2") == "15 of 15 habits bred"
+  expect text_of(tab, ".cabinet header p") == "Every drawer is full. You're a master tinkerer."
 }
 
 test "a habit is collected on the tick that it has been shown, and not before" {

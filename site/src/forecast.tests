@@ -76,6 +76,40 @@ test "the aim stays when the parents change, and with nothing open the clutch wa
   }
 }
 
+test "the dice for Swivel and for Shell each put back just their own pick" {
+  tab = open_hatchery()
+  click_all(tab, [
+    "Step: Tock's step wheel",
+    "Turn: Tock's turn wheel",
+    "Blink: Tock's blink wheel",
+    "Wings: Filigree's step wheel",
+    "Swivel: Filigree's 150° turns",
+    "Shell: Tock's Ladybird",
+  ])
+
+  expect text_of(tab, ".open") == "1 mixture is open"
+  tab.click("Hatch a clutch")
+  expect tab.texts(css(".habits")) == ["Star Never flourishes"]
+  tab.click("Swivel: by chance")
+  expect picked(tab) == 5 and text_of(tab, ".open") == "2 mixtures are open"
+  tab.click("Shell: by chance")
+  expect picked(tab) == 4 and text_of(tab, ".open") == "4 mixtures are open"
+}
+
+test "a walk that doubles back along a plain square is a Pinwheel" {
+  tab = open_hatchery()
+  pair_up(tab, "Tock", "Rover")
+  click_all(tab, [
+    "Step: Rover's turn wheel",
+    "Turn: Tock's step wheel",
+    "Swivel: Tock's 90° turns",
+  ])
+  expect text_of(tab, ".open") == "54 mixtures are open"
+  expect text_of(tab, ".walk") == "These parts walk a Pinwheel."
+  tab.click("Hatch a clutch")
+  expect tab.texts(css(".habits b")) == ["Pinwheel", "Pinwheel", "Pinwheel"]
+}
+
 test "Reset clears the aim, with or without picks" {
   tab = open_hatchery()
   aim_at(tab, "Star", "Wallflower")

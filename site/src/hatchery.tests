@@ -1,6 +1,6 @@
 import json
 import test_tabs { BrowserTab, css, role, wait }
-import ./hatchery_helpers { couple, open_hatchery, picked, young_names }
+import ./hatchery_helpers { couple, open_hatchery, pair_up, picked, young_names }
 import ./rules/helpers { filigree, wheel_of }
 import ./rules/train { Train }
 import ./tab_helpers { click_all, open_paused, saved_nest, text_of, tick_of }
@@ -26,6 +26,15 @@ test "the picker shows each wheel's ruby, in the rows where it counts" {
   chip = "Wings: Filigree's turn wheel"
   expect tab.attribute(chip, "data-tip").map(tip => tip.ends_with("pegged at 5 (ruby), 14")) == true
   expect tab.attribute(css(`[aria-label="` + chip + `"] .ruby`), "transform") == "rotate(-128)"
+}
+
+test "a wheel's tip says which pegs steer left, but calls a ruby just a ruby where it counts" {
+  tab = open_hatchery()
+  pair_up(tab, "Filigree", "Bramble")
+  expect tab.attribute("Turn: Bramble's turn wheel", "data-tip")
+    == "Bramble's turn wheel: 9 teeth, pegged at 3 (left), 4 (left), 7 (left), 8"
+  expect tab.attribute("Step: Bramble's turn wheel", "data-tip")
+    == "Bramble's turn wheel: 9 teeth, pegged at 3 (ruby), 4 (left), 7 (left), 8"
 }
 
 test "a hatchling that's kept joins the nest, and can be watched" {

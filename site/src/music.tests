@@ -64,6 +64,22 @@ test "a flourish that was skipped to is heard once, and a tick with no pegs is s
   expect heard()[9..] == notes_at(filigree.design, 364)
 }
 
+test "at Whirring the music box is silent, until a skip pauses the nest"
+    with Speaker = SilentSpeaker {} {
+  tab = open_paused()
+  tab.press("m")
+  expect tab.attribute("Music box", "aria-pressed") == "true"
+  tab.set_frame_rate(20)
+  tab.type("Speed", "Whirring")
+  tab.click("Play")
+  wait(1s)
+  expect heard() == []
+  tab.click("Skip to it")
+  expect tick_of(tab) == 592 and tab.is_visible("Play") and heard().size == 9
+  tab.press("m")
+  expect tab.attribute("Music box", "aria-pressed") == "false"
+}
+
 test "winding, oiling, moving a ruby and picking another beetle make no sound"
     with Speaker = SilentSpeaker {} {
   tab = open_listening()

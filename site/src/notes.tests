@@ -26,6 +26,13 @@ test "the notes give Filigree's path and its next flourish" {
   expect text_of(tab, ".countdown") == "62 ticks to go"
 }
 
+test "a stray goes on the bench, and its notes say where it came from" {
+  tab = open_paused()
+  tab.click("Take in a stray")
+  expect text_of(tab, ".notes h2") == tab.texts(css(".compartment .name"))[5]
+  expect text_of(tab, ".pedigree").ends_with("taken in as a stray")
+}
+
 test "the flourish comes on the stated tick, and not before" {
   tab = open_paused()
   for _ in 0..61 {

@@ -23,6 +23,13 @@ test "the pairs are listed with the most first, whatever the picks, spring and o
   ]
 }
 
+test "just one pair can breed a Ring that's a Show-off" {
+  tab = open_hatchery()
+  aim_at(tab, "Ring", "Show-off")
+  expect pairs(tab) == ["Tock and Dozy (12)"]
+  expect text_of(tab, ".found").starts_with("1 pair can breed this")
+}
+
 test "pressing a pair makes it the couple with no picks, even if it's the couple already" {
   tab = open_hatchery()
   aim_at(tab, "Hexagon", "Comet")

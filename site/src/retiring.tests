@@ -1,6 +1,6 @@
 // The question that's asked before a beetle retires.
 import test_tabs { BrowserTab, css, role, wait }
-import ./hatchery_helpers { aim_in, breed_for, no_pair, pairs, young_names }
+import ./hatchery_helpers { aim_at, aim_in, breed_for, no_pair, pairs, young_names }
 import ./rules/stray { stray_design }
 import ./tab_helpers { click_all, open_paused, store_probes, text_of }
 
@@ -72,4 +72,24 @@ test "the question leaves out a drawer once it's filled, and names every one tha
     breed_for(tab, drawer)
     expect tab.is_visible(no_pair)
   }
+}
+
+test "the question and the pairs go by where the rubies are now" {
+  set_time_limit(120s)
+  tab = open_paused()
+  click_all(tab, ["Tock", "Move step ruby"])
+  for name in ["Rover", "Bramble"] {
+    _ = warning_about(tab, name)
+    tab.click(role(:button, "Retire"))
+  }
+
+  tab.click("Hatchery")
+  aim_at(tab, "Any", "Show-off")
+  expect pairs(tab) == [] and tab.is_visible(no_pair)
+  expect warning_about(tab, "Tock").ends_with("drawers: Square, Ring, Star, Shuttle, Ribbon.")
+  click_all(tab, [role(:button, "Cancel"), "Move step ruby"])
+  expect warning_about(tab, "Tock")
+    .ends_with("drawers: Square, Ring, Star, Shuttle, Ribbon, Show-off.")
+  click_all(tab, [role(:button, "Cancel"), "Hatchery"])
+  expect pairs(tab) == ["Filigree and Tock (148)", "Tock and Dozy (144)"]
 }
