@@ -14,7 +14,8 @@ pub data Young { design: Design, mixture: Mixture }
 // `misfits` counts the mixtures that were tried first, and that `fit` found no room for.
 pub data Brood { young: List<Young> = [], misfits: Int = 0 }
 
-spec fn is_fit_to_hatch(young: Young, couple: Couple, wishes: Wishes, aim: Aim) -> Bool {
+// Whether it's made of its parents' parts, by an open mixture that follows the picks and the aim.
+pub spec fn is_fit_to_hatch(young: Young, couple: Couple, wishes: Wishes, aim: Aim) -> Bool {
   is_child(young.design, couple.mother, couple.father)
     and follows(young.design, couple, young.mixture)
     and gives_none_twice(young.mixture)

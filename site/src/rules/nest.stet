@@ -1,13 +1,13 @@
 // The colony, and the things that a tinkerer can do to it.
 import json { Json }
 import random
-import ./aim { Aim, has_aim }
+import ./aim { Aim }
 import ./beetle { Beetle, Design, Origin }
-import ./breeding { Young, breed, has_no_twins }
+import ./breeding { Young, breed, has_no_twins, is_fit_to_hatch }
 import ./cabinet { Feat, Habit, Specimen, feats_of, is_true_feat }
-import ./forecast { Chart, Obstacle, is_open, is_reason }
+import ./forecast { Chart, Obstacle, is_reason }
 import ./founders { founders }
-import ./mixture { Couple, Wishes, follows, gives_none_twice, is_child }
+import ./mixture { Couple, Wishes }
 import ./motor { Motor, full_oil, full_spring }
 import ./names { unused_name }
 import ./stray { stray_design }
@@ -139,15 +139,6 @@ pub fn Nest.is_full(self) -> Bool { @beetles.size == compartments }
 
 pub fn Nest.can_retire(self) -> Bool { @beetles.size > fewest_beetles }
 
-// Whether these are the same beetles, with the same gears, on the same ticks.
-spec fn keep_time(before: [Beetle], after: [Beetle]) -> Bool {
-  after.size == before.size and every at, was in before {
-    after[at].id == was.id
-      and after[at].design == was.design
-      and after[at].motor.ticks == was.motor.ticks
-  }
-}
-
 // Whether the young that are waiting and the specimens in the cabinet are as they were.
 spec fn keep_shelves(before: Nest, after: Nest) -> Bool {
   after.clutch == before.clutch and after.specimens == before.specimens
@@ -165,7 +156,7 @@ pub fn Nest.run(edit self, ticks: Size) {
 
 pub fn Nest.wind(edit self, ids: [Int]) {
   claim keep_shelves(old self, self)
-  claim keep_time(old @beetles, @beetles)
+  claim @beetles.size == old @beetles.size
   claim every at, was in old @beetles {
     wound = Beetle { ..was, motor: Motor { ..was.motor, spring: full_spring } }
     @beetles[at] == if ids.has(was.id) { wound } else { was }
@@ -178,7 +169,7 @@ pub fn Nest.wind(edit self, ids: [Int]) {
 
 pub fn Nest.oil(edit self, ids: [Int]) {
   claim keep_shelves(old self, self)
-  claim keep_time(old @beetles, @beetles)
+  claim @beetles.size == old @beetles.size
   claim every at, was in old @beetles {
     oiled = Beetle { ..was, motor: Motor { ..was.motor, oil: full_oil } }
     @beetles[at] == if ids.has(was.id) { oiled } else { was }
@@ -304,10 +295,27 @@ pub fn Nest.refusal(self, mother_id: Int, father_id: Int, obstacle: Obstacle?) -
   none
 }
 
+// Whether a parent has paid for a pairing, and is otherwise as it was.
 spec fn has_paid(before: Beetle, after: Beetle) -> Bool {
   after == Beetle { ..before, motor: after.motor }
+    and after.motor.ticks == before.motor.ticks
     and after.motor.spring == before.motor.spring - pairing_spring
     and after.motor.oil == before.motor.oil - pairing_oil
+}
+
+spec fn couple_in(nest: Nest, mother_id: Int, father_id: Int) -> Couple? {
+  mother = nest.find(mother_id) else return none
+  father = nest.find(father_id) else return none
+  Couple { mother: mother.design, father: father.design }
+}
+
+// Whether there are some young, all of them as the tinkerer asked, and no twins.
+spec fn is_sound(clutch: Clutch, couple: Couple, wishes: Wishes, aim: Aim) -> Bool {
+  clutch.hatchlings.size > 0
+    and has_no_twins(clutch.hatchlings.map(it => it.young), wishes)
+    and every hatchling in clutch.hatchlings {
+      is_fit_to_hatch(hatchling.young, couple, wishes, aim)
+    }
 }
 
 // Replaces the clutch with a new one. A pairing that's refused costs nothing.
@@ -319,47 +327,27 @@ pub fn Nest.pair(
   aim: Aim,
   seed: Int,
 ) -> Refusal? {
+  spec found = couple_in(old self, mother_id, father_id)
   claim if result is not none { identical(self, old self) }
-  claim keep_time(old @beetles, @beetles)
   claim if result is none {
-    (old self).find(mother_id) is some(mother)
-      and (old self).find(father_id) is some(father)
-      and @clutch is some(clutch)
-      and clutch.hatchlings.size > 0
-      and every hatchling in clutch.hatchlings {
-        (design, mixture) = (hatchling.young.design, hatchling.young.mixture)
-        couple = Couple { mother: mother.design, father: father.design }
-        is_child(design, mother.design, father.design)
-          and follows(design, couple, mixture)
-          and gives_none_twice(mixture)
-          and wishes.allow(mixture)
-          and has_aim(design, aim)
-          and is_open(couple, wishes, aim, mixture)
-      }
-  }
-
-  claim if result is none {
-    @clutch is some(clutch) and has_no_twins(clutch.hatchlings.map(it => it.young), wishes)
+    found is some(couple) and @clutch is some(clutch) and is_sound(clutch, couple, wishes, aim)
   }
 
   // Only the parents pay.
+  claim @beetles.size == old @beetles.size and @specimens == old @specimens
   claim every at, was in old @beetles {
     is_paying = result is none and (was.id == mother_id or was.id == father_id)
     if is_paying { has_paid(was, @beetles[at]) } else { @beetles[at] == was }
   }
 
-  claim @specimens == old @specimens
-
   // It's turned down only for a reason that's true, so a couple that's ready hatches if any mixture
   // is open.
-  claim if (old self).find(mother_id) is some(mother)
-      and (old self).find(father_id) is some(father) {
+  claim if found is none { result == :no_couple }
+  claim if found is some(couple) {
     any obstacle: Obstacle? {
-      is_reason(Couple { mother: mother.design, father: father.design }, wishes, aim, obstacle)
+      is_reason(couple, wishes, aim, obstacle)
         and result == (old self).refusal(mother_id, father_id, obstacle)
     }
-  } else {
-    result == :no_couple
   }
 
   mother = @find(mother_id) else return :no_couple
@@ -424,7 +412,9 @@ pub fn Nest.keep(edit self, name: Str) -> Int? {
     and any hatchling in clutch.hatchlings { hatchling.name == name and hatchling.kept_as is none }
   claim (result is not none) == (is_waiting and old @beetles.size < compartments)
   claim if result is none { identical(self, old self) }
-  claim @beetles[..old @beetles.size] == old @beetles
+  claim if result is some(id) { has_joined(old @beetles, @beetles, id) }
+  claim if result is not none { @beetles.last()?.origin is some(:bred(_, _)) }
+  claim @specimens == old @specimens
 
   // Just the one that has moved is marked as kept, so it can't be had twice, and the rest still
   // can.
@@ -440,11 +430,7 @@ pub fn Nest.keep(edit self, name: Str) -> Int? {
     }
   }
 
-  claim if result is some(id) { has_joined(old @beetles, @beetles, id) }
-  claim if result is not none { @beetles.last()?.origin is some(:bred(_, _)) }
-
   // Those that are still waiting keep their parts too.
-  claim @specimens == old @specimens
   claim if old @clutch is some(before) {
     @clutch is some(after)
       and after.hatchlings.size == before.hatchlings.size
