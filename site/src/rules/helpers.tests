@@ -1,6 +1,8 @@
 import ./beetle { Beetle, Design }
+import ./clutch { Hatchling }
 import ./founders { founders }
 import ./mixture { Couple, Source }
+import ./nest { Nest }
 import ./route { Gait, Swivel }
 import ./train { Job }
 import ./wheel { Wheel }
@@ -17,6 +19,11 @@ pub const rover = founder("Rover")
 pub const dozy = founder("Dozy")
 
 pub fn founders_designs() -> List<Design> { founders().map(founder => founder.design) }
+
+// This founder, as it is by now.
+pub fn found_in(nest: Nest, founder: Beetle) -> Beetle {
+  nest.find(founder.id) else panic("{founder.name} has gone")
+}
 
 pub fn couple_of(mother: Beetle, father: Beetle) -> Couple {
   Couple { mother: mother.design, father: father.design }
@@ -44,3 +51,7 @@ pub fn many_pegged() -> Design {
 
 pub fn from_mother(job: Job) -> Source? { Source { parent: :mother, job } }
 pub fn from_father(job: Job) -> Source? { Source { parent: :father, job } }
+
+pub fn hatchlings_of(nest: Nest) -> List<Hatchling> {
+  (nest.clutch else panic("there's no clutch")).hatchlings
+}

@@ -2,8 +2,8 @@
 import icons { Icon }
 import ../drawing/sheet { Sheet }
 import ../rules/cabinet { feats_of }
+import ../rules/clutch { Clutch, Hatchling }
 import ../rules/mixture { Parent }
-import ../rules/nest { Clutch, Hatchling }
 import ../rules/train { Job }
 import ../state/colony
 import ../state/rooms
