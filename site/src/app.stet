@@ -4,7 +4,9 @@ import widgets/toasts
 import widgets/tooltips
 import ./state/colony
 import ./state/keys
+import ./state/locks
 import ./state/rooms { Room }
+import ./state/saving
 import ./state/speaker { BrowserSpeaker, Speaker }
 import ./state/tending
 import ./views/bench { Bench }
@@ -19,7 +21,7 @@ with Speaker = BrowserSpeaker {}
 
 // Only the window that tends the nest ever saves it, as `write` requires. A lock counts as a use of
 // storage, though it stores nothing.
-claim never uses Storage.set except [colony.write, tending.hold_lock]
+claim never uses Storage.set except [saving.write, locks.hold_lock]
 
 // A note comes only from running a beetle on, and never from a save or anything else that changes
 // the nest.
