@@ -2,7 +2,7 @@ import widgets/dialog
 import widgets/tabs
 import widgets/toasts
 import widgets/tooltips
-import ./state/colony
+import ./state/clock
 import ./state/keys
 import ./state/locks
 import ./state/rooms { Room }
@@ -25,7 +25,7 @@ claim never uses Storage.set except [saving.write, locks.hold_lock]
 
 // A note comes only from running a beetle on, and never from a save or anything else that changes
 // the nest.
-claim never uses Speaker.pluck except [colony.run, colony.run_to]
+claim never uses Speaker.pluck except [clock.run, clock.skip_to]
 
 view Page() {
   <div class="workshop dark" on.keydown={keys.press(event)}>
@@ -59,7 +59,7 @@ view Page() {
       <Tray/>
       <tabs.Panel id="rooms">
         match rooms.room {
-          :bench => <Bench key={colony.chosen.id} beetle={colony.chosen}/>
+          :bench => <Bench key={rooms.on_bench.id} beetle={rooms.on_bench}/>
           :hatchery => <Hatchery/>
           :cabinet => <Cabinet/>
         }

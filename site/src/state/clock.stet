@@ -1,9 +1,13 @@
-// Turns the time that passes on the screen into whole ticks for the colony.
+// Turns the time that passes on the screen into whole ticks for the colony. All that a tick
+// sets off starts here: it's added to the nest, played on the music box, and drawn as a move.
 import ../drawing/stance { Instant, Stance, stance_at }
 import ../rules/beetle { Beetle }
 import ../rules/meeting { Rhythm }
 import ../rules/wheel { Tick }
 import ./colony
+import ./music
+import ./rooms
+import ./saving
 import ./tending
 
 pub table Speed | title: Str | ticks_a_second: Int {
@@ -35,7 +39,20 @@ pub fn toggle() { set_running(not @is_running) }
 
 pub fn tick_once() {
   pause()
-  colony.run(1)
+  run(1)
+}
+
+fn run(ticks: Size) { with_music(() => saving.add_ticks(ticks)) }
+
+// Runs just this beetle ahead.
+pub fn skip_to(id: Int, tick: Int) { with_music(() => colony.run_to(id, tick)) }
+
+// Calls `run_on`, and plays the tick that it takes the beetle on the bench to. Watching the
+// beetle's count wouldn't do, since another window's save changes that too.
+fn with_music(run_on: fn()) {
+  before = rooms.on_bench.motor.ticks
+  run_on()
+  if rooms.on_bench.motor.ticks > before and not @is_blurred { music.play(rooms.on_bench) }
 }
 
 // A hidden tab gets no frames, and the colony rests meanwhile, so a longer gap counts as this one.
@@ -62,7 +79,7 @@ task keep_time {
 
 fn begin_moves(ticks: Size) {
   before = colony.nest.beetles.map(mover_of)
-  colony.run(ticks)
+  run(ticks)
   running = colony.nest.beetles.filter(beetle => beetle.motor.is_running())
   @movers = running.map(mover_of).filter(mover => not before.has(mover))
 }

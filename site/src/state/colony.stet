@@ -1,28 +1,22 @@
 // The nest as it is now, and the tinkerer's commands, each of which is saved as it's carried out.
 import ../rules/aim { Aim }
+import ../rules/beetle { Beetle }
 import ../rules/mixture { Wishes }
 import ../rules/nest { Refusal }
 import ../rules/train { Job }
-import ./music
 import ./saving { change }
 
 pub live nest = saving.latest
 pub live everyone = @nest.beetles.map(beetle => beetle.id)
 
-pub fn run(ticks: Size) { music.accompany(() => saving.add_ticks(ticks)) }
-
-var chosen_id: Int? = none
-
-// The beetle that's on the bench.
-pub live chosen = @nest.find(@chosen_id else 0) else @nest.beetles[0]
-
-pub fn choose(id: Int) { @chosen_id = id }
+// The beetle that was picked, unless none was or it has left the nest.
+pub fn picked(id: Int?) -> Beetle? { @nest.find(try id) }
 
 pub fn wind(ids: [Int]) { _ = change(it => it.wind(ids)) }
 
 pub fn oil(ids: [Int]) { _ = change(it => it.oil(ids)) }
 
-pub fn run_to(id: Int, tick: Int) { music.accompany(() => _ = change(it => it.run_to(id, tick))) }
+pub fn run_to(id: Int, tick: Int) { _ = change(it => it.run_to(id, tick)) }
 
 pub fn move_ruby(id: Int, job: Job) { _ = change(it => it.move_ruby(id, job)) }
 

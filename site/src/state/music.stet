@@ -1,7 +1,6 @@
-// Plays the notes of the beetle that's on the bench.
+// The music box. The clock tells it what to play.
 import ../drawing/tune { notes_at }
-import ./clock
-import ./colony
+import ../rules/beetle { Beetle }
 import ./speaker { Speaker }
 
 pub var is_on = false
@@ -11,13 +10,8 @@ pub fn toggle() {
   @is_on = not @is_on
 }
 
-// Calls `run_on`, and plays the tick that it takes the beetle to. Watching the beetle's count
-// wouldn't do, since another window's save changes that too.
-pub fn accompany(run_on: fn()) {
-  before = colony.chosen.motor.ticks
-  run_on()
-  reached = colony.chosen.motor.ticks
-  if @is_on and not clock.is_blurred and reached > before {
-    for note in notes_at(colony.chosen.design, reached) { Speaker.pluck(note) }
-  }
+// Plays the notes of the tick that this beetle is on.
+pub fn play(beetle: Beetle) {
+  if not @is_on { return }
+  for note in notes_at(beetle.design, beetle.motor.ticks) { Speaker.pluck(note) }
 }

@@ -1,4 +1,4 @@
-// Which part of the workshop is on the screen.
+// Which part of the workshop is on the screen, and which beetle is on the bench.
 import ./colony
 
 pub table Room | title: Str {
@@ -11,8 +11,12 @@ pub var room = Room.bench
 
 pub fn enter(chosen: Room) { @room = chosen }
 
+var bench_id: Int? = none
+
+pub live on_bench = colony.picked(@bench_id) else colony.nest.beetles[0]
+
 pub fn put_on_bench(id: Int) {
-  colony.choose(id)
+  @bench_id = id
   @room = :bench
 }
 

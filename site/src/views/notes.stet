@@ -104,7 +104,7 @@ view PathNote(beetle: Beetle, figure: Figure) {
       <button
         class="small"
         disabled={@to_go <= 0 or @range == 0 or not tending.is_here}
-        on.click={colony.run_to(beetle.id, min(figure.ticks, beetle.motor.ticks + @range))}
+        on.click={clock.skip_to(beetle.id, min(figure.ticks, beetle.motor.ticks + @range))}
       >
         if @to_go <= 0 {
           <Icon name={icons.check}/>"Finished"
@@ -167,7 +167,7 @@ view FlourishNote(beetle: Beetle, rhythm: Rhythm?) {
 // The clock stops, so that there's time to see the rubies at their levers.
 fn pause_on(id: Int, tick: Int) {
   clock.pause()
-  colony.run_to(id, tick)
+  clock.skip_to(id, tick)
 }
 
 fn tally(count: Int, beetle: Beetle) -> Text {

@@ -51,7 +51,7 @@ view Compartment(beetle: Beetle) {
   <button
     class="plain compartment"
     aria-label={beetle.name}
-    aria-pressed={@role is not none or (rooms.room == :bench and colony.chosen.id == beetle.id)}
+    aria-pressed={@role is not none or (rooms.room == :bench and rooms.on_bench.id == beetle.id)}
     on.click={pick(beetle.id)}
   >
     <span class="floor">
