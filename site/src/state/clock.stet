@@ -23,8 +23,11 @@ pub var is_running = not Window.matches_media("(prefers-reduced-motion: reduce)"
 // How far the latest tick's moves have played out.
 var progress = 1.0
 
-// The id and the tick of each beetle that's making those moves. Any other is drawn at rest.
-var movers: List<(Int, Tick)> = []
+// A beetle, and the tick whose moves it's making.
+data Mover { id: Int, tick: Tick }
+
+// Only these are drawn part of the way through a tick. Any other beetle is at rest.
+var movers: List<Mover> = []
 
 pub fn set_speed(chosen: Speed) { @speed = chosen }
 
@@ -80,11 +83,14 @@ task keep_time {
 fn begin_moves(ticks: Size) {
   before = colony.nest.beetles.map(mover_of)
   run(ticks)
+
+  // One that has just run down is drawn at rest at once. As a mover it would go on moving though it
+  // has stopped, and wouldn't stay still if it were wound before the next tick.
   running = colony.nest.beetles.filter(beetle => beetle.motor.is_running())
   @movers = running.map(mover_of).filter(mover => not before.has(mover))
 }
 
-fn mover_of(beetle: Beetle) -> (Int, Tick) { (beetle.id, beetle.motor.ticks) }
+fn mover_of(beetle: Beetle) -> Mover { Mover { id: beetle.id, tick: beetle.motor.ticks } }
 
 fn eased(share: F64) -> F64 { share * share * (3.0 - 2.0 * share) }
 

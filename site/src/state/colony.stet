@@ -2,7 +2,6 @@
 import ../rules/aim { Aim }
 import ../rules/beetle { Beetle }
 import ../rules/mixture { Wishes }
-import ../rules/nest { Refusal }
 import ../rules/train { Job }
 import ./saving { change }
 
@@ -22,10 +21,10 @@ pub fn move_ruby(id: Int, job: Job) { _ = change(it => it.move_ruby(id, job)) }
 
 pub fn retire(id: Int) { _ = change(it => it.retire(id)) }
 
-// Returns none if this window doesn't tend the nest, and otherwise the refusal, if there's one.
-pub fn pair(mother_id: Int, father_id: Int, wishes: Wishes, aim: Aim) -> (Refusal?)? {
+// Returns whether a clutch has hatched.
+pub fn pair(mother_id: Int, father_id: Int, wishes: Wishes, aim: Aim) -> Bool {
   seed = new_seed()
-  change(it => it.pair(mother_id, father_id, wishes, aim, seed))
+  change(it => it.pair(mother_id, father_id, wishes, aim, seed) is none) else false
 }
 
 pub fn keep(name: Str) -> Int? { try change(it => it.keep(name)) }

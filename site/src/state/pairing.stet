@@ -6,19 +6,14 @@ import ../rules/mixture { Couple, Parent, Part, Wishes }
 import ../rules/train { Job }
 import ./colony
 
-var mother_id = 0
-var father_id = 0
+var mother_id: Int? = none
+var father_id: Int? = none
 
 // A parent that has been retired, or was never picked, gives way to the first who's free.
-pub live mother = colony.nest.find(@mother_id) else first_except(@father_id)
+pub live mother = colony.picked(@mother_id) else first_except(@father_id)
+pub live father = colony.picked(@father_id) else first_except(@mother.id)
 
-pub live father = if colony.nest.find(@father_id) is some(found) {
-  found
-} else {
-  first_except(@mother.id)
-}
-
-fn first_except(id: Int) -> Beetle {
+fn first_except(id: Int?) -> Beetle {
   colony.nest.beetles.first_where(beetle => beetle.id != id) else panic("a nest always has a pair")
 }
 
@@ -27,14 +22,17 @@ pub fn beetle_as(parent: Parent) -> Beetle {
 }
 
 // The wishes name parts of one couple, and lapse when either parent changes.
-data Order { couple: (Int, Int) = (0, 0), wishes: Wishes = Wishes {} }
+data Order { couple: (Int, Int), wishes: Wishes }
 
-var latest_order = Order {}
+var latest_order: Order? = none
 
 pub live couple = (@mother.id, @father.id)
-live order = if @latest_order.couple == @couple { @latest_order } else { Order { couple: @couple } }
 
-pub live wishes = @order.wishes
+pub live wishes = if @latest_order is some(order) and order.couple == @couple {
+  order.wishes
+} else {
+  Wishes {}
+}
 
 // Unlike the wishes, this outlasts a change of parents.
 pub var aim = Aim {}
@@ -105,9 +103,9 @@ pub fn leave_to_chance(job: Job) {
 // Returns whether there's a new clutch.
 pub fn hatch() -> Bool {
   if settle.running { return false }
-  refused = colony.pair(@mother.id, @father.id, @wishes, @aim) else return false
-  if refused is none { settle() }
-  refused is none
+  has_hatched = colony.pair(@mother.id, @father.id, @wishes, @aim)
+  if has_hatched { settle() }
+  has_hatched
 }
 
 // A press this soon after a hatching is the rest of a double click, and would replace the clutch.
