@@ -1,8 +1,6 @@
 // The bench, where one beetle is studied closely.
 import extra/zoomable { Zoomable }
-import ../drawing/sheet { Sheet }
 import ../rules/beetle { Beetle }
-import ../rules/meeting { Rhythm }
 import ../rules/motor { full_spring }
 import ../rules/spot { Point }
 import ../state/clock
@@ -10,56 +8,59 @@ import ./glass { GlassBack }
 import ./notes { Notes }
 import ./paper { Paper, Star, Walker }
 import ./score { Score }
+import ./study { study }
 
 pub view Bench(beetle: Beetle) {
-  live design = beetle.design
-  live since = beetle.rubies_since
-  live rhythm = @design.rhythm_after(@since)
-  live sheet = Sheet(@design.gait())
-  live now = clock.now_for(beetle)
-  live stance = clock.stance_of(beetle, @rhythm)
-  live last_flourish = if @rhythm is some(known) { known.latest_by(@now.tick) } else { none }
+  live subject = study(beetle)
+  live last_flourish = if @subject.rhythm is some(known) {
+    known.latest_by(@subject.tick)
+  } else {
+    none
+  }
 
   <div class="bench" class.blurred={clock.is_blurred}>
     <section class="panel under-glass" aria-label="Glass back">
       <GlassBack
         label="{beetle.name}'s gears"
-        design={@design}
-        now={@now}
-        stance={@stance}
+        design={@subject.design}
+        now={@subject.now}
+        stance={@subject.stance}
         wound={F64(beetle.motor.spring / 100 * 100) / F64(full_spring)}
         can_flourish={true}
       />
-      <p class="counter">"Tick " <b>{@now.tick.with_commas()}</b></p>
+      <p class="counter">"Tick " <b>{@subject.tick.with_commas()}</b></p>
       // At full speed a flourish is over in a blink, so its line stays up until the next.
-      if (clock.is_blurred or @stance.flourish > 0.0) and @last_flourish is some(tick) {
+      if (clock.is_blurred or @subject.stance.flourish > 0.0) and @last_flourish is some(tick) {
         <p class="fanfare">"Flourish on tick {tick.with_commas()}"</p>
       }
     </section>
-    <Tracing beetle={beetle} sheet={@sheet} rhythm={@rhythm}/>
-    <Notes beetle={beetle} figure={@sheet.figure} rhythm={@rhythm}/>
-    <Score design={@design} since={@since} now={@now}/>
+    <Tracing subject={@subject}/>
+    <Notes subject={@subject}/>
+    <Score subject={@subject}/>
   </div>
 }
 
-view Tracing(beetle: Beetle, sheet: Sheet, rhythm: Rhythm?) {
-  live tick = beetle.motor.ticks
-  live stars = if rhythm is some(known) { sheet.stars_by(known, @tick) } else { List<Point>() }
-  live next = beetle.design.next_flourish(@tick)
+view Tracing(subject: study) {
+  live stars = if subject.rhythm is some(known) {
+    subject.sheet.stars_by(known, subject.tick)
+  } else {
+    List<Point>()
+  }
 
   <section class="tracing" aria-label="Traced path">
     <Zoomable label="Paper" fills={true}>
       <Paper
-        label="{beetle.name}'s path: {sheet.figure.shape.title}"
-        sheet={sheet}
-        hue={beetle.design.hue}
-        inked={sheet.inked_at(clock.now_for(beetle))}
+        label="{subject.beetle.name}'s path: {subject.sheet.figure.shape.title}"
+        sheet={subject.sheet}
+        hue={subject.design.hue}
+        inked={subject.sheet.inked_at(subject.now)}
       >
         for at, point in @stars key at { <Star at={point}/> }
-        if @next is some(later) and sheet.point_ahead(@tick, later) is some(point) {
+        if subject.next_flourish is some(later)
+            and subject.sheet.point_ahead(subject.tick, later) is some(point) {
           <Star at={point} is_foretold={true}/>
         }
-        <Walker beetle={beetle} sheet={sheet} rhythm={rhythm} size={0.115}/>
+        <Walker subject={subject} size={0.115}/>
       </Paper>
     </Zoomable>
   </section>

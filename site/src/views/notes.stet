@@ -4,7 +4,6 @@ import widgets/dialog
 import ../rules/beetle { Beetle, Design }
 import ../rules/cabinet { Habit }
 import ../rules/figure { Figure }
-import ../rules/meeting { Rhythm }
 import ../rules/train { Job }
 import ../state/clock
 import ../state/colony
@@ -13,37 +12,39 @@ import ../state/planning
 import ../state/rooms
 import ../state/tending
 import ./care { Care, condition }
+import ./study { study }
 
-pub view Notes(beetle: Beetle, figure: Figure, rhythm: Rhythm?) {
+pub view Notes(subject: study) {
+  live beetle = subject.beetle
   live can_retire = tending.is_here and colony.nest.can_retire()
 
   <section class="panel notes" aria-label="Notes">
     <header>
-      <h2>{beetle.name}</h2>
+      <h2>{@beetle.name}</h2>
       <button
         class="primary small"
-        aria-label="Breed from {beetle.name}"
-        on.click={breed_from(beetle.id)}
+        aria-label="Breed from {@beetle.name}"
+        on.click={breed_from(@beetle.id)}
       >
         <Icon name={icons.egg}/>"Breed"
       </button>
       // It isn't `disabled`, or the keyboard couldn't reach the tooltip that says why.
       <button
         class="ghost icon small"
-        aria-label="Retire {beetle.name}"
+        aria-label="Retire {@beetle.name}"
         data-tip={if colony.nest.can_retire() { "Retire" } else { "The last pair has to stay" }}
         aria-disabled={not @can_retire}
-        on.click={if @can_retire { await retire(beetle.id, beetle.name) }}
+        on.click={if @can_retire { await retire(@beetle.id, @beetle.name) }}
       >
         <Icon name={icons.door_open}/>
       </button>
-      <p class="pedigree">{pedigree(beetle)}</p>
+      <p class="pedigree">{pedigree(@beetle)}</p>
     </header>
-    <PathNote beetle={beetle} figure={figure}/>
-    <FlourishNote beetle={beetle} rhythm={rhythm}/>
+    <PathNote beetle={@beetle} figure={subject.sheet.figure}/>
+    <FlourishNote subject={subject}/>
     <div class="note">
-      <Care beetle={beetle}/>
-      <p class="condition">{condition(beetle.motor)}</p>
+      <Care beetle={@beetle}/>
+      <p class="condition">{condition(@beetle.motor)}</p>
     </div>
   </section>
 }
@@ -118,30 +119,29 @@ view PathNote(beetle: Beetle, figure: Figure) {
   </div>
 }
 
-view FlourishNote(beetle: Beetle, rhythm: Rhythm?) {
-  live tick = beetle.motor.ticks
-  live next = beetle.design.next_flourish(@tick)
+view FlourishNote(subject: study) {
+  (beetle, tick) = (subject.beetle, subject.tick)
 
   <div class="note flourish">
     <div class="outlook">
-      if rhythm is some(known) and @next is some(next) {
+      if subject.rhythm is some(known) and subject.next_flourish is some(next) {
         <h3><small>"Next flourish "</small>"Tick {next.with_commas()}"</h3>
         <p>
-          "The rubies line up every {known.period} ticks. {tally(known.count_by(@tick), beetle)}"
+          "The rubies line up every {known.period} ticks. {tally(known.count_by(tick), beetle)}"
         </p>
         <div class="row">
           <button
             class="small"
-            disabled={next - @tick > beetle.motor.range() or not tending.is_here}
+            disabled={next - tick > beetle.motor.range() or not tending.is_here}
             on.click={pause_on(beetle.id, next)}
           >
             <Icon name={icons.sparkles}/>"Skip to it"
           </button>
           <span class="countdown">
-            if next - @tick > beetle.motor.range() {
+            if next - tick > beetle.motor.range() {
               "Needs winding first"
             } else {
-              "{(next - @tick).with_noun("tick", "ticks")} to go"
+              "{(next - tick).with_noun("tick", "ticks")} to go"
             }
           </span>
         </div>

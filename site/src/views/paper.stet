@@ -1,10 +1,9 @@
 // A sheet of paper, on which a beetle's path is traced.
 import ../drawing/sheet { Sheet, sheet_size }
-import ../rules/beetle { Beetle, Hue }
-import ../rules/meeting { Rhythm }
+import ../rules/beetle { Hue }
 import ../rules/spot { Point }
-import ../state/clock
 import ./body { Body }
+import ./study { study }
 
 // The path that's still to come is in pencil, and what has been walked is in ink.
 pub view Paper(label: Str, sheet: Sheet, hue: Hue, inked: F64, children: view()) {
@@ -27,18 +26,14 @@ pub view Paper(label: Str, sheet: Sheet, hue: Hue, inked: F64, children: view())
 }
 
 // The beetle itself, at its place on the sheet.
-pub view Walker(beetle: Beetle, sheet: Sheet, rhythm: Rhythm?, size: F64) {
-  live place = sheet.place_at(clock.now_for(beetle))
+pub view Walker(subject: study, size: F64) {
+  live place = subject.sheet.place_at(subject.now)
 
   <g
     class="walker"
     transform="translate({@place.x.to_fixed(1)} {@place.y.to_fixed(1)}) rotate({@place.angle.to_fixed(0)}) scale({size})"
   >
-    <Body
-      shell={beetle.design.train.shell}
-      hue={beetle.design.hue}
-      stance={clock.stance_of(beetle, rhythm)}
-    />
+    <Body shell={subject.design.train.shell} hue={subject.design.hue} stance={subject.stance}/>
   </g>
 }
 

@@ -1,8 +1,9 @@
 // The score: a roll like a music box's, with a row for each wheel and a mark for each action.
-import ../drawing/stance { Instant }
 import ../rules/beetle { Design }
+import ../rules/meeting { Rhythm }
 import ../rules/train { Job }
 import ../rules/wheel { Side, Tick }
+import ./study { study }
 
 const tick_width = 17
 const row_height = 27
@@ -10,16 +11,17 @@ const ruler_height = 18
 const ticks_behind = 5
 const ticks_ahead = 76
 
-// The rubies have been where they are `since` that tick, so no flourish is marked until after it.
-pub view Score(design: Design, since: Tick, now: Instant) {
-  live tick = now.tick
+pub view Score(subject: study) {
+  live tick = subject.tick
   live first = max(@tick - ticks_behind - 1, 1)
   live ticks = List.filled_by(@tick + ticks_ahead - @first, at => Tick(@first + at))
-  live slide = (F64(ticks_behind) + 1.0 - now.progress) * F64(tick_width)
+  live slide = (F64(ticks_behind) + 1.0 - subject.now.progress) * F64(tick_width)
 
   <section class="panel score" aria-label="Score">
     <ul>
-      for job in Job.all { <Legend job={job} design={design} tick={@tick}/> }
+      for job in Job.all {
+        <Legend job={job} design={subject.design} tick={@tick}/>
+      }
     </ul>
     <svg height={ruler_height + 4 * row_height} role="img" aria-label="The actions that are coming">
       <rect class="playhead" x={ticks_behind * tick_width - 10} width="20" height="100%" rx="5"/>
@@ -33,7 +35,7 @@ pub view Score(design: Design, since: Tick, now: Instant) {
             data-tick={each_tick}
             transform="translate({(each_tick - @tick) * tick_width} 0)"
           >
-            <Beat design={design} since={since} tick={each_tick}/>
+            <Beat design={subject.design} rhythm={subject.rhythm} tick={each_tick}/>
           </g>
         }
       </g>
@@ -58,11 +60,11 @@ view Legend(job: Job, design: Design, tick: Tick) {
 }
 
 // Everything that happens on one tick.
-view Beat(design: Design, since: Tick, tick: Tick) {
-  if tick > since and design.flourishes_at(tick) {
+view Beat(design: Design, rhythm: Rhythm?, tick: Tick) {
+  if rhythm is some(known) and known.ticks_since(tick) == 0 {
     <path class="flourish" d="M0 {row_middle(:step)}V{row_middle(:wings)}"/>
     <text class="flourish-tick" y="12">{tick.with_commas()}</text>
-  } else if tick % 10 == 0 and not is_near_flourish(design, since, tick) {
+  } else if tick % 10 == 0 and not is_near_flourish(rhythm, tick) {
     <text y="12">{tick.with_commas()}</text>
   }
   for job in Job.all {
@@ -79,8 +81,8 @@ view Beat(design: Design, since: Tick, tick: Tick) {
 }
 
 // The ruler leaves out a number that would run into a flourish's.
-fn is_near_flourish(design: Design, since: Tick, tick: Tick) -> Bool {
-  design.next_flourish(max(tick - 3, since)) is some(next) and next < tick + 3
+fn is_near_flourish(rhythm: Rhythm?, tick: Tick) -> Bool {
+  rhythm is some(known) and known.after(max(tick - 3, 0)).first < tick + 3
 }
 
 table mark(job: Job, side: Side) -> Str {

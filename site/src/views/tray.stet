@@ -1,14 +1,13 @@
 // The nest: a tray with a compartment for each beetle.
 import icons { Icon }
-import ../drawing/sheet { Sheet }
 import ../rules/beetle { Beetle }
 import ../rules/nest { compartments }
-import ../state/clock
 import ../state/colony
 import ../state/pairing
 import ../state/rooms
 import ../state/tending
 import ./paper { Paper, Walker }
+import ./study { study }
 
 pub view Tray() {
   <ul class="tray" aria-label="The nest">
@@ -42,10 +41,7 @@ fn role_of(id: Int) -> Str? {
 }
 
 view Compartment(beetle: Beetle) {
-  live design = beetle.design
-  live sheet = Sheet(@design.gait())
-  live since = beetle.rubies_since
-  live rhythm = @design.rhythm_after(@since)
+  live subject = study(beetle)
   live role = role_of(beetle.id)
 
   <button
@@ -57,11 +53,11 @@ view Compartment(beetle: Beetle) {
     <span class="floor">
       <Paper
         label="{beetle.name}'s path"
-        sheet={@sheet}
-        hue={@design.hue}
-        inked={@sheet.inked_at(clock.now_for(beetle))}
+        sheet={@subject.sheet}
+        hue={@subject.design.hue}
+        inked={@subject.sheet.inked_at(@subject.now)}
       >
-        <Walker beetle={beetle} sheet={@sheet} rhythm={@rhythm} size={0.33}/>
+        <Walker subject={@subject} size={0.33}/>
       </Paper>
     </span>
     <span class="name">{beetle.name}</span>
