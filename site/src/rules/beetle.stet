@@ -20,6 +20,8 @@ pub fn Design.gait(self) -> Gait {
   Gait { legs: @train.wheel(:step), steering: @train.wheel(:turn), swivel: @swivel }
 }
 
+pub fn Design.swivel_degrees(self) -> Int { 30 * @swivel }
+
 // A flourish comes when the rubies line up on the two wheels that are furthest apart in the train.
 pub spec fn is_flourish(design: Design, tick: Int) -> Bool {
   meeting.are_lined_up(design.train.wheels[0], design.train.wheels[3], tick)

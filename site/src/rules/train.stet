@@ -1,7 +1,7 @@
 // A train of gears: the spring's barrel and then four wheels, each driven by the one before it.
 import json { Json }
 import ./shell { Seat, Shell, radius_per_tooth }
-import ./wheel { Wheel }
+import ./wheel { Peg, Wheel }
 
 // What each wheel's lever does, in the order that the spring drives them.
 pub table Job | title: Str {
@@ -11,8 +11,11 @@ pub table Job | title: Str {
   wings       | "Wings"
 }
 
-// Every wheel has a ruby, but only those at the two ends of the train can make a flourish.
-pub fn Job.shows_ruby(self) -> Bool { self is :step | :wings }
+// Whether this peg is shown as a ruby when its wheel has this job. Every wheel has a ruby, but only
+// those at the two ends of the train can make a flourish.
+pub fn Job.shows_ruby(self, wheel: Wheel, peg: Peg) -> Bool {
+  self is :step | :wings and peg.tooth == wheel.ruby()
+}
 
 pub const barrel_teeth = 10
 

@@ -56,5 +56,5 @@ pub fn drawers_needing(id: Int) -> List<Habit> {
   claim never uses Storage
 
   known = await finished_census()
-  known.habits_needing(id).filter(habit => colony.nest.specimen_of(habit) is none)
+  known.habits_needing(id).filter(habit => colony.nest.is_drawer_empty(habit))
 }

@@ -8,7 +8,7 @@ import ../rules/train { Job }
 import ../state/colony
 import ../state/planning
 import ../state/rooms
-import ./paper { Paper }
+import ./paper { InkedPaper, Paper }
 
 pub view Cabinet() {
   live found = colony.nest.specimens.size
@@ -62,12 +62,7 @@ view Filled(specimen: Specimen) {
   live teeth = Job.all.map(job => "{@design.train.wheel(job).teeth}").join(" · ")
 
   <div class="mount">
-    <Paper
-      label="{specimen.name}'s path"
-      sheet={@sheet}
-      hue={@design.hue}
-      inked={F64(@sheet.paces)}
-    />
+    <InkedPaper label="{specimen.name}'s path" sheet={@sheet} hue={@design.hue}/>
   </div>
   <div>
     <h3>{specimen.habit.title()}</h3>

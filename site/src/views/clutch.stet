@@ -9,7 +9,7 @@ import ../state/colony
 import ../state/rooms
 import ../state/tending
 import ./glass { GlassBack }
-import ./paper { Paper }
+import ./paper { InkedPaper }
 
 pub view ClutchShelf() {
   live clutch = colony.nest.clutch
@@ -58,7 +58,7 @@ view Card(hatchling: Hatchling, clutch: Clutch) {
   live design = hatchling.young.design
   live sheet = Sheet(@design.gait())
   live feats = feats_of(@design)
-  live news = @feats.filter(feat => colony.nest.specimen_of(feat.habit) is none)
+  live news = @feats.filter(feat => colony.nest.is_drawer_empty(feat.habit))
 
   <h2>{hatchling.name}</h2>
   <div class="cradle">
@@ -67,11 +67,10 @@ view Card(hatchling: Hatchling, clutch: Clutch) {
     <span class="egg bottom"></span>
   </div>
   <div class="sample" style.--paces={@sheet.paces}>
-    <Paper
+    <InkedPaper
       label="{hatchling.name}'s path: {@sheet.figure.shape.title}"
       sheet={@sheet}
       hue={@design.hue}
-      inked={F64(@sheet.paces)}
     />
     if not @news.is_empty() {
       <span class="news">"New: {@news.map(feat => feat.habit.title()).join(", ")}"</span>
@@ -99,7 +98,7 @@ view Heirlooms(hatchling: Hatchling, clutch: Clutch) {
       <dt class="job-{job.name}">"{job.title} {@young.design.train.wheel(job).teeth}"</dt>
       <dd>"{name_of(source.parent, clutch)}'s {source.job.name} wheel"</dd>
     }
-    <dt>"Swivel {30 * @young.design.swivel}°"</dt>
+    <dt>"Swivel {@young.design.swivel_degrees()}°"</dt>
     <dd>"{name_of(@young.mixture.swivel, clutch)}'s"</dd>
   </dl>
 }

@@ -7,7 +7,7 @@ import ../rules/meeting { Rhythm }
 import ../rules/route { Gait }
 import ../state/colony
 import ../state/pairing
-import ./paper { Paper }
+import ./paper { InkedPaper }
 
 pub view Forecast() {
   live tally = pairing.chart.tally(pairing.wishes, pairing.aim)
@@ -57,7 +57,7 @@ pub view Forecast() {
 }
 
 view Count(habit: Habit, count: Int) {
-  live is_wanted = colony.nest.specimen_of(habit) is none
+  live is_wanted = colony.nest.is_drawer_empty(habit)
 
   <li>
     "{habit.title()} " <b>{count.with_commas()}</b>
@@ -72,7 +72,7 @@ view Walk(gait: Gait) {
   live title = @sheet.figure.shape.title
 
   <div class="sample">
-    <Paper label="The young's path: {@title}" sheet={@sheet} hue={70} inked={F64(@sheet.paces)}/>
+    <InkedPaper label="The young's path: {@title}" sheet={@sheet} hue={70}/>
   </div>
   <p class="walk"><b>"These parts walk a {@title}."</b></p>
 }

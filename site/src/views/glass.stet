@@ -57,7 +57,7 @@ view Pegwheel(job: Job, wheel: Wheel, gear: Gear, now: Instant) {
         point = gear.peg_point(peg.tooth)
         <circle
           class="peg"
-          class.ruby={job.shows_ruby() and peg.tooth == wheel.ruby()}
+          class.ruby={job.shows_ruby(wheel, peg)}
           class.left={job == :turn and peg.side == :left}
           cx={point.x}
           cy={point.y}

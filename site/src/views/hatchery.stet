@@ -10,7 +10,7 @@ import ./aim { AimPanel }
 import ./clutch { ClutchShelf }
 import ./forecast { Forecast }
 import ./glass { GlassBack }
-import ./paper { Paper }
+import ./paper { InkedPaper }
 import ./parts { PartsPicker }
 
 pub view Hatchery() {
@@ -77,6 +77,8 @@ fn verdict(refusal: Refusal?) -> Text {
 
 view ParentCard(parent: Parent) {
   live beetle = pairing.beetle_as(parent)
+
+  // The beetle changes on every tick and its design doesn't, so the sheet isn't laid out afresh.
   live design = @beetle.design
   live sheet = Sheet(@design.gait())
   live title = if parent == :mother { "Mother" } else { "Father" }
@@ -90,11 +92,10 @@ view ParentCard(parent: Parent) {
     </label>
     <div class="portrait"><GlassBack label="{@beetle.name}'s gears" design={@design}/></div>
     <div class="sample">
-      <Paper
+      <InkedPaper
         label="{@beetle.name}'s path: {@sheet.figure.shape.title}"
         sheet={@sheet}
         hue={@design.hue}
-        inked={F64(@sheet.paces)}
       />
     </div>
   </div>

@@ -25,6 +25,11 @@ pub view Paper(label: Str, sheet: Sheet, hue: Hue, inked: F64, children: view())
   </svg>
 }
 
+// The whole path in ink, with no beetle on it.
+pub view InkedPaper(label: Str, sheet: Sheet, hue: Hue) {
+  <Paper label={label} sheet={sheet} hue={hue} inked={F64(sheet.paces)}/>
+}
+
 // The beetle itself, at its place on the sheet.
 pub view Walker(subject: study, size: F64) {
   live place = subject.sheet.place_at(subject.now)

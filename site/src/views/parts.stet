@@ -6,7 +6,7 @@ import ../rules/beetle { Design }
 import ../rules/mixture { Parent, Part, Source, Wishes }
 import ../rules/shell { Seat }
 import ../rules/train { Job }
-import ../rules/wheel { Peg, Wheel }
+import ../rules/wheel { Wheel }
 import ../state/pairing
 
 pub view PartsPicker() {
@@ -42,7 +42,7 @@ pub view PartsPicker() {
   </div>
 }
 
-fn swivel_of(design: Design) -> Text { "{30 * design.swivel}° turns" }
+fn swivel_of(design: Design) -> Text { "{design.swivel_degrees()}° turns" }
 
 view WheelRow(job: Job) {
   live wished = pairing.wishes.wheels[Int(job)]
@@ -68,14 +68,9 @@ view WheelRow(job: Job) {
   </div>
 }
 
-// As on the glass, a ruby shows only in the two jobs where it can make a flourish.
-fn is_ruby(peg: Peg, wheel: Wheel, job: Job) -> Bool {
-  job.shows_ruby() and peg.tooth == wheel.ruby()
-}
-
 fn pegs_of(wheel: Wheel, job: Job) -> Text {
   pegs = wheel.pegs.map(peg => {
-    note = if is_ruby(peg, wheel, job) {
+    note = if job.shows_ruby(wheel, peg) {
       " (ruby)"
     } else if peg.side == :left {
       " (left)"
@@ -145,10 +140,10 @@ view LooseWheel(wheel: Wheel, job: Job) {
     for peg in wheel.pegs key peg.tooth {
       <circle
         class.left={peg.side == :left}
-        class.ruby={is_ruby(peg, wheel, job)}
+        class.ruby={job.shows_ruby(wheel, peg)}
         transform="rotate({-360 * peg.tooth / wheel.teeth})"
         cy="-36"
-        r={if is_ruby(peg, wheel, job) { 10 } else { 6 }}
+        r={if job.shows_ruby(wheel, peg) { 10 } else { 6 }}
       />
     }
     <text>"{wheel.teeth}"</text>

@@ -53,7 +53,7 @@ view Legend(job: Job, design: Design, tick: Tick) {
     <span class="job">{job.title}</span>
     <span class="rate">
       "{@wheel.pegs.size} in every {@wheel.teeth} ticks"
-      if job == :turn { ", by {30 * design.swivel}°" }
+      if job == :turn { ", by {design.swivel_degrees()}°" }
     </span>
     <span class="total">"×{@wheel.trips_by(tick).with_commas()}"</span>
   </li>
@@ -72,7 +72,7 @@ view Beat(design: Design, rhythm: Rhythm?, tick: Tick) {
     peg = wheel.peg_at(tick) else continue
     <path
       class="mark job-{job.name}"
-      class.ruby={job.shows_ruby() and peg.tooth == wheel.ruby()}
+      class.ruby={job.shows_ruby(wheel, peg)}
       class.left={job == :turn and peg.side == :left}
       transform="translate(0 {row_middle(job)})"
       d={mark(job, peg.side)}

@@ -33,6 +33,8 @@ pub fn Nest.specimen_of(self, habit: Habit) -> Specimen? {
   @specimens.first_where(specimen => specimen.habit == habit)
 }
 
+pub fn Nest.is_drawer_empty(self, habit: Habit) -> Bool { @specimen_of(habit) is none }
+
 spec fn has_earned(beetle: Beetle, specimen: Specimen) -> Bool {
   specimen.name == beetle.name and specimen.design == beetle.design and any feat in beetle.feats {
     feat.habit == specimen.habit and feat.tick <= beetle.motor.ticks
