@@ -1,22 +1,19 @@
 // The tinkerer's notes on a beetle: where it came from, and what it's going to do.
 import icons { Icon }
-import widgets/dialog
 import ../rules/beetle { Beetle, Design }
-import ../rules/cabinet { Habit }
 import ../rules/figure { Figure }
 import ../rules/train { Job }
 import ../state/clock
 import ../state/colony
 import ../state/pairing
-import ../state/planning
 import ../state/rooms
 import ../state/tending
 import ./care { Care, condition }
+import ./retiring { RetireButton }
 import ./study { study }
 
 pub view Notes(subject: study) {
   live beetle = subject.beetle
-  live can_retire = tending.is_here and colony.nest.can_retire()
 
   <section class="panel notes" aria-label="Notes">
     <header>
@@ -28,16 +25,7 @@ pub view Notes(subject: study) {
       >
         <Icon name={icons.egg}/>"Breed"
       </button>
-      // It isn't `disabled`, or the keyboard couldn't reach the tooltip that says why.
-      <button
-        class="ghost icon small"
-        aria-label="Retire {@beetle.name}"
-        data-tip={if colony.nest.can_retire() { "Retire" } else { "The last pair has to stay" }}
-        aria-disabled={not @can_retire}
-        on.click={if @can_retire { await retire(@beetle.id, @beetle.name) }}
-      >
-        <Icon name={icons.door_open}/>
-      </button>
+      <RetireButton beetle={@beetle}/>
       <p class="pedigree">{pedigree(@beetle)}</p>
     </header>
     <PathNote beetle={@beetle} figure={subject.sheet.figure}/>
@@ -61,29 +49,6 @@ fn pedigree(beetle: Beetle) -> Text {
 fn breed_from(id: Int) {
   pairing.start_with(id)
   rooms.enter(:hatchery)
-}
-
-fn retire(id: Int, take name: Text) {
-  // The question goes away if another window takes over.
-  await race(
-    () => if await dialog.confirm(
-      "Retire {name}?",
-      detail: farewell(await planning.drawers_needing(id)),
-      accept: "Retire",
-      is_destructive: true,
-    ) {
-      colony.retire(id)
-    },
-    () => await until not tending.is_here,
-  )
-}
-
-fn farewell(needed_for: [Habit]) -> Text {
-  leaving = "It leaves the nest for good, and takes its gears with it."
-  if needed_for.is_empty() { return leaving }
-  drawers = if needed_for.size == 1 { "this empty drawer" } else { "these empty drawers" }
-  titles = needed_for.map(habit => habit.title()).join(", ")
-  "{leaving} Without it, no pair could breed for {drawers}: {titles}."
 }
 
 view PathNote(beetle: Beetle, figure: Figure) {
