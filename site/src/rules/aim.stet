@@ -1,24 +1,7 @@
 // The habits that a tinkerer can aim to breed.
 import ./beetle { Design }
-import ./cabinet { Habit, comet_period, has_habit, show_off_period }
+import ./cabinet { Habit, Tempo, all_tempos, has_habit }
 import ./figure { Shape }
-import ./meeting { Rhythm }
-
-// The habits that come from a beetle's rhythm. It has one of them at most.
-pub table Tempo | habit: Habit {
-  show_off      | Habit.show_off
-  comet         | Habit.comet
-  wallflower    | Habit.wallflower
-}
-
-pub fn tempo_of(rhythm: Rhythm?) -> Tempo? {
-  match rhythm {
-    none => :wallflower
-    some(known) if known.period <= show_off_period => :show_off
-    some(known) if known.period >= comet_period => :comet
-    else => none
-  }
-}
 
 // All of one beetle's habits.
 pub data Traits { shape: Shape, tempo: Tempo? }
@@ -32,18 +15,13 @@ pub fn Aim.is_met_by(self, traits: Traits) -> Bool {
 
 pub spec fn has_aim(design: Design, aim: Aim) -> Bool {
   (if aim.shape is some(shape) { has_habit(design, :walks(shape)) })
-    and (if aim.tempo is some(tempo) { has_habit(design, tempo.habit) })
+    and (if aim.tempo is some(tempo) { has_habit(design, tempo) })
 }
 
 pub fn aim_for(habit: Habit) -> Aim {
   claim every design: Design { has_aim(design, result) == has_habit(design, habit) }
 
-  match habit {
-    :walks(shape) => Aim { shape }
-    :show_off => Aim { tempo: :show_off }
-    :comet => Aim { tempo: :comet }
-    :wallflower => Aim { tempo: :wallflower }
-  }
+  if habit is :walks(shape) { Aim { shape } } else { Aim { tempo: habit } }
 }
 
 // How many of some beetles meet each aim that there could be.
@@ -51,7 +29,8 @@ pub type Tally { counts: [Int; 52] }
 
 // There are twelve figures and three tempos, and either may be left out.
 fn Aim.slot(self) -> Int {
-  4 * (@shape.map(shape => Int(shape) + 1) else 0) + (@tempo.map(tempo => Int(tempo) + 1) else 0)
+  4 * (@shape.map(shape => Int(shape) + 1) else 0)
+    + (all_tempos.find_where(tempo => tempo == @tempo).map(at => at + 1) else 0)
 }
 
 pub fn Tally.new(all: [Traits]) -> Tally {

@@ -1,6 +1,7 @@
 // The cabinet has a drawer for each habit that a tinkerer can breed for.
 import ./beetle { Design, is_flourish }
 import ./figure { Shape, draws, figure_of }
+import ./meeting { Rhythm }
 import ./route { Route }
 import ./wheel { Tick }
 
@@ -9,8 +10,20 @@ pub const comet_period = 400
 
 pub type Habit = walks(Shape) | show_off | comet | wallflower
 
-pub const all_habits: List<Habit> =
-  Shape.all.map(shape => Habit.walks(shape)) + [Habit.show_off, Habit.comet, Habit.wallflower]
+// The habits that come from a beetle's rhythm. It has one of them at most.
+pub type Tempo = Habit where it is not :walks(_)
+
+pub const all_tempos: List<Tempo> = [:show_off, :comet, :wallflower]
+pub const all_habits: List<Habit> = Shape.all.map(shape => Habit.walks(shape)) + all_tempos
+
+pub fn tempo_of(rhythm: Rhythm?) -> Tempo? {
+  match rhythm {
+    none => :wallflower
+    some(known) if known.period <= show_off_period => :show_off
+    some(known) if known.period >= comet_period => :comet
+    else => none
+  }
+}
 
 pub fn Habit.title(self) -> Str {
   match self {
@@ -73,23 +86,20 @@ pub fn feats_of(design: Design, since: Tick = 0) -> List<Feat> {
 
   figure = figure_of(Route(design.gait()))
   var feats: List<Feat> = [Feat { habit: :walks(figure.shape), tick: figure.ticks }]
-  if design.rhythm_after(since) is some(rhythm) {
+  rhythm = design.rhythm_after(since)
+  shown_on = if rhythm is some(known) {
     prove every tick: Tick {
-      is_first_flourish(design, since, tick) == (tick == rhythm.first)
+      is_first_flourish(design, since, tick) == (tick == known.first)
     }
 
-    proof is_next_a_period_on(design, rhythm.first, rhythm.period)
-    if rhythm.period <= show_off_period {
-      feats.push(Feat { habit: :show_off, tick: rhythm.first })
-    }
-
-    if rhythm.period >= comet_period { feats.push(Feat { habit: :comet, tick: rhythm.first }) }
+    proof is_next_a_period_on(design, known.first, known.period)
+    known.first
   } else {
     // In this many ticks the two rubies have stood in every way that they ever will.
-    span = design.train.wheel(:step).teeth * design.train.wheel(:wings).teeth
-    feats.push(Feat { habit: :wallflower, tick: since + span })
+    since + design.train.wheel(:step).teeth * design.train.wheel(:wings).teeth
   }
 
+  if tempo_of(rhythm) is some(tempo) { feats.push(Feat { habit: tempo, tick: shown_on }) }
   feats
 }
 

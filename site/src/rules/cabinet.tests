@@ -27,3 +27,8 @@ test "every drawer can be filled by the founders' own young" {
 
   expect all_habits.filter(habit => not found.has(habit)) == []
 }
+
+test "a tempo changes at just the periods that the cabinet gives" {
+  tempos = [24, 25, 399, 400].map(period => tempo_of(Rhythm { first: 1, period }))
+  expect tempos == [some(:show_off), none, none, some(:comet)]
+}

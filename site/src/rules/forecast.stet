@@ -1,6 +1,7 @@
 // Works out what a couple's young could be, before any are hatched.
-import ./aim { Aim, Tally, Tempo, Traits, has_aim, tempo_of }
+import ./aim { Aim, Tally, Traits, has_aim }
 import ./beetle { Design, Hue }
+import ./cabinet { Tempo, tempo_of }
 import ./figure { Shape, draws, shape_of }
 import ./mixture {
   Couple, Mixture, Parent, Part, Wishes, all_mixtures, all_parts, all_sources, code_of, follows,

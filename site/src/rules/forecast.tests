@@ -1,7 +1,6 @@
 import ./aim { aim_for }
-import ./cabinet { Habit, all_habits, feats_of }
+import ./cabinet { Habit, all_habits, all_tempos, feats_of }
 import ./helpers { couple_of, filigree, from_father, from_mother, tock }
-import ./meeting { Rhythm }
 import ./stray { stray_design }
 
 test "Filigree and Tock have 4,832 open mixtures, whichever is the mother" {
@@ -9,13 +8,8 @@ test "Filigree and Tock have 4,832 open mixtures, whichever is the mother" {
   figures = [Shape.star, Shape.square, Shape.hexagon, Shape.ring]
   expect tally.count(Aim {}) == 4832
   expect figures.map(shape => tally.count(Aim { shape })) == [185, 232, 34, 0]
-  expect Tempo.all.map(tempo => tally.count(Aim { tempo })) == [148, 378, 1706]
+  expect all_tempos.map(tempo => tally.count(Aim { tempo })) == [148, 378, 1706]
   expect tally.count(Aim { shape: :hexagon, tempo: :comet }) == 8
-}
-
-test "a tempo changes at just the periods that the cabinet gives" {
-  tempos = [24, 25, 399, 400].map(period => tempo_of(Rhythm { first: 1, period }))
-  expect tempos == [some(Tempo.show_off), none, none, some(Tempo.comet)]
 }
 
 // The slow way: builds every young that follows the picks, and asks the cabinet for its habits.

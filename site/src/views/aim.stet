@@ -1,5 +1,6 @@
 // What the tinkerer is aiming to breed.
-import ../rules/aim { Aim, Tempo }
+import ../rules/aim { Aim }
+import ../rules/cabinet { Tempo, all_tempos }
 import ../rules/census { Census }
 import ../rules/figure { Shape }
 import ../state/pairing
@@ -23,12 +24,12 @@ pub view AimPanel() {
       <label>
         "Flourish"
         <select
-          value={pairing.aim.tempo}
-          on.change={pairing.set_aim(Aim { ..pairing.aim, tempo: value })}
+          value={pairing.aim.tempo?.name else ""}
+          on.change={pairing.set_aim(Aim { ..pairing.aim, tempo: tempo_named(value) })}
         >
           <option value="">"Any"</option>
-          for tempo in Tempo.all {
-            <option value={tempo.name}>{tempo.habit.title()}</option>
+          for tempo in all_tempos key tempo {
+            <option value={tempo.name}>{tempo.title()}</option>
           }
         </select>
       </label>
@@ -44,6 +45,9 @@ pub view AimPanel() {
     }
   </section>
 }
+
+// It's none for "Any".
+fn tempo_named(name: Str) -> Tempo? { all_tempos.first_where(tempo => tempo.name == name) }
 
 view Pairs(census: Census) {
   live matches = census.matches(pairing.aim)
