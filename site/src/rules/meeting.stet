@@ -33,7 +33,9 @@ pub fn next_meeting(first: Wheel, second: Wheel, after: Tick) -> Tick? {
   }
 
   prove every tick: Int { not are_lined_up(first, second, tick) } by {
-    if tick > 0 { has_twin(first, second, tick, after) }
+    if tick > 0 {
+      wheel.go_round_together(first.teeth, second.teeth, tick, after)
+    }
   }
 
   none
@@ -108,20 +110,6 @@ proof fn beats_add_up(rhythm: Rhythm, tick: Int) {
     == if tick < rhythm.first { 0 } else { (tick - rhythm.first) / rhythm.period + 1 }
 
   if tick >= 0 { beats_add_up(rhythm, tick - 1) }
-}
-
-// Any tick has a twin soon after `after`, on which both wheels stand just the same.
-proof fn has_twin(first: Wheel, second: Wheel, tick: Int, after: Tick) {
-  require tick > 0
-
-  spec span = first.teeth * second.teeth
-  spec twin = after + 1 + (tick - after - 1).floor_mod(span)
-  claim after < twin <= after + span
-  claim are_lined_up(first, second, tick) == are_lined_up(first, second, twin)
-
-  spans = (tick - after - 1).floor_div(span)
-  wheel.whole_turns_change_nothing(first.teeth, twin, spans * second.teeth)
-  wheel.whole_turns_change_nothing(second.teeth, twin, spans * first.teeth)
 }
 
 // Between two meetings both wheels make whole turns, so all that follows is a repeat.

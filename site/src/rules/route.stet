@@ -53,8 +53,8 @@ proof fn stay_alike(first: Gait, second: Gait, tick: Int) {
 
   claim moves_on(first, tick) == moves_on(second, tick)
 
-  wheel.go_round_together(first.legs.teeth, second.legs.teeth, tick)
-  wheel.go_round_together(first.steering.teeth, second.steering.teeth, tick)
+  wheel.go_round_together(first.legs.teeth, second.legs.teeth, tick, 0)
+  wheel.go_round_together(first.steering.teeth, second.steering.teeth, tick, 0)
   spec step = (tick - 1) % steps + 1
   spec turn = (tick - 1) % turns + 1
   prove moves_on(first, step).0 == moves_on(second, step).0

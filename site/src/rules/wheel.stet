@@ -56,19 +56,20 @@ pub proof fn whole_turns_change_nothing(teeth: Teeth, ticks: Int, turns: Int) {
   clicks_go_round(teeth, ticks)
 }
 
-// On any tick, two wheels stand as they did on one of their first `teeth * other_teeth`.
-pub proof fn go_round_together(teeth: Teeth, other_teeth: Teeth, tick: Int) {
+// On any tick, two wheels stand as they do on one of the `teeth * other_teeth` that follow `after`.
+pub proof fn go_round_together(teeth: Teeth, other_teeth: Teeth, tick: Int, after: Tick) {
   require tick > 0
 
-  spec early = (tick - 1) % (teeth * other_teeth) + 1
-  claim 1 <= early <= teeth * other_teeth
-  claim clicked_to(teeth, tick) == clicked_to(teeth, early)
-  claim clicked_to(other_teeth, tick) == clicked_to(other_teeth, early)
+  spec span = teeth * other_teeth
+  spec soon = after + 1 + (tick - after - 1).floor_mod(span)
+  claim after < soon <= after + span
+  claim clicked_to(teeth, tick) == clicked_to(teeth, soon)
+  claim clicked_to(other_teeth, tick) == clicked_to(other_teeth, soon)
 
-  // The ticks since then are whole turns of each wheel.
-  spec rounds = (tick - 1) / (teeth * other_teeth)
-  whole_turns_change_nothing(teeth, early, rounds * other_teeth)
-  whole_turns_change_nothing(other_teeth, early, rounds * teeth)
+  // The ticks between the two are whole turns of each wheel.
+  spec spans = (tick - after - 1).floor_div(span)
+  whole_turns_change_nothing(teeth, soon, spans * other_teeth)
+  whole_turns_change_nothing(other_teeth, soon, spans * teeth)
 }
 
 pub proof fn goes_on_alike(teeth: Teeth, once: Tick, again: Tick, ticks: Int) {
