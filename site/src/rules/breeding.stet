@@ -24,7 +24,7 @@ pub spec fn is_fit_to_hatch(young: Young, couple: Couple, wishes: Wishes, aim: A
     and is_open(couple, wishes, aim, young.mixture)
 }
 
-// Whether no two walk alike, unless Step and Turn were both picked.
+// Twins are two of a clutch that walk alike. There are none, unless Step and Turn were both picked.
 pub spec fn has_no_twins(all_young: [Young], wishes: Wishes) -> Bool {
   wishes.wheels is [some(_), some(_), _, _] or every later in 0..all_young.size {
     every earlier in 0..later {
@@ -72,15 +72,17 @@ pub fn breed(chart: Chart, wishes: Wishes, aim: Aim, seed: Int) -> Brood {
 
     prove is_open(couple, wishes, aim, mixture) and aimed.has(mixture)
     prove is_fit_to_hatch(Young { design, mixture }, couple, wishes, aim)
-    if brood.young.any(elder => are_alike(elder.design, design, wishes)) { continue }
+    if brood.young.any(elder => is_duplicate(elder.design, design, wishes)) { continue }
     brood.young.push(Young { design, mixture })
   }
 
   brood
 }
 
-// Each of the young walks in its own way, unless the wheels that decide that were both picked.
-fn are_alike(first: Design, second: Design, wishes: Wishes) -> Bool {
+// Whether a clutch that has the first has no use for the second, which is so if they walk alike.
+// Once Step and Turn are both picked, they must also have the same wheel in each of the four jobs,
+// down to its ruby. The shell and the color never count.
+fn is_duplicate(first: Design, second: Design, wishes: Wishes) -> Bool {
   is_walk_picked =
     wishes.wheels[Int(Job.step)] is not none and wishes.wheels[Int(Job.turn)] is not none
   first.gait().is_like(second.gait())
@@ -89,7 +91,7 @@ fn are_alike(first: Design, second: Design, wishes: Wishes) -> Bool {
 
 // A wheel is this many times as likely to keep its job as to take any one other, so that the young
 // take after their parents.
-const habit = 5.0
+const own_job_weight = 5.0
 
 // Each mixture waits a random time that's shorter the likelier it is, and they leave in that order.
 fn shuffled(mixtures: [Mixture], edit rng: Rng) -> List<Mixture> {
@@ -100,7 +102,7 @@ fn shuffled(mixtures: [Mixture], edit rng: Rng) -> List<Mixture> {
     invariant waits.map(wait => wait.1) == mixtures[..at]
 
     kept = Job.all.count(job => mixture.wheels[Int(job)].job == job)
-    waits.push((-(1.0 - rng.float()).ln() / habit.pow(F64(kept)), mixture))
+    waits.push((-(1.0 - rng.float()).ln() / own_job_weight.pow(F64(kept)), mixture))
   }
 
   waits.sort_with((first, second) => first.0 < second.0)

@@ -27,7 +27,7 @@ test "the founders' pairs are listed with the most first, and ties in tray order
   expect listed(census, Aim { shape: :ring, tempo: :comet }) == []
 }
 
-test "a tie goes by the earlier beetle before the later, and twins are listed apart" {
+test "a tie goes by the earlier beetle before the later, and identical parents are listed apart" {
   pairs = listed(census_with(List.filled(4, tock.design)), Aim {}).map(it => (it.0, it.1))
   expect pairs == [(1, 2), (1, 3), (1, 4), (2, 3), (2, 4), (3, 4)]
 }

@@ -42,7 +42,6 @@ pub type Train {
 pub Train is Json
 
 pub fn Train.wheel(self, job: Job) -> read Wheel { @wheels[Int(job)] }
-pub fn Train.seat(self, job: Job) -> Seat { @seats[Int(job) + 1] }
 
 pub fn Train.move_ruby(edit self, job: Job) { @wheels[Int(job)].move_ruby() }
 

@@ -92,7 +92,7 @@ view FlourishNote(subject: study) {
       if subject.rhythm is some(known) and subject.next_flourish is some(next) {
         <h3><small>"Next flourish "</small>"Tick {next.with_commas()}"</h3>
         <p>
-          "The rubies line up every {known.period} ticks. {tally(known.count_by(tick), beetle)}"
+          "The rubies line up every {known.period} ticks. {meetings_so_far(known.count_by(tick), beetle)}"
         </p>
         <div class="row">
           <button
@@ -135,7 +135,7 @@ fn pause_on(id: Int, tick: Int) {
   clock.skip_to(id, tick)
 }
 
-fn tally(count: Int, beetle: Beetle) -> Text {
+fn meetings_so_far(count: Int, beetle: Beetle) -> Text {
   is_moved = beetle.rubies_since > 0
   span = if is_moved { "since one was moved" } else { "so far" }
   match count {
