@@ -1,6 +1,6 @@
 // The habits that a tinkerer can aim to breed.
 import ./beetle { Design }
-import ./cabinet { Habit, Tempo, all_tempos, has_habit }
+import ./cabinet { Habit, Tempo, has_habit }
 import ./figure { Shape }
 
 // All of one beetle's habits.
@@ -30,7 +30,15 @@ pub type Tally { counts: [Int; 52] }
 // There are twelve figures and three tempos, and either may be left out.
 fn Aim.slot(self) -> Int {
   4 * (@shape.map(shape => Int(shape) + 1) else 0)
-    + (all_tempos.find_where(tempo => tempo == @tempo).map(at => at + 1) else 0)
+    + (@tempo.map(tempo => place_of(tempo) + 1) else 0)
+}
+
+// A forecast asks this thousands of times, which is too often to search `all_tempos`.
+table place_of(tempo: Tempo) -> Int {
+  :show_off   => 0
+  :comet      => 1
+  :wallflower => 2
+  :walks(_)   => never
 }
 
 pub fn Tally.new(all: [Traits]) -> Tally {
