@@ -1,5 +1,5 @@
-import test_tabs { BrowserTab, css, role, wait }
-import ./hatchery_helpers { only_young, young_names }
+import test_tabs { BrowserTab, css, open_tab, role, wait }
+import ./hatchery_helpers { couple, only_young, young_names }
 import ./rules/cabinet { Specimen, all_habits }
 import ./rules/founders { founders }
 import ./rules/helpers { tock }
@@ -156,4 +156,21 @@ test "a stray fills no drawers, though it runs until its spring gives out" {
   expect tick_of(tab) == 6000 and text_of(tab, ".condition").starts_with("Run down")
   tab.click("Cabinet")
   expect text_of(tab, ".cabinet h2") == "0 of 15 habits bred"
+}
+
+test "the README's example goes from a first visit to a filled drawer" {
+  tab = open_tab("/")
+  expect tab.count(css(".compartment")) == 5
+  tab.click("Cabinet")
+  expect tab.is_visible("0 of 15 habits bred")
+  tab.click("Breed for this: Star")
+  wait(50ms)
+  expect couple(tab) == ["Filigree Mother", "Tock Father"]
+  expect tab.is_visible("185 mixtures are open")
+  tab.click("Hatch a clutch")
+  expect tab.texts(css(".habits b")).all(figure => figure == "Star")
+  name = copy young_names(tab)[0]
+  click_all(tab, ["Keep {name}", "Watch {name}", "Finish the figure", "Cabinet"])
+  expect text_of(tab, ".filled h3").starts_with("Star")
+  expect text_of(tab, ".filled p").starts_with("{name}: ")
 }
